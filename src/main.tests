@@ -1,0 +1,64 @@
+// These tests run the real main on a simulated network and clock.
+import tasks
+import server/scenarios { checkpoint, send_sigterm, udp_connect_to, write_bytes }
+import ./wire { Join, Message, Request }
+
+with scenarios
+
+fn with_server(options: [Str], scenario: fn()) {
+  var settings: List<Str> = ["serve", "--listen", "127.0.0.1:8090"]
+  settings.extend(options)
+  scenarios.run(main, settings: settings, scenario)
+}
+
+type Client { name: wire.Name, token: u64 }
+
+// Gets a token for a new address.
+fn connect(name: wire.Name) -> Client {
+  udp_connect_to(name, 8090)
+  some(:challenge(token)) = Client { name, token: 0 }.join() else panic("no challenge")
+  Client { name, token }
+}
+
+// Returns the next message, if one arrives at once.
+fn Client.send(self, command: wire.Command) -> Message? {
+  request = Request { token: @token, command }
+  wire.decode_message(write_bytes(@name, request.encode(), 5ms).bytes())
+}
+
+fn Client.join(self) -> Message? { @send(:join(Join { court: 1, name: @name })) }
+
+test "a token is only good from the address that it was sent to" {
+  with_server([], () => {
+    north = connect("north")
+    south = connect("south")
+    expect Client { ..south, token: north.token }.join() == :challenge(south.token)
+    expect north.join() is none
+  })
+}
+
+test "screens that join at once can't share the last seat, and leaving frees it" {
+  with_server(["--screens-per-host", "1"], () => {
+    clients = [connect("north"), connect("south"), connect("east")]
+    replies = simulate(only: [], () => tasks.map(clients, client => client.join()))
+    expect replies.count(reply => reply == :full) == 2
+
+    for client in clients { _ = client.send(:leave) }
+    expect connect("west").join() is none
+  })
+}
+
+test "a datagram that isn't a request gets no reply" {
+  with_server([], () => {
+    udp_connect_to("stranger", 8090)
+    expect write_bytes("stranger", each("F", "FWJ", "FWx", "GET / HTTP/1.1"), 1s).bytes().is_empty()
+  })
+}
+
+test "the server stops cleanly when it's told to" {
+  with_server([], () => {
+    since = checkpoint()
+    send_sigterm()
+    expect since.exit_codes() == [0]
+  })
+}

@@ -1,0 +1,28 @@
+test "a request reads back as it was written" (request: Request) {
+  expect decode_request(request.encode()) == request
+  expect request.encode().size <= max_datagram_size
+}
+
+test "a message reads back as it was written, and never as a request" (message: Message) {
+  expect decode_message(message.encode()) == message
+  expect decode_request(message.encode()) is none
+  expect message.encode().size <= max_datagram_size
+}
+
+test "a message that's cut short or padded is refused" (message: Message) {
+  bytes = message.encode()
+  expect decode_message(bytes[..bytes.size - 1]) is none
+  expect decode_message(bytes + [0]) is none
+}
+
+test "a challenge is no larger than the request that draws it" (request: Request, token: u64) {
+  expect Message.challenge(token).encode().size <= request.encode().size
+}
+
+test "a name that could forge a line of a report is refused" {
+  header = concat(["FWJ", [0, 0, 0, 0, 0, 0, 0, 7, 2]])
+  expect decode_request(concat([header, "north-1"]))
+    == Request { token: 7, command: :join(Join { court: 2, name: "north-1" }) }
+  expect decode_request(concat([header, each("", "a b", "a\nb", "é")])) is none
+  expect decode_request(concat([header, "a".repeat(33)])) is none
+}
