@@ -11,6 +11,9 @@ const groups_per_point = 24
 const min_rally_groups = 6
 const max_rally_groups = 16
 
+// The server's clock, which is good for 34 years. That leaves room to number groups in 32 bits.
+pub type Uptime = Int where 0 <= it < 1 << 40
+
 // How many milliseconds behind the action the screens play.
 pub type Delay = Int where 100 <= it <= 2000
 

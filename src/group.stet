@@ -18,7 +18,7 @@ pub data Frame {
   needs: List<Position>,  // the frames that it depends on directly
   ready_at: Millis,       // when it can first be sent
   due_at: Millis,         // when it has to play
-}
+} where needs.size <= max_frames
 
 // Whether `frame` can't be shown without `other`. Every frame relies on itself.
 pub spec fn relies_on(frames: [Frame], frame: Int, other: Int) -> Bool {

@@ -2,6 +2,7 @@ import cli
 import io
 import net
 import serving
+import ./footage { Delay }
 import ./server
 import ./station
 
@@ -9,6 +10,7 @@ type ScreenCount = Int where 1 <= it <= station.max_screens
 
 data Serve {
   listen: net.Address,                 // where screens write to
+  delay_ms: Delay = 300,               // how far behind the action the screens play
   screens_per_host: ScreenCount = 16,  // how many screens may share an IP address
 }
 
@@ -25,7 +27,11 @@ fn serve(options: Serve) -> u8 {
   }
 
   Console.line("listening on {options.listen}")
-  settings = station.Settings { screens_per_host: options.screens_per_host }
+  settings = station.Settings {
+    delay: options.delay_ms,
+    screens_per_host: options.screens_per_host,
+  }
+
   was_told_to_stop = server.serve(socket, settings)
   if was_told_to_stop { 0 } else { io.report(1, "courtside: the socket failed") }
 }

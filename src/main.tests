@@ -20,20 +20,44 @@ fn connect(name: wire.Name) -> Client {
   Client { name, token }
 }
 
-// Returns the next message, if one arrives at once.
+// Returns the next message, if one arrives within a second.
 fn Client.send(self, command: wire.Command) -> Message? {
   request = Request { token: @token, command }
-  wire.decode_message(write_bytes(@name, request.encode(), 5ms).bytes())
+  wire.decode_message(write_bytes(@name, request.encode(), 1s).bytes())
 }
 
 fn Client.join(self) -> Message? { @send(:join(Join { court: 1, name: @name })) }
+
+fn Client.next_fragment(self) -> wire.Fragment {
+  some(:fragment(fragment)) =
+    wire.decode_message(write_bytes(@name, [], 1s).bytes()) else panic("no fragment")
+  fragment
+}
+
+test "an address that hasn't returned its token is sent no footage" {
+  with_server([], () => {
+    _ = connect("north")
+    expect write_bytes("north", [], 2s).bytes().is_empty()
+  })
+}
+
+test "a screen that joins is sent a whole key frame first" {
+  with_server([], () => {
+    north = connect("north")
+    some(:fragment(first)) = north.join() else panic("no fragment")
+    expect first.position == 0 and first.index == 0 and first.frame.needs == []
+    for index in 1..first.frame.fragment_count {
+      expect north.next_fragment() == wire.Fragment { ..first, index }
+    }
+  })
+}
 
 test "a token is only good from the address that it was sent to" {
   with_server([], () => {
     north = connect("north")
     south = connect("south")
     expect Client { ..south, token: north.token }.join() == :challenge(south.token)
-    expect north.join() is none
+    expect north.join() is some(:fragment(_))
   })
 }
 
@@ -42,9 +66,10 @@ test "screens that join at once can't share the last seat, and leaving frees it"
     clients = [connect("north"), connect("south"), connect("east")]
     replies = simulate(only: [], () => tasks.map(clients, client => client.join()))
     expect replies.count(reply => reply == :full) == 2
+    expect replies.count(reply => reply is some(:fragment(_))) == 1
 
     for client in clients { _ = client.send(:leave) }
-    expect connect("west").join() is none
+    expect connect("west").join() is some(:fragment(_))
   })
 }
 

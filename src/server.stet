@@ -2,20 +2,29 @@
 import net
 import siphash
 import tasks
+import ./footage { Uptime }
 import ./station { Settings, Station }
 import ./wire { Message, Request }
 
-type Server { socket: net.Socket, token_key: [u8; 16], station: Station<net.Peer> }
+const tick_ms = 10
+
+type Server {
+  socket: net.Socket,
+  started: MonotonicTime,
+  token_key: [u8; 16],
+  station: Station<net.Peer>,
+}
 
 // Returns true if it was told to stop, and false if the socket failed.
 pub fn serve(take socket: net.Socket, settings: Settings) -> Bool {
-  var server = Server { socket, token_key: new_token_key(), station: station.new(settings) }
-  tasks.cancel_when(() => server.run(), () => { _ = Signal.wait_for_term() })
-}
+  var server = Server {
+    socket,
+    started: Clock.monotonic(),
+    token_key: new_token_key(),
+    station: station.new(settings),
+  }
 
-fn Server.run(edit self) -> Bool {
-  @receive()
-  tasks.is_canceled()
+  tasks.cancel_when(() => server.run(), () => { _ = Signal.wait_for_term() })
 }
 
 fn new_token_key() -> [u8; 16] {
@@ -24,15 +33,41 @@ fn new_token_key() -> [u8; 16] {
   key
 }
 
-fn Server.receive(edit self) {
-  loop {
+fn Server.now(self) -> Uptime {
+  Uptime.of((Clock.monotonic() - @started).ms()) else panic("the server has run for 34 years")
+}
+
+fn Server.run(edit self) -> Bool {
+  while not tasks.is_canceled() {
+    now = @now()
+    for outgoing in @station.tick(now) { @send(outgoing.to, outgoing.message) }
+    next_tick = @started + Duration.from_ms((now + 1).round_up(tick_ms))
+
+    // Even a server that's running behind has to hear from its screens.
+    if not @receive_until(max(next_tick, Clock.monotonic() + 2ms)) { return false }
+  }
+
+  true
+}
+
+// Returns false if the socket failed.
+fn Server.receive_until(edit self, deadline: MonotonicTime) -> Bool {
+  while Clock.monotonic() < deadline {
+    // The deadline covers only the wait, or it could cut off a reply.
     var datagram = List<u8>()
-    match Udp.receive(@socket, edit datagram, wire.max_datagram_size) {
+    received = tasks.limit_waits(
+      deadline - Clock.monotonic(),
+      () => Udp.receive(@socket, edit datagram, wire.max_datagram_size),
+    )
+    match received {
       :ok(_, peer) => if wire.decode_request(datagram) is some(request) { @handle(peer, request) }
       :refused => {}
-      :timed_out | :canceled | :closed | :malformed => return
+      :timed_out | :canceled => break
+      :closed | :malformed => return false
     }
   }
+
+  true
 }
 
 fn Server.handle(edit self, peer: net.Peer, request: Request) {
@@ -44,7 +79,9 @@ fn Server.handle(edit self, peer: net.Peer, request: Request) {
   if request.token != token { return @send(peer, :challenge(token)) }
 
   match request.command {
-    :join(screen) => if not @station.join(peer, endpoint.address, screen) { @send(peer, :full) }
+    :join(screen) => if not @station.join(peer, endpoint.address, screen, @now()) {
+      @send(peer, :full)
+    }
     :leave => @station.leave(peer)
   }
 }

@@ -1,0 +1,33 @@
+// Small groups for tests.
+import ./delivery { Delivery }
+import ./group { Frame, Group, Millis, Position, Scene }
+import ./transfer { Receipt }
+
+pub type LossCount = Int where 0 <= it <= 4
+
+// A frame of four fragments, which loses the first `lost` of them.
+pub data Sketch {
+  needs: List<Position> = [],
+  lost: LossCount = 0,
+  ready_at: Millis = 0,
+  due_at: Millis = 300,
+}
+
+// The frames that are ready at time 0 have been sent, and the screen has reported on them.
+pub fn damaged(sketches: [Sketch], scene: Scene = :rally) -> Delivery {
+  frames = sketches.map(sketch => Frame {
+    fragment_count: 4,
+    needs: sketch.needs,
+    ready_at: sketch.ready_at,
+    due_at: sketch.due_at,
+  })
+
+  var delivery = Delivery(Group(0, scene, frames))
+  _ = delivery.send_ready(0)
+  delivery.acknowledge(sketches.map(sketch => receipt_without(sketch.lost)), 0)
+  delivery
+}
+
+fn receipt_without(lost: LossCount) -> Receipt {
+  if lost == 0 { :whole(0) } else { :partial(u32(16 - (1 << lost))) }
+}

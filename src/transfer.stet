@@ -1,0 +1,54 @@
+// What has become of each fragment of one frame, on its way to one screen.
+import ./group { FragmentCount, FragmentIndex, Millis, max_fragments }
+
+pub type Status = unsent | in_flight(sent_at: Millis) | lost | arrived
+
+// What a screen says that it has of a frame. `held` has a bit for each fragment, lowest first.
+pub type Receipt = partial(held: u32) | whole(at: Millis)
+
+pub fn Receipt.has(self, index: FragmentIndex) -> Bool {
+  match self {
+    :partial(held) => ((held >> index) & 1) == 1
+    :whole(_) => true
+  }
+}
+
+pub type Transfer { pub readonly fragments: List<Status>, pub readonly whole_at: Millis? = none }
+  where 1 <= fragments.size <= max_fragments
+  claim if @whole_at is not none {
+    every status in @fragments { status is :arrived }
+  }
+
+pub fn Transfer.new(count: FragmentCount) -> Transfer {
+  claim result.fragments.size == count
+
+  Transfer { fragments: List.filled(count, Status.unsent) }
+}
+
+pub fn Transfer.is_unsent(self) -> Bool { @fragments[0] is :unsent }
+
+pub fn Transfer.is_whole_by(self, deadline: Millis) -> Bool {
+  @whole_at is some(at) and at <= deadline
+}
+
+// A frame's fragments first go out all together.
+pub fn Transfer.send(edit self, now: Millis) {
+  require @is_unsent()
+
+  for edit status in @fragments { status = :in_flight(now) }
+}
+
+// The receipt accounts for all that was sent up to `through`. So a report that's old or repeated
+// says nothing of a fragment that has been sent since.
+pub fn Transfer.acknowledge(edit self, receipt: Receipt, through: Millis) {
+  claim @fragments.size == old @fragments.size
+
+  if @is_unsent() or @whole_at is not none { return }
+  @fragments = List.filled_by(@fragments.size, index => match @fragments[index] {
+    _ if receipt.has(index) => Status.arrived
+    :in_flight(sent_at) if sent_at <= through => Status.lost
+    else => @fragments[index]
+  })
+
+  if receipt is :whole(at) { @whole_at = at }
+}
