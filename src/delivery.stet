@@ -1,5 +1,6 @@
 // One group of frames on its way to one screen.
 import ./group { Group, Millis, Position, relies_on }
+import ./tally { Outcome }
 import ./transfer { Receipt, Transfer }
 
 pub type Delivery { pub readonly group: Group, pub readonly transfers: List<Transfer> }
@@ -41,7 +42,7 @@ spec fn Delivery.arrived_whole(self, position: Int, deadline: Int) -> Bool {
     and at <= deadline
 }
 
-pub fn Delivery.is_viewable(self, position: Position) -> Bool {
+fn Delivery.is_viewable(self, position: Position) -> Bool {
   require position < @transfers.size
 
   // A frame is viewable just when it and everything it depends on arrived whole and in time.
@@ -57,4 +58,17 @@ pub fn Delivery.is_viewable(self, position: Position) -> Bool {
   }
 
   true
+}
+
+pub fn Delivery.outcomes(self) -> List<Outcome> {
+  claim result.size == @transfers.size
+  claim every position, outcome in result { (outcome is :viewable) == @is_viewable(position) }
+
+  List.filled_by(@transfers.size, position => @outcome(position))
+}
+
+fn Delivery.outcome(self, position: Position) -> Outcome {
+  require position < @transfers.size
+
+  if @is_viewable(position) { :viewable } else { :missed }
 }

@@ -2,13 +2,18 @@
 import ./delivery { Delivery }
 import ./footage { Delay, Uptime, group_ms }
 import ./group { FragmentIndex, Group, Millis, Position }
-import ./wire { Fragment, Join }
+import ./tally { Tally }
+import ./wire { Fragment, Join, Report, Summary }
+
+// After a group has played, its last reports get this long to arrive.
+const report_grace_ms = 500
 
 pub type Feed {
   pub readonly screen: Join,
   delay: Delay,
   next_group: u32,
   open: List<Delivery> = [],  // oldest first
+  settled: Tally = Tally {},
 }
 
 // A feed starts with the next group, since nothing can be shown without a key frame.
@@ -40,4 +45,44 @@ pub fn Feed.send_ready(edit self, now: Millis) -> List<Fragment> {
 
 fn fragment_of(group: Group, position: Position, index: FragmentIndex, now: Millis) -> Fragment {
   Fragment { sent_at: now, group: group.number, position, index, frame: group.frames[position] }
+}
+
+pub fn Feed.acknowledge(edit self, report: Report) {
+  for edit delivery in @open {
+    match report.holdings.first_where(holding => holding.group == delivery.group.number) {
+      some(holding) => delivery.acknowledge(holding.receipts, report.through)
+      none => delivery.acknowledge([], report.through)
+    }
+  }
+}
+
+// Closes the groups that have played, and says what the screen could show of each.
+pub fn Feed.settle(edit self, now: Millis) -> List<Summary> {
+  var summaries = List<Summary>()
+  while not @open.is_empty() and @settles_at(@open[0].group) <= now {
+    delivery = @open.remove(0)
+    outcomes = delivery.outcomes()
+    @settled.add(delivery.group.scene, outcomes)
+    summaries.push(Summary { group: delivery.group.number, scene: delivery.group.scene, outcomes })
+  }
+
+  summaries
+}
+
+fn Feed.settles_at(self, group: Group) -> Int {
+  (Int(group.number) + 1) * group_ms + @delay + report_grace_ms
+}
+
+// Counts every frame that has had to play by `now`.
+pub fn Feed.tally(self, now: Millis) -> Tally {
+  var total = @settled
+  for delivery in @open {
+    for position, outcome in delivery.outcomes() {
+      if delivery.group.frames[position].due_at <= now {
+        total.add(delivery.group.scene, [outcome])
+      }
+    }
+  }
+
+  total
 }

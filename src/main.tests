@@ -1,6 +1,6 @@
 // These tests run the real main on a simulated network and clock.
 import tasks
-import server/scenarios { checkpoint, send_sigterm, udp_connect_to, write_bytes }
+import server/scenarios { checkpoint, send_sigterm, udp_connect_to, wait, write_bytes }
 import ./wire { Join, Message, Request }
 
 with scenarios
@@ -80,10 +80,26 @@ test "a datagram that isn't a request gets no reply" {
   })
 }
 
-test "the server stops cleanly when it's told to" {
+test "the server prints what a screen could show when it leaves" {
   with_server([], () => {
+    north = connect("north")
+    since = checkpoint()
+    some(:fragment(first)) = north.join() else panic("no fragment")
+    holding = wire.Holding { group: first.group, receipts: [:whole(first.sent_at)] }
+    _ = north.send(:report(wire.Report { through: first.sent_at, holdings: [holding] }))
+    wait(390ms)
+    _ = north.send(:leave)
+    wait(100ms)
+    expect since.output() == "screen=north court=1 state=left rally=1/5 break=0/0\n"
+  })
+}
+
+test "the server reports on its screens, and stops cleanly, when it's told to" {
+  with_server([], () => {
+    _ = connect("north").join()
     since = checkpoint()
     send_sigterm()
     expect since.exit_codes() == [0]
+    expect since.output().starts_with("screen=north court=1 state=watching rally=0/0 break=0/0")
   })
 }

@@ -3,10 +3,11 @@ import net
 import siphash
 import tasks
 import ./footage { Uptime }
-import ./station { Settings, Station }
+import ./station { Settings, Standing, Station }
 import ./wire { Message, Request }
 
 const tick_ms = 10
+const standings_interval_ms = 10_000
 
 type Server {
   socket: net.Socket,
@@ -24,7 +25,14 @@ pub fn serve(take socket: net.Socket, settings: Settings) -> Bool {
     station: station.new(settings),
   }
 
-  tasks.cancel_when(() => server.run(), () => { _ = Signal.wait_for_term() })
+  was_told_to_stop = tasks.cancel_when(() => server.run(), () => { _ = Signal.wait_for_term() })
+  print_standings(server.station.take_departures())
+  print_standings(server.station.standings(server.now()))
+  was_told_to_stop
+}
+
+fn print_standings(standings: [Standing]) {
+  for standing in standings { Console.print(standing.line()) }
 }
 
 fn new_token_key() -> [u8; 16] {
@@ -38,9 +46,16 @@ fn Server.now(self) -> Uptime {
 }
 
 fn Server.run(edit self) -> Bool {
+  var next_standings = standings_interval_ms
   while not tasks.is_canceled() {
     now = @now()
     for outgoing in @station.tick(now) { @send(outgoing.to, outgoing.message) }
+    print_standings(@station.take_departures())
+    if now >= next_standings {
+      print_standings(@station.standings(now))
+      next_standings = now + standings_interval_ms
+    }
+
     next_tick = @started + Duration.from_ms((now + 1).round_up(tick_ms))
 
     // Even a server that's running behind has to hear from its screens.
@@ -82,7 +97,8 @@ fn Server.handle(edit self, peer: net.Peer, request: Request) {
     :join(screen) => if not @station.join(peer, endpoint.address, screen, @now()) {
       @send(peer, :full)
     }
-    :leave => @station.leave(peer)
+    :report(report) => @station.acknowledge(peer, report, @now())
+    :leave => @station.leave(peer, @now())
   }
 }
 

@@ -2,16 +2,33 @@
 import addr { Addr }
 import ./feed { Feed }
 import ./footage { Delay, Uptime }
-import ./wire { Join, Message }
+import ./tally { Tally }
+import ./wire { Join, Message, Report }
 
 pub const max_screens = 128
+const max_silence_ms = 5000
 
 pub data Settings { delay: Delay, screens_per_host: Int }
 pub data Outgoing<Peer> { to: Peer, message: Message }
 
-type Seat<Peer> { peer: Peer, host: Addr, feed: Feed }
+pub type Presence = watching | left | silent
+pub data Standing { screen: Join, presence: Presence, tally: Tally }
 
-pub type Station<Peer: Plain + Equal> { settings: Settings, seats: List<Seat<Peer>> = [] }
+pub fn Standing.line(self) -> Text {
+  "screen={@screen.name} court={@screen.court} state={@presence.name} {@tally}"
+}
+
+type Seat<Peer> { peer: Peer, host: Addr, heard_at: Uptime, feed: Feed }
+
+fn Seat.standing(self, presence: Presence, now: Uptime) -> Standing {
+  Standing { screen: @feed.screen, presence, tally: @feed.tally(now) }
+}
+
+pub type Station<Peer: Plain + Equal> {
+  settings: Settings,
+  seats: List<Seat<Peer>> = [],
+  departures: List<Standing> = [],
+}
 
 pub fn new<Peer: Plain + Equal>(settings: Settings) -> Station<Peer> { Station { settings } }
 
@@ -19,9 +36,9 @@ pub fn new<Peer: Plain + Equal>(settings: Settings) -> Station<Peer> { Station {
 // changes nothing.
 pub fn Station.join(edit self, peer: Peer, host: Addr, screen: Join, now: Uptime) -> Bool {
   if @seats.any(seat => seat.peer == peer and seat.feed.screen == screen) { return true }
-  @leave(peer)
+  @leave(peer, now)
   if not @has_room_for(host) { return false }
-  @seats.push(Seat { peer, host, feed: Feed(screen, @settings.delay, now) })
+  @seats.push(Seat { peer, host, heard_at: now, feed: Feed(screen, @settings.delay, now) })
   true
 }
 
@@ -29,13 +46,42 @@ fn Station.has_room_for(self, host: Addr) -> Bool {
   @seats.size < max_screens and @seats.count(seat => seat.host == host) < @settings.screens_per_host
 }
 
-pub fn Station.leave(edit self, peer: Peer) { @seats.retain(seat => seat.peer != peer) }
+pub fn Station.acknowledge(edit self, peer: Peer, report: Report, now: Uptime) {
+  // A report from the future would declare fragments lost as soon as they're sent.
+  if report.through > now { return }
+  edit seat = @seats.first_where(each => each.peer == peer) else return
+  seat.heard_at = now
+  seat.feed.acknowledge(report)
+}
+
+pub fn Station.leave(edit self, peer: Peer, now: Uptime) {
+  at = @seats.find_where(seat => seat.peer == peer) else return
+  @departures.push(@seats.remove(at).standing(:left, now))
+}
+
+fn Station.drop_silent(edit self, now: Uptime) {
+  while @seats.find_where(seat => now - seat.heard_at >= max_silence_ms) is some(at) {
+    @departures.push(@seats.remove(at).standing(:silent, now))
+  }
+}
+
+pub fn Station.standings(self, now: Uptime) -> List<Standing> {
+  @seats.map(seat => seat.standing(:watching, now))
+}
+
+// Returns the final standing of each screen that has gone since the last call.
+pub fn Station.take_departures(edit self) -> List<Standing> { replace(edit @departures, []) }
 
 // Moves on to `now`, and returns what to send.
 pub fn Station.tick(edit self, now: Uptime) -> List<Outgoing<Peer>> {
+  @drop_silent(now)
   var outgoing = List<Outgoing<Peer>>()
   for edit seat in @seats {
     seat.feed.advance(now)
+    for summary in seat.feed.settle(now) {
+      outgoing.push(Outgoing { to: seat.peer, message: :summary(summary) })
+    }
+
     for fragment in seat.feed.send_ready(now) {
       outgoing.push(Outgoing { to: seat.peer, message: :fragment(fragment) })
     }

@@ -1,6 +1,8 @@
 // The datagrams that screens and the server exchange.
 import cursor { Cursor }
-import ./group { FragmentCount, FragmentIndex, Frame, Millis, Position, max_frames }
+import ./group { FragmentCount, FragmentIndex, Frame, Millis, Position, Scene, max_frames }
+import ./tally { Outcome }
+import ./transfer { Receipt }
 
 const magic = "FW"
 
@@ -18,7 +20,17 @@ fn is_name(text: Str) -> Bool {
 }
 
 pub data Join { court: u8, name: Name }
-pub type Command = join(Join) | leave
+
+// No more groups than this are open at once, even with the longest delay.
+pub const max_report_groups = 7
+
+pub data Holding { group: u32, receipts: List<Receipt> } where receipts.size <= max_frames
+
+// All that a screen holds. Whatever else was sent up to the time `through` is lost.
+pub data Report { through: Millis, holdings: List<Holding> }
+  where holdings.size <= max_report_groups
+
+pub type Command = join(Join) | report(Report) | leave
 
 // What a screen sends. The token shows that it can receive at the address that it writes from.
 pub data Request { token: u64, command: Command }
@@ -32,18 +44,24 @@ pub data Fragment {
   frame: Frame,
 } where index < frame.fragment_count
 
+// The server's last word on a group.
+pub data Summary { group: u32, scene: Scene, outcomes: List<Outcome> }
+  where outcomes.size <= max_frames
+
 // What the server sends.
-pub type Message = challenge(token: u64) | full | fragment(Fragment)
+pub type Message = challenge(token: u64) | full | fragment(Fragment) | summary(Summary)
 
 pub data Malformed {}
 
 // The two directions share no kind, so two servers can't be made to answer each other.
 table Kind  | code: u8 {
   join      | 'J'
+  report    | 'R'
   leave     | 'L'
   challenge | 'c'
   full      | 'x'
   fragment  | 'f'
+  summary   | 's'
 }
 
 fn begin(kind: Kind) -> List<u8> { concat([magic, [kind.code]]) }
@@ -58,6 +76,12 @@ fn put_time(edit out: List<u8>, time: Millis) { out.extend(u64(time).be_bytes()[
 
 fn read_time(edit input: Cursor) -> Millis { Millis.of(input.be_uint(6)) else fail Malformed {} }
 
+fn put_flag(edit out: List<u8>, flag: Bool) {
+  out.push(if flag { 1 } else { 0 })
+}
+
+fn read_flag(edit input: Cursor) -> Bool { read_count(edit input, 1) == 1 }
+
 fn read_position(edit input: Cursor) -> Position { Position.of(input.u8()) else fail Malformed {} }
 
 fn read_count(edit input: Cursor, limit: Int) -> Int {
@@ -71,6 +95,7 @@ fn read_count(edit input: Cursor, limit: Int) -> Int {
 pub fn Request.encode(self) -> List<u8> {
   var out = begin(match @command {
     :join(_) => :join
+    :report(_) => :report
     :leave => :leave
   })
 
@@ -80,10 +105,27 @@ pub fn Request.encode(self) -> List<u8> {
       out.push(join.court)
       out.extend(join.name)
     }
+    :report(report) => put_report(edit out, report)
     :leave => {}
   }
 
   out
+}
+
+fn put_report(edit out: List<u8>, report: Report) {
+  put_time(edit out, report.through)
+  out.push(u8(report.holdings.size))
+  for holding in report.holdings {
+    out.put_be32(holding.group)
+    out.push(u8(holding.receipts.size))
+    for receipt in holding.receipts {
+      put_flag(edit out, receipt is :whole(_))
+      match receipt {
+        :partial(held) => out.put_be32(held)
+        :whole(at) => put_time(edit out, at)
+      }
+    }
+  }
 }
 
 pub fn decode_request(datagram: [u8]) -> Request? {
@@ -97,8 +139,9 @@ fn read_request(edit input: Cursor) -> Request {
   token = input.be64()
   command: Command = match kind {
     :join => :join(read_join(edit input))
+    :report => :report(read_report(edit input))
     :leave => :leave
-    :challenge | :full | :fragment => fail Malformed {}
+    :challenge | :full | :fragment | :summary => fail Malformed {}
   }
 
   Request { token, command }
@@ -111,11 +154,30 @@ fn read_join(edit input: Cursor) -> Join {
   Join { court, name }
 }
 
+fn read_report(edit input: Cursor) -> Report {
+  through = read_time(edit input)
+  var holdings = List<Holding>()
+  for _ in 0..read_count(edit input, max_report_groups) { holdings.push(read_holding(edit input)) }
+  Report { through, holdings }
+}
+
+fn read_holding(edit input: Cursor) -> Holding {
+  number = input.be32()
+  var receipts = List<Receipt>()
+  for _ in 0..read_count(edit input, max_frames) {
+    is_whole = read_flag(edit input)
+    receipts.push(if is_whole { :whole(read_time(edit input)) } else { :partial(input.be32()) })
+  }
+
+  Holding { group: number, receipts }
+}
+
 pub fn Message.encode(self) -> List<u8> {
   match self {
     :challenge(token) => concat([begin(:challenge), token.be_bytes()])
     :full => begin(:full)
     :fragment(fragment) => fragment.encode()
+    :summary(summary) => summary.encode()
   }
 }
 
@@ -132,6 +194,15 @@ fn Fragment.encode(self) -> List<u8> {
   out
 }
 
+fn Summary.encode(self) -> List<u8> {
+  var out = begin(:summary)
+  out.put_be32(@group)
+  put_flag(edit out, @scene is :rally)
+  out.push(u8(@outcomes.size))
+  for outcome in @outcomes { out.push(outcome.mark) }
+  out
+}
+
 pub fn decode_message(datagram: [u8]) -> Message? {
   var input = cursor.new(datagram)
   message = read_message(edit input) catch _ { return none }
@@ -143,7 +214,8 @@ fn read_message(edit input: Cursor) -> Message {
     :challenge => :challenge(input.be64())
     :full => :full
     :fragment => :fragment(read_fragment(edit input))
-    :join | :leave => fail Malformed {}
+    :summary => :summary(read_summary(edit input))
+    :join | :report | :leave => fail Malformed {}
   }
 }
 
@@ -165,4 +237,16 @@ fn read_frame(edit input: Cursor) -> Frame {
   var needs = List<Position>()
   for _ in 0..read_count(edit input, max_frames) { needs.push(read_position(edit input)) }
   Frame { fragment_count, needs, ready_at, due_at }
+}
+
+fn read_summary(edit input: Cursor) -> Summary {
+  number = input.be32()
+  scene: Scene = if read_flag(edit input) { :rally } else { :pause }
+  var outcomes = List<Outcome>()
+  for _ in 0..read_count(edit input, max_frames) {
+    mark = input.u8()
+    outcomes.push(Outcome.all.first_where(outcome => outcome.mark == mark) else fail Malformed {})
+  }
+
+  Summary { group: number, scene, outcomes }
 }

@@ -26,3 +26,9 @@ test "a name that could forge a line of a report is refused" {
   expect decode_request(concat([header, each("", "a b", "a\nb", "é")])) is none
   expect decode_request(concat([header, "a".repeat(33)])) is none
 }
+
+test "the largest report fits in a datagram" {
+  holding = Holding { group: 0, receipts: List.filled(max_frames, Receipt.whole(0)) }
+  report = Report { through: 0, holdings: List.filled(max_report_groups, holding) }
+  expect Request { token: 0, command: :report(report) }.encode().size <= max_datagram_size
+}
