@@ -1,12 +1,26 @@
 // One group of frames on its way to one screen.
-import ./group { Group, Millis, Position, relies_on }
+import arrays
+import ./budget { Budget }
+import ./group { Group, Millis, Position, max_frames, relies_on }
 import ./tally { Outcome }
-import ./transfer { Receipt, Transfer }
+import ./transfer { LossCount, Receipt, Transfer }
 
-pub type Delivery { pub readonly group: Group, pub readonly transfers: List<Transfer> }
-  where transfers.size == group.frames.size
+pub type Delivery {
+  pub readonly group: Group,
+  pub readonly transfers: List<Transfer>,
+  pub readonly is_abandoned: [Bool; max_frames] = [false; max_frames],
+} where transfers.size == group.frames.size
   claim every position, frame in @group.frames {
     @transfers[position].fragments.size == frame.fragment_count
+  }
+
+  // A chain is abandoned as a whole.
+  claim every position in 0..@transfers.size {
+    every other in 0..@transfers.size {
+      if relies_on(@group.frames, position, other) and @is_abandoned[other] {
+        @is_abandoned[position]
+      }
+    }
   }
 
 pub fn Delivery.new(take group: Group) -> Delivery {
@@ -14,11 +28,21 @@ pub fn Delivery.new(take group: Group) -> Delivery {
   Delivery { group, transfers }
 }
 
+pub spec fn Delivery.relies_on_abandoned(self, position: Int) -> Bool {
+  any other in 0..@transfers.size {
+    relies_on(@group.frames, position, other) and @is_abandoned[other]
+  }
+}
+
 // Returns the frames that are to go out now for the first time.
 pub fn Delivery.send_ready(edit self, now: Millis) -> List<Position> {
+  claim every position in result {
+    position < @transfers.size and not @relies_on_abandoned(position)
+  }
+
   var sent = List<Position>()
   for position, frame in @group.frames {
-    if frame.ready_at <= now and @transfers[position].is_unsent() {
+    if frame.ready_at <= now and @transfers[position].is_unsent() and not @is_abandoned[position] {
       @transfers[position].send(now)
       sent.push(position)
     }
@@ -32,6 +56,124 @@ pub fn Delivery.acknowledge(edit self, receipts: [Receipt], through: Millis) {
   for position in 0..@transfers.size {
     @transfers[position].acknowledge(receipts.get(position) else :partial(0), through)
   }
+}
+
+// The lost fragments that `target` is waiting for, among the first `count` frames.
+spec fn losses_behind(group: Group, transfers: [Transfer], target: Int, count: Int) -> Int {
+  decreases max(count, 0)
+
+  transfer = transfers.get(count - 1) else return 0
+  lost = if relies_on(group.frames, target, count - 1) {
+    transfer.fragments.count(status => status is :lost)
+  } else {
+    0
+  }
+
+  losses_behind(group, transfers, target, count - 1) + lost
+}
+
+// Whether all that `target` is waiting for could be resent before it has to play. This hopes for
+// the best: that it gets all the capacity, and that nothing more is lost.
+pub spec fn Delivery.can_be_on_time(self, target: Int, budget: Budget) -> Bool {
+  frame = @group.frames.get(target) else return false
+  not @is_abandoned[target]
+    and budget.allows(losses_behind(@group, @transfers, target, @transfers.size), frame.due_at)
+}
+
+pub fn Delivery.losses(self) -> List<LossCount> {
+  @transfers.map(transfer => transfer.lost_count())
+}
+
+// `losses` is passed in so that it's counted once for all the frames.
+pub fn Delivery.has_hope(self, target: Position, losses: [LossCount], budget: Budget) -> Bool {
+  require target < losses.size, losses.size == @transfers.size
+  proved require every position, lost in losses { lost == @transfers[position].lost_count() }
+  claim result == @can_be_on_time(target, budget)
+
+  var cost = 0
+  for other, lost in losses {
+    invariant cost == losses_behind(@group, @transfers, target, other)
+
+    if @group.chains[target][other] { cost += lost }
+  }
+
+  not @is_abandoned[target] and budget.can_send(cost, @group.frames[target].due_at)
+}
+
+// Whether sending some of this frame could help any frame, itself or another, to be on time.
+pub spec fn Delivery.can_help(self, position: Int, budget: Budget) -> Bool {
+  any target in 0..@transfers.size {
+    relies_on(@group.frames, target, position) and @can_be_on_time(target, budget)
+  }
+}
+
+spec fn Delivery.is_hopeless(self, position: Int, budget: Budget) -> Bool {
+  @transfers.get(position) is some(transfer)
+    and transfer.needs_sending()
+    and not @can_help(position, budget)
+}
+
+fn Delivery.find_hopeless(self, budget: Budget) -> List<Bool> {
+  claim result.size == @transfers.size
+  claim every position, is_found in result { is_found == @is_hopeless(position, budget) }
+
+  losses = @losses()
+  has_hope = List.filled_by(losses.size, target => @has_hope(target, losses, budget))
+  List.filled_by(losses.size, position => {
+    @transfers[position].needs_sending()
+      and not any target in 0..losses.size { @group.chains[target][position] and has_hope[target] }
+  })
+}
+
+// Gives up on each incomplete frame that can no longer help, and on all that depends on it.
+pub fn Delivery.abandon_hopeless(edit self, budget: Budget) {
+  claim every position in 0..@transfers.size {
+    if old @is_abandoned[position] or (old self).is_hopeless(position, budget) {
+      @is_abandoned[position]
+    }
+  }
+
+  // A frame that could still be shown is never given up.
+  claim every target in 0..@transfers.size {
+    if (old self).can_be_on_time(target, budget) { not @is_abandoned[target] }
+  }
+
+  is_hopeless = @find_hopeless(budget)
+  spec before = self
+  for position in 0..is_hopeless.size {
+    invariant @group == before.group and @transfers == before.transfers
+    invariant every target in 0..@transfers.size {
+      if before.is_abandoned[target] or (target < position and is_hopeless[target]) {
+        @is_abandoned[target]
+      }
+    }
+
+    invariant every target in 0..@transfers.size {
+      if before.can_be_on_time(target, budget) { not @is_abandoned[target] }
+    }
+
+    if is_hopeless[position] { @abandon_chain(position) }
+  }
+}
+
+fn Delivery.abandon_chain(edit self, root: Position) {
+  claim every position in 0..@transfers.size {
+    @is_abandoned[position]
+      == (old @is_abandoned[position] or relies_on(@group.frames, position, root))
+  }
+
+  prove every position in 0..@transfers.size {
+    every other in 0..@transfers.size {
+      if relies_on(@group.frames, position, other) and relies_on(@group.frames, other, root) {
+        relies_on(@group.frames, position, root)
+      }
+    }
+  } by {
+    group.reliance_is_transitive(@group.frames, position, other, root)
+  }
+
+  @is_abandoned =
+    arrays.filled_by(position => @is_abandoned[position] or @group.chains[position][root])
 }
 
 spec fn Delivery.arrived_whole(self, position: Int, deadline: Int) -> Bool {
@@ -70,5 +212,7 @@ pub fn Delivery.outcomes(self) -> List<Outcome> {
 fn Delivery.outcome(self, position: Position) -> Outcome {
   require position < @transfers.size
 
-  if @is_viewable(position) { :viewable } else { :missed }
+  if @is_viewable(position) { return :viewable }
+  if not @is_abandoned[position] { return :missed }
+  if @transfers[position].is_unsent() { :withheld } else { :abandoned }
 }

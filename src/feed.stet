@@ -1,4 +1,5 @@
 // One screen's footage, from when it joins until it leaves.
+import ./budget { Budget }
 import ./delivery { Delivery }
 import ./footage { Delay, Uptime, group_ms }
 import ./group { FragmentIndex, Group, Millis, Position }
@@ -27,6 +28,10 @@ pub fn Feed.advance(edit self, now: Uptime) {
     @open.push(Delivery(footage.film(@screen.court, @next_group, @delay)))
     @next_group += 1
   }
+}
+
+pub fn Feed.abandon_hopeless(edit self, budget: Budget) {
+  for edit delivery in @open { delivery.abandon_hopeless(budget) }
 }
 
 // Returns the fragments that are to go out now for the first time.

@@ -30,6 +30,12 @@ pub spec fn relies_on(frames: [Frame], frame: Int, other: Int) -> Bool {
     or any need in frames[frame].needs { need < frame and relies_on(frames, need, other) }
 }
 
+pub proof fn reliance_is_transitive(frames: [Frame], frame: Int, middle: Int, other: Int) {
+  claim if relies_on(frames, frame, middle) and relies_on(frames, middle, other) {
+    relies_on(frames, frame, other)
+  }
+}
+
 pub type Group {
   pub readonly number: u32,
   pub readonly scene: Scene,

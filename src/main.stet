@@ -2,6 +2,7 @@ import cli
 import io
 import net
 import serving
+import ./budget { Rate }
 import ./footage { Delay }
 import ./server
 import ./station
@@ -9,8 +10,9 @@ import ./station
 type ScreenCount = Int where 1 <= it <= station.max_screens
 
 data Serve {
-  listen: net.Address,                 // where screens write to
-  delay_ms: Delay = 300,               // how far behind the action the screens play
+  listen: net.Address,  // where screens write to
+  capacity: Rate = 200,  // how many fragments a second may be resent, to all screens together
+  delay_ms: Delay = 300,  // how far behind the action the screens play
   screens_per_host: ScreenCount = 16,  // how many screens may share an IP address
 }
 
@@ -28,6 +30,7 @@ fn serve(options: Serve) -> u8 {
 
   Console.line("listening on {options.listen}")
   settings = station.Settings {
+    capacity: options.capacity,
     delay: options.delay_ms,
     screens_per_host: options.screens_per_host,
   }

@@ -90,7 +90,8 @@ test "the server prints what a screen could show when it leaves" {
     wait(390ms)
     _ = north.send(:leave)
     wait(100ms)
-    expect since.output() == "screen=north court=1 state=left rally=1/5 break=0/0\n"
+    expect since.output()
+      == "screen=north court=1 state=left rally=1/5 break=0/0 abandoned=0 withheld=0\n"
   })
 }
 

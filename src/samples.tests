@@ -1,4 +1,5 @@
 // Small groups for tests.
+import ./budget { Budget, Rate }
 import ./delivery { Delivery }
 import ./group { Frame, Group, Millis, Position, Scene }
 import ./transfer { Receipt }
@@ -30,4 +31,12 @@ pub fn damaged(sketches: [Sketch], scene: Scene = :rally) -> Delivery {
 
 fn receipt_without(lost: LossCount) -> Receipt {
   if lost == 0 { :whole(0) } else { :partial(u32(16 - (1 << lost))) }
+}
+
+// Nothing has been saved up.
+pub fn budget_at(now: Millis, rate: Rate) -> Budget {
+  var budget = Budget(rate)
+  budget.advance(now)
+  while budget.can_spend() { budget.spend() }
+  budget
 }

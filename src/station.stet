@@ -1,5 +1,6 @@
 // All the screens that are watching. `Peer` is whatever the caller needs in order to reach one.
 import addr { Addr }
+import ./budget { Budget, Rate }
 import ./feed { Feed }
 import ./footage { Delay, Uptime }
 import ./tally { Tally }
@@ -8,7 +9,7 @@ import ./wire { Join, Message, Report }
 pub const max_screens = 128
 const max_silence_ms = 5000
 
-pub data Settings { delay: Delay, screens_per_host: Int }
+pub data Settings { capacity: Rate, delay: Delay, screens_per_host: Int }
 pub data Outgoing<Peer> { to: Peer, message: Message }
 
 pub type Presence = watching | left | silent
@@ -26,11 +27,14 @@ fn Seat.standing(self, presence: Presence, now: Uptime) -> Standing {
 
 pub type Station<Peer: Plain + Equal> {
   settings: Settings,
+  budget: Budget,
   seats: List<Seat<Peer>> = [],
   departures: List<Standing> = [],
 }
 
-pub fn new<Peer: Plain + Equal>(settings: Settings) -> Station<Peer> { Station { settings } }
+pub fn new<Peer: Plain + Equal>(settings: Settings) -> Station<Peer> {
+  Station { settings, budget: Budget(settings.capacity) }
+}
 
 // Returns false if there's no room. A screen repeats its join until footage arrives, so a repeat
 // changes nothing.
@@ -74,10 +78,12 @@ pub fn Station.take_departures(edit self) -> List<Standing> { replace(edit @depa
 
 // Moves on to `now`, and returns what to send.
 pub fn Station.tick(edit self, now: Uptime) -> List<Outgoing<Peer>> {
+  @budget.advance(now)
   @drop_silent(now)
   var outgoing = List<Outgoing<Peer>>()
   for edit seat in @seats {
     seat.feed.advance(now)
+    seat.feed.abandon_hopeless(@budget)
     for summary in seat.feed.settle(now) {
       outgoing.push(Outgoing { to: seat.peer, message: :summary(summary) })
     }

@@ -1,4 +1,6 @@
-fn new_station() -> Station<Int> { new(Settings { delay: 300, screens_per_host: 2 }) }
+fn new_station() -> Station<Int> {
+  new(Settings { capacity: 100, delay: 300, screens_per_host: 2 })
+}
 
 fn Station.admits(edit self, peer: Peer, host: Int) -> Bool {
   address = addr.parse("10.0.0.{host}") else panic("that's an address")

@@ -1,10 +1,11 @@
 // What a screen could show.
 import ./group { Scene }
 
-// A frame is missed if it, or one that it depends on, was incomplete when it had to play.
 pub table Outcome | mark: u8 {
   viewable        | '#'
-  missed          | '.'
+  abandoned       | 'x'  // given up after it was sent
+  withheld        | '-'  // given up before it was sent
+  missed          | '.'  // never given up, but late or never confirmed
 }
 
 pub data Score { viewable: Size = 0, frames: Size = 0 }
@@ -13,14 +14,23 @@ Score is Shown {
   fn text(self) -> LogLine { "{@viewable}/{@frames}" }
 }
 
-pub data Tally { rallies: Score = Score {}, breaks: Score = Score {} }
+pub data Tally {
+  rallies: Score = Score {},
+  breaks: Score = Score {},
+  abandoned: Size = 0,
+  withheld: Size = 0,
+}
 
 pub fn Tally.add(edit self, scene: Scene, outcomes: [Outcome]) {
   edit score = if scene is :rally { @rallies } else { @breaks }
   score.viewable += outcomes.count(outcome => outcome is :viewable)
   score.frames += outcomes.size
+  @abandoned += outcomes.count(outcome => outcome is :abandoned)
+  @withheld += outcomes.count(outcome => outcome is :withheld)
 }
 
 pub Tally is Shown {
-  fn text(self) -> LogLine { "rally={@rallies} break={@breaks}" }
+  fn text(self) -> LogLine {
+    "rally={@rallies} break={@breaks} abandoned={@abandoned} withheld={@withheld}"
+  }
 }

@@ -1,6 +1,7 @@
 // What has become of each fragment of one frame, on its way to one screen.
 import ./group { FragmentCount, FragmentIndex, Millis, max_fragments }
 
+pub type LossCount = Int where 0 <= it <= max_fragments
 pub type Status = unsent | in_flight(sent_at: Millis) | lost | arrived
 
 // What a screen says that it has of a frame. `held` has a bit for each fragment, lowest first.
@@ -26,6 +27,10 @@ pub fn Transfer.new(count: FragmentCount) -> Transfer {
 }
 
 pub fn Transfer.is_unsent(self) -> Bool { @fragments[0] is :unsent }
+
+pub fn Transfer.lost_count(self) -> LossCount { @fragments.count(status => status is :lost) }
+
+pub fn Transfer.needs_sending(self) -> Bool { @is_unsent() or @fragments.has(:lost) }
 
 pub fn Transfer.is_whole_by(self, deadline: Millis) -> Bool {
   @whole_at is some(at) and at <= deadline

@@ -1,0 +1,54 @@
+// The capacity for repairs. It's a token bucket that can also say what it will allow by a deadline.
+import ./group { Millis }
+
+// Fragments a second.
+pub type Rate = Int where 0 <= it <= 1_000_000
+
+// Credit is in thousandths of a fragment, so that each millisecond adds exactly `rate`.
+pub const fragment_price = 1000
+
+// Unused capacity is kept for this long, since losses come in bursts.
+const burst_ms = 50
+
+// There's room for one more fragment, or a low rate could never save up for any.
+fn max_credit(rate: Rate) -> Size { rate * burst_ms + fragment_price }
+
+pub type Budget {
+  pub readonly rate: Rate,
+  pub readonly now: Millis = 0,
+  pub readonly credit: Size = 0,
+}
+  claim @credit <= max_credit(@rate)
+
+pub fn Budget.new(rate: Rate) -> Budget { Budget { rate } }
+
+// What the credit would come to by `time`, if none were spent and it had no limit.
+fn Budget.credit_by(self, time: Millis) -> i128 { @credit + i128(@rate) * (time - @now) }
+
+pub fn Budget.advance(edit self, now: Millis) {
+  require now >= @now
+  claim @now == now and @rate == old @rate
+  claim @credit <= old @credit + @rate * (now - old @now)
+
+  @credit = Int(min(@credit_by(now), max_credit(@rate)))
+  @now = now
+}
+
+// Whether `count` more fragments could go out by `deadline`, if they had all the capacity.
+pub spec fn Budget.allows(self, count: Int, deadline: Int) -> Bool {
+  @now <= deadline and count <= (@credit + @rate * (deadline - @now)) / fragment_price
+}
+
+pub fn Budget.can_send(self, count: Int, deadline: Millis) -> Bool {
+  claim result == @allows(count, deadline)
+
+  @now <= deadline and i128(count) * fragment_price <= @credit_by(deadline)
+}
+
+pub fn Budget.can_spend(self) -> Bool { @credit >= fragment_price }
+
+pub fn Budget.spend(edit self) {
+  require @can_spend()
+
+  @credit -= fragment_price
+}

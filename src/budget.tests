@@ -1,0 +1,36 @@
+type SmallRate = Int where 0 <= it <= 3000
+type Ticks = Int where 0 <= it <= 200
+
+fn Budget.spend_all(edit self) -> Int {
+  var count = 0
+  while @can_spend() {
+    @spend()
+    count += 1
+  }
+
+  count
+}
+
+test "the forecast is exactly what can then be spent" (rate: SmallRate, idle: Ticks, busy: Ticks) {
+  var budget = Budget(rate), spent = 0
+  budget.advance(10 * idle)
+  forecast = budget
+  for tick in idle..=idle + busy {
+    budget.advance(10 * tick)
+    spent += budget.spend_all()
+  }
+
+  expect forecast.can_send(spent, budget.now) and not forecast.can_send(spent + 1, budget.now)
+}
+
+test "a long rest saves up only a short burst" {
+  var budget = Budget(200)
+  budget.advance(3_600_000)
+  expect budget.spend_all() == 11
+}
+
+test "nothing can be sent by a deadline that has passed" {
+  var budget = Budget(200)
+  budget.advance(100)
+  expect budget.can_send(1, 100) and not budget.can_send(0, 99)
+}
