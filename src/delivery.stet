@@ -107,6 +107,12 @@ pub spec fn Delivery.can_help(self, position: Int, budget: Budget) -> Bool {
   }
 }
 
+pub spec fn Delivery.is_worth_resending(self, position: Int, budget: Budget) -> Bool {
+  @transfers.get(position) is some(transfer)
+    and transfer.lost_count() > 0
+    and @can_help(position, budget)
+}
+
 spec fn Delivery.is_hopeless(self, position: Int, budget: Budget) -> Bool {
   @transfers.get(position) is some(transfer)
     and transfer.needs_sending()
