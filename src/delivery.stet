@@ -1,7 +1,7 @@
 // One group of frames on its way to one screen.
 import arrays
 import ./budget { Budget }
-import ./group { Group, Millis, Position, max_frames, relies_on }
+import ./group { FragmentIndex, Group, Millis, Position, max_frames, relies_on }
 import ./tally { Outcome }
 import ./transfer { LossCount, Receipt, Transfer }
 
@@ -111,6 +111,46 @@ pub spec fn Delivery.is_worth_resending(self, position: Int, budget: Budget) -> 
   @transfers.get(position) is some(transfer)
     and transfer.lost_count() > 0
     and @can_help(position, budget)
+}
+
+// `useful_until` is the last deadline that the fragment can help a frame to meet.
+pub data Resend { index: FragmentIndex, useful_until: Millis }
+
+// This is the only way to send a fragment again, so every caller has to prove that it's worth it.
+pub fn Delivery.resend(edit self, position: Position, edit budget: Budget) -> Resend {
+  require position < @transfers.size, budget.can_spend()
+  proved require @is_worth_resending(position, budget)
+  claim not @relies_on_abandoned(position)
+  claim (old @transfers)[position].fragments[result.index] is :lost
+  claim result.index < @group.frames[position].fragment_count
+
+  prove every target in 0..@transfers.size {
+    every other in 0..@transfers.size {
+      if relies_on(@group.frames, target, position) and relies_on(@group.frames, position, other) {
+        relies_on(@group.frames, target, other)
+      }
+    }
+  } by {
+    group.reliance_is_transitive(@group.frames, target, position, other)
+  }
+
+  useful_until = @last_deadline_helped(position, budget)
+  budget.spend()
+  Resend { index: @transfers[position].resend(budget.now), useful_until }
+}
+
+fn Delivery.last_deadline_helped(self, position: Position, budget: Budget) -> Millis {
+  losses = @losses()
+  var latest = budget.now
+  for target, frame in @group.frames {
+    if frame.due_at > latest
+        and @group.chains[target][position]
+        and @has_hope(target, losses, budget) {
+      latest = frame.due_at
+    }
+  }
+
+  latest
 }
 
 spec fn Delivery.is_hopeless(self, position: Int, budget: Budget) -> Bool {

@@ -13,7 +13,7 @@ pub type Feed {
   pub readonly screen: Join,
   delay: Delay,
   next_group: u32,
-  open: List<Delivery> = [],  // oldest first
+  pub readonly open: List<Delivery> = [],  // oldest first
   settled: Tally = Tally {},
 }
 
@@ -46,6 +46,21 @@ pub fn Feed.send_ready(edit self, now: Millis) -> List<Fragment> {
   }
 
   fragments
+}
+
+// Returns a lost fragment of a frame in `open[slot]`, and the time after which it's of no use.
+pub fn Feed.resend(
+  edit self,
+  slot: Size,
+  position: Position,
+  edit budget: Budget,
+) -> (Fragment, Millis) {
+  require slot < @open.size, position < @open[slot].transfers.size, budget.can_spend()
+  proved require @open[slot].is_worth_resending(position, budget)
+
+  resend = @open[slot].resend(position, edit budget)
+  @settled.resent += 1
+  (fragment_of(@open[slot].group, position, resend.index, budget.now), resend.useful_until)
 }
 
 fn fragment_of(group: Group, position: Position, index: FragmentIndex, now: Millis) -> Fragment {

@@ -91,7 +91,7 @@ test "the server prints what a screen could show when it leaves" {
     _ = north.send(:leave)
     wait(100ms)
     expect since.output()
-      == "screen=north court=1 state=left rally=1/5 break=0/0 abandoned=0 withheld=0\n"
+      == "screen=north court=1 state=left rally=1/5 break=0/0 abandoned=0 withheld=0 resent=0\n"
   })
 }
 

@@ -49,7 +49,11 @@ fn Server.run(edit self) -> Bool {
   var next_standings = standings_interval_ms
   while not tasks.is_canceled() {
     now = @now()
-    for outgoing in @station.tick(now) { @send(outgoing.to, outgoing.message) }
+    for outgoing in @station.tick(now) {
+      if outgoing.useful_until is some(deadline) and @now() > deadline { continue }
+      @send(outgoing.to, outgoing.message)
+    }
+
     print_standings(@station.take_departures())
     if now >= next_standings {
       print_standings(@station.standings(now))

@@ -1,8 +1,10 @@
 // All the screens that are watching. `Peer` is whatever the caller needs in order to reach one.
 import addr { Addr }
-import ./budget { Budget, Rate }
+import ./budget { Budget, Rate, fragment_price }
 import ./feed { Feed }
 import ./footage { Delay, Uptime }
+import ./group { Millis }
+import ./repair { Repair }
 import ./tally { Tally }
 import ./wire { Join, Message, Report }
 
@@ -10,7 +12,9 @@ pub const max_screens = 128
 const max_silence_ms = 5000
 
 pub data Settings { capacity: Rate, delay: Delay, screens_per_host: Int }
-pub data Outgoing<Peer> { to: Peer, message: Message }
+
+// A repair that's held up past `useful_until` mustn't be sent.
+pub data Outgoing<Peer> { to: Peer, message: Message, useful_until: Millis? = none }
 
 pub type Presence = watching | left | silent
 pub data Standing { screen: Join, presence: Presence, tally: Tally }
@@ -76,21 +80,66 @@ pub fn Station.standings(self, now: Uptime) -> List<Standing> {
 // Returns the final standing of each screen that has gone since the last call.
 pub fn Station.take_departures(edit self) -> List<Standing> { replace(edit @departures, []) }
 
-// Moves on to `now`, and returns what to send.
+// Moves on to `now`, and returns what to send. Repairs come first, as they're the most urgent.
 pub fn Station.tick(edit self, now: Uptime) -> List<Outgoing<Peer>> {
+  require now >= @budget.now
+
   @budget.advance(now)
   @drop_silent(now)
-  var outgoing = List<Outgoing<Peer>>()
   for edit seat in @seats {
     seat.feed.advance(now)
     seat.feed.abandon_hopeless(@budget)
-    for summary in seat.feed.settle(now) {
-      outgoing.push(Outgoing { to: seat.peer, message: :summary(summary) })
-    }
+  }
 
+  var outgoing = @spend_on_repairs()
+  for edit seat in @seats {
     for fragment in seat.feed.send_ready(now) {
       outgoing.push(Outgoing { to: seat.peer, message: :fragment(fragment) })
     }
+
+    for summary in seat.feed.settle(now) {
+      outgoing.push(Outgoing { to: seat.peer, message: :summary(summary) })
+    }
+  }
+
+  outgoing
+}
+
+// The best repair in one of a seat's open groups, as it was when last valued.
+type Bid { seat: Size, slot: Size, repair: Repair }
+
+fn outbids(bid: Bid, other: Bid) -> Bool { bid.repair.beats(other.repair) }
+
+fn Station.best_repair(self, seat: Size, slot: Size) -> Repair? {
+  repair.best(@seats[seat].feed.open[slot], @budget)
+}
+
+fn Station.add_bid(self, edit bids: Heap<Bid>, seat: Size, slot: Size) {
+  if @best_repair(seat, slot) is some(best) { bids.push(Bid { seat, slot, repair: best }, outbids) }
+}
+
+// Gives each fragment of the budget to the best repair on any screen.
+fn Station.spend_on_repairs(edit self) -> List<Outgoing<Peer>> {
+  // Every resend is paid for.
+  claim result.size * fragment_price + @budget.credit == old @budget.credit
+
+  var outgoing = List<Outgoing<Peer>>(), bids = Heap<Bid>()
+  for seat in 0..@seats.size {
+    for slot in 0..@seats[seat].feed.open.size { @add_bid(edit bids, seat, slot) }
+  }
+
+  while @budget.can_spend() and bids.pop(outbids) is some(bid) {
+    invariant outgoing.size * fragment_price + @budget.credit == old @budget.credit
+
+    // Spending on others can only make a repair worse. So a bid that still stands is the best.
+    current = @best_repair(bid.seat, bid.slot) else continue
+    if not bid.repair.beats(current) {
+      edit seat = @seats[bid.seat]
+      (fragment, useful_until) = seat.feed.resend(bid.slot, current.first, edit @budget)
+      outgoing.push(Outgoing { to: seat.peer, message: :fragment(fragment), useful_until })
+    }
+
+    @add_bid(edit bids, bid.seat, bid.slot)
   }
 
   outgoing

@@ -30,3 +30,70 @@ test "a screen loses its seat after five seconds without a believable report" {
   expect not outgoing.is_empty() and outgoing.all(each => each.to == 2)
   expect station.take_departures().map(standing => standing.presence) == [:silent]
 }
+
+// In the first group, court 0 has a rally and court 3 a break.
+const rally_court: u8 = 0
+const break_court: u8 = 3
+
+// Screen n watches `courts[n]`, and has been sent its key frame. One repair fits in each tick.
+fn station_watching(courts: [u8]) -> Station<Int> {
+  var station = new<Int>(Settings { capacity: 100, delay: 300, screens_per_host: courts.size })
+  host = addr.parse("10.0.0.1") else panic("that's an address")
+  for peer, court in courts {
+    expect station.join(peer, host, Join { court, name: "north" }, 0)
+  }
+
+  _ = station.tick(0)
+  station
+}
+
+fn Station.lose_from_key_frame(edit self, peer: Peer, lost: u32) {
+  holding = wire.Holding { group: 0, receipts: [:partial(~lost)] }
+  @acknowledge(peer, Report { through: @budget.now, holdings: [holding] }, @budget.now)
+}
+
+// Returns the screen and the index of each fragment that's resent.
+fn Station.repairs_until(edit self, end: Uptime) -> List<(Peer, Int)> {
+  var repairs = List<(Peer, Int)>()
+  while @budget.now < end {
+    for outgoing in @tick(@budget.now + 10) {
+      if outgoing.message is :fragment(fragment) and outgoing.useful_until is not none {
+        repairs.push((outgoing.to, fragment.index))
+      }
+    }
+  }
+
+  repairs
+}
+
+test "the cheapest rescue on any screen is finished first, and nothing is resent twice" {
+  var station = station_watching([rally_court, rally_court, rally_court])
+  station.lose_from_key_frame(0, 0b111)
+  station.lose_from_key_frame(1, 0b1000)
+  station.lose_from_key_frame(2, 0b110)
+  expect station.repairs_until(30) == [(1, 3), (2, 1), (2, 2)]
+  expect station.repairs_until(200) == [(0, 0), (0, 1), (0, 2)]
+}
+
+test "one screen's rally comes before another's cheaper break" {
+  var station = station_watching([break_court, rally_court])
+  station.lose_from_key_frame(0, 0b1)
+  station.lose_from_key_frame(1, 0b11)
+  expect station.repairs_until(100) == [(1, 0), (1, 1), (0, 0)]
+}
+
+test "a repair that's lost is sent again" {
+  var station = station_watching([rally_court])
+  station.lose_from_key_frame(0, 0b100)
+  expect station.repairs_until(10) == [(0, 2)]
+  station.lose_from_key_frame(0, 0b100)
+  expect station.repairs_until(100) == [(0, 2)]
+}
+
+test "a key frame is repaired up to the last deadline in its group, and no later" {
+  var station = station_watching([rally_court])
+  station.lose_from_key_frame(0, 0b1)
+  now = each(780, 781)
+  deadlines = station.tick(now).filter_map(outgoing => outgoing.useful_until)
+  expect deadlines == if now == 780 { [780] } else { [] }
+}

@@ -17,6 +17,7 @@ Score is Shown {
 pub data Tally {
   rallies: Score = Score {},
   breaks: Score = Score {},
+  resent: Size = 0,  // fragments, where the others count frames
   abandoned: Size = 0,
   withheld: Size = 0,
 }
@@ -31,6 +32,6 @@ pub fn Tally.add(edit self, scene: Scene, outcomes: [Outcome]) {
 
 pub Tally is Shown {
   fn text(self) -> LogLine {
-    "rally={@rallies} break={@breaks} abandoned={@abandoned} withheld={@withheld}"
+    "rally={@rallies} break={@breaks} abandoned={@abandoned} withheld={@withheld} resent={@resent}"
   }
 }

@@ -43,6 +43,16 @@ pub fn Transfer.send(edit self, now: Millis) {
   for edit status in @fragments { status = :in_flight(now) }
 }
 
+// Returns the lost fragment that is to go out again.
+pub fn Transfer.resend(edit self, now: Millis) -> FragmentIndex {
+  proved require @lost_count() > 0
+  claim (old @fragments)[result] is :lost and @fragments.size == old @fragments.size
+
+  index = @fragments.find(:lost) else panic("callers prove that a fragment is lost")
+  @fragments[index] = :in_flight(now)
+  index
+}
+
 // The receipt accounts for all that was sent up to `through`. So a report that's old or repeated
 // says nothing of a fragment that has been sent since.
 pub fn Transfer.acknowledge(edit self, receipt: Receipt, through: Millis) {
