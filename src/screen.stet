@@ -1,0 +1,97 @@
+// A screen's side of the protocol. `local` is the screen's own clock, in milliseconds.
+import ./footage { Uptime }
+import ./group { Millis }
+import ./transfer { Receipt }
+import ./wire { Fragment, Holding, Join, Message, Report, Request, max_report_groups }
+
+// A fragment may be overtaken by this much before it's reported lost.
+const reorder_ms = 20
+
+// After this long without footage, the screen may have lost its seat.
+const rejoin_ms = 1000
+
+// When a fragment left, by the server's clock, and when it arrived, by the screen's.
+type Arrival { sent_at: Millis, local: Uptime }
+
+// This runs slow by one part in a thousand, so that it never drifts ahead of the server.
+fn Arrival.server_time(self, local: Uptime) -> Int {
+  elapsed = local - @local
+  @sent_at + elapsed - elapsed / 1000
+}
+
+pub type Screen {
+  join: Join,
+  token: u64 = 0,
+  fastest: Arrival? = none,  // sets the clock that frames play by
+  newest: Arrival? = none,
+  holdings: List<Holding> = [],
+} where holdings.size <= max_report_groups
+
+pub fn Screen.new(take join: Join) -> Screen { Screen { join } }
+
+pub fn Screen.receive(edit self, message: Message, local: Uptime) {
+  match message {
+    // A new token may come from a new server, with a clock and groups of its own.
+    :challenge(token) => if token != @token { self = Screen { join: @join, token } }
+    :fragment(fragment) => if @set_clock(fragment.sent_at, local) is some(now) {
+      @hold(fragment, now)
+    }
+    :summary(summary) => @holdings.retain(holding => holding.group > summary.group)
+    :full => {}
+  }
+}
+
+// Returns the time on the playing clock, or none if that's past what the protocol can express.
+fn Screen.set_clock(edit self, sent_at: Millis, local: Uptime) -> Millis? {
+  // If only older footage has come for so long, the newest was a straggler from an earlier server.
+  if @newest is some(newest) and sent_at < newest.sent_at and local - newest.local >= rejoin_ms {
+    self = Screen { join: @join, token: @token }
+  }
+
+  arrival = Arrival { sent_at, local }
+  if sent_at >= (@newest else arrival).sent_at { @newest = arrival }
+  if sent_at >= (@fastest else arrival).server_time(local) { @fastest = arrival }
+  Millis.of((@fastest else arrival).server_time(local))
+}
+
+fn Screen.hold(edit self, fragment: Fragment, now: Millis) {
+  if not @holdings.any(holding => holding.group == fragment.group) {
+    all = @holdings + [Holding { group: fragment.group, receipts: [] }]
+    @holdings = all.sorted_by(holding => holding.group).last_items(max_report_groups)
+  }
+
+  // A straggler's group may be too old to have been kept.
+  edit holding = @holdings.first_where(each => each.group == fragment.group) else return
+  holding.receipts.grow_to(fragment.position + 1, :partial(0))
+  holding.receipts[fragment.position] =
+    with_fragment(holding.receipts[fragment.position], fragment, now)
+}
+
+fn with_fragment(receipt: Receipt, fragment: Fragment, now: Millis) -> Receipt {
+  :partial(held) = receipt else return receipt
+  more = Receipt.partial(held | (u32(1) << fragment.index))
+  if every index in 0..fragment.frame.fragment_count { more.has(index) } {
+    :whole(now)
+  } else {
+    more
+  }
+}
+
+pub fn Screen.next_request(self, local: Uptime) -> Request {
+  match @report(local) {
+    some(report) => Request { token: @token, command: :report(report) }
+    none => Request { token: @token, command: :join(@join) }
+  }
+}
+
+// A report reaches no further than the newest fragment. So while nothing gets through, no more
+// losses are reported, and no repairs are wasted on a dead link.
+fn Screen.report(self, local: Uptime) -> Report? {
+  newest = try @newest
+  quiet_ms = local - newest.local
+  if quiet_ms >= rejoin_ms { return none }
+  unsettled_ms = max(reorder_ms - quiet_ms, 0)
+  Report { through: try Millis.of(newest.sent_at - unsettled_ms), holdings: @holdings }
+}
+
+pub fn Screen.farewell(self) -> Request { Request { token: @token, command: :leave } }

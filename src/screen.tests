@@ -1,0 +1,68 @@
+import ./group { FragmentIndex, Frame }
+
+const north = Join { court: 1, name: "north" }
+
+// Half of a group's key frame.
+fn half(index: FragmentIndex, sent_at: Millis, number: u32 = 0) -> Message {
+  frame = Frame { fragment_count: 2, needs: [], ready_at: 0, due_at: 300 }
+  :fragment(Fragment { sent_at, group: number, position: 0, index, frame })
+}
+
+test "a frame is whole when its last fragment arrives, and a duplicate adds nothing" {
+  var screen = Screen(north)
+  screen.receive(half(1, 500), 7000)
+  screen.receive(half(1, 500), 7001)
+  expect screen.holdings[0].receipts == [:partial(0b10)]
+
+  screen.receive(half(0, 500), 7080)  // It was held up for 80 ms.
+  screen.receive(half(0, 500), 7090)
+  expect screen.holdings[0].receipts == [:whole(580)]
+}
+
+test "a screen's clock that runs fast doesn't make frames look late" {
+  var screen = Screen(north)
+  for second in 0..3600 {
+    screen.receive(half(0, 1000 * second), 1000 * second + second / 10)
+  }
+
+  screen.receive(half(1, 3_600_000), 3_600_360)
+  expect screen.holdings[0].receipts == [:whole(3_600_000)]
+}
+
+test "a report leaves time for stragglers, and a screen that hears nothing joins again" {
+  var screen = Screen(north)
+  screen.receive(half(0, 500), 0)
+  expect screen.report(5)?.through == 485
+  expect screen.report(999)?.through == 500
+  expect screen.next_request(1000).command == :join(north)
+}
+
+test "only a new token makes a screen start afresh" {
+  var screen = Screen(north)
+  screen.receive(:challenge(7), 0)
+  screen.receive(half(0, 500), 0)
+  screen.receive(:challenge(7), 0)
+  expect screen.holdings.size == 1
+
+  screen.receive(:challenge(8), 0)
+  expect screen.holdings == []
+  expect screen.next_request(0) == Request { token: 8, command: :join(north) }
+}
+
+test "a screen keeps the newest groups that aren't settled" {
+  var screen = Screen(north)
+  for number in 0..10 { screen.receive(half(0, 500, u32(number)), 0) }
+  screen.receive(half(0, 500, 1), 0)
+  expect screen.holdings.map(holding => holding.group) == [3, 4, 5, 6, 7, 8, 9]
+
+  screen.receive(:summary(wire.Summary { group: 7, scene: :rally, outcomes: [] }), 0)
+  expect screen.holdings.map(holding => holding.group) == [8, 9]
+}
+
+test "a straggler from an earlier server doesn't stop the reports for good" {
+  var screen = Screen(north)
+  screen.receive(half(0, 900_000, 1800), 0)
+  screen.receive(half(0, 1000, 2), 1000)
+  expect screen.report(1020)
+    == Report { through: 1000, holdings: [Holding { group: 2, receipts: [:partial(1)] }] }
+}
