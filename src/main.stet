@@ -1,11 +1,13 @@
 import cli
-import io
 import net
 import serving
+import settings
 import ./budget { Rate }
 import ./footage { Delay }
 import ./server
 import ./station
+import ./watch { Percent }
+import ./wire { Join, Name }
 
 type ScreenCount = Int where 1 <= it <= station.max_screens
 
@@ -16,32 +18,42 @@ data Serve {
   screens_per_host: ScreenCount = 16,  // how many screens may share an IP address
 }
 
+data Watch {
+  server: settings.Peer,  // where the server listens
+  name: Name,             // what the server's reports call this screen
+  court: u8 = 1,          // which court to watch
+  loss: Percent = 0,      // the percentage of datagrams to drop, in each direction
+  duration: Duration?,    // how long to watch, if not until it's stopped
+}
+
 // Sends courtside video over UDP, and resends the lost fragments that are still worth it.
 type Command =
   | serve(Serve)  // run the server
+  | watch(Watch)  // be a screen, and print what it could show
 
 Command is cli.Cli
 
-fn serve(options: Serve) -> u8 {
+fn serve(options: Serve) {
   _serving = serving.begin()
-  socket = net.listen_udp(options.listen.host, options.listen.port) catch e {
-    return io.report(1, "courtside: {e}")
-  }
-
+  socket = net.listen_udp(options.listen.host, options.listen.port)
   Console.line("listening on {options.listen}")
-  settings = station.Settings {
+  server.serve(socket, station.Settings {
     capacity: options.capacity,
     delay: options.delay_ms,
     screens_per_host: options.screens_per_host,
-  }
-
-  was_told_to_stop = server.serve(socket, settings)
-  if was_told_to_stop { 0 } else { io.report(1, "courtside: the socket failed") }
+  })
 }
 
+// The exit code is 2 for a bad option, and 1 for any other failure.
 fn main() -> u8 {
   command = cli.read<Command>("courtside") catch e { return cli.report(e) }
   match command {
     :serve(options) => serve(options)
+    :watch(options) => {
+      join = Join { court: options.court, name: options.name }
+      watch.watch(options.server, join, options.loss, options.duration else forever)
+    }
   }
+
+  0
 }

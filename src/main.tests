@@ -1,6 +1,8 @@
 // These tests run the real main on a simulated network and clock.
 import tasks
-import server/scenarios { checkpoint, send_sigterm, udp_connect_to, wait, write_bytes }
+import server/scenarios {
+  checkpoint, run_command, send_sigterm, start_command, udp_connect_to, wait, write_bytes,
+}
 import ./wire { Join, Message, Request }
 
 with scenarios
@@ -102,5 +104,54 @@ test "the server reports on its screens, and stops cleanly, when it's told to" {
     send_sigterm()
     expect since.exit_codes() == [0]
     expect since.output().starts_with("screen=north court=1 state=watching rally=0/0 break=0/0")
+  })
+}
+
+const watch_north = "watch --server 127.0.0.1:8090 --name north"
+
+test "on a clean link, a screen shows every frame and nothing is resent" {
+  with_server([], () => {
+    since = checkpoint()
+    watched = run_command("{watch_north} --duration 2400ms")
+    expect watched.exit_code == 0
+    expect watched.stdout.lines() == [
+      "    0.5s rally ######################### 25/25",
+      "    1.0s rally ######################### 25/25",
+    ]
+    wait(100ms)
+    expect since.output().contains("abandoned=0 withheld=0 resent=0")
+  })
+}
+
+test "a screen picks up again after the server is killed and restarted" {
+  scenarios.run(main, autostart: false, () => {
+    first_server = start_command("serve --listen 127.0.0.1:8090")
+    north = start_command("{watch_north} --duration 4s")
+    wait(2s)
+    expect north.stdout().lines().size == 1
+    first_server.signal(:kill)
+    expect first_server.wait_for_exit(1s) == 137
+    _ = start_command("serve --listen 127.0.0.1:8090")
+    expect north.wait_for_exit(5s) == 0
+    expect north.stdout() == "    0.5s rally ######################### 25/25\n".repeat(2)
+  })
+}
+
+test "a screen says so if the server is full, or isn't there" {
+  with_server(["--screens-per-host", "1"], () => {
+    _ = connect("south").join()
+    refused = run_command(watch_north)
+    expect refused.exit_code == 1 and refused.stderr.contains("no room")
+
+    send_sigterm()
+    ignored = run_command(watch_north)
+    expect ignored.exit_code == 1 and ignored.stderr.contains("doesn't answer")
+  })
+}
+
+test "a setting that's out of range is refused" {
+  scenarios.run(main, autostart: false, () => {
+    option = each("--capacity -1", "--delay-ms 99", "--delay-ms 2001", "--screens-per-host 0")
+    expect run_command("serve --listen 127.0.0.1:8090 {option}").exit_code == 2
   })
 }

@@ -3,6 +3,7 @@ import net
 import siphash
 import tasks
 import ./footage { Uptime }
+import ./link
 import ./station { Settings, Standing, Station }
 import ./wire { Message, Request }
 
@@ -16,8 +17,8 @@ type Server {
   station: Station<net.Peer>,
 }
 
-// Returns true if it was told to stop, and false if the socket failed.
-pub fn serve(take socket: net.Socket, settings: Settings) -> Bool {
+// Runs until the program is told to stop.
+pub fn serve(take socket: net.Socket, settings: Settings) {
   var server = Server {
     socket,
     started: Clock.monotonic(),
@@ -25,10 +26,9 @@ pub fn serve(take socket: net.Socket, settings: Settings) -> Bool {
     station: station.new(settings),
   }
 
-  was_told_to_stop = tasks.cancel_when(() => server.run(), () => { _ = Signal.wait_for_term() })
+  tasks.cancel_when(() => server.run(), () => { _ = Signal.wait_for_term() })
   print_standings(server.station.take_departures())
   print_standings(server.station.standings(server.now()))
-  was_told_to_stop
 }
 
 fn print_standings(standings: [Standing]) {
@@ -41,11 +41,9 @@ fn new_token_key() -> [u8; 16] {
   key
 }
 
-fn Server.now(self) -> Uptime {
-  Uptime.of((Clock.monotonic() - @started).ms()) else panic("the server has run for 34 years")
-}
+fn Server.now(self) -> Uptime { link.uptime(@started) }
 
-fn Server.run(edit self) -> Bool {
+fn Server.run(edit self) {
   var next_standings = standings_interval_ms
   while not tasks.is_canceled() {
     now = @now()
@@ -63,30 +61,11 @@ fn Server.run(edit self) -> Bool {
     next_tick = @started + Duration.from_ms((now + 1).round_up(tick_ms))
 
     // Even a server that's running behind has to hear from its screens.
-    if not @receive_until(max(next_tick, Clock.monotonic() + 2ms)) { return false }
-  }
-
-  true
-}
-
-// Returns false if the socket failed.
-fn Server.receive_until(edit self, deadline: MonotonicTime) -> Bool {
-  while Clock.monotonic() < deadline {
-    // The deadline covers only the wait, or it could cut off a reply.
-    var datagram = List<u8>()
-    received = tasks.limit_waits(
-      deadline - Clock.monotonic(),
-      () => Udp.receive(@socket, edit datagram, wire.max_datagram_size),
-    )
-    match received {
-      :ok(_, peer) => if wire.decode_request(datagram) is some(request) { @handle(peer, request) }
-      :refused => {}
-      :timed_out | :canceled => break
-      :closed | :malformed => return false
+    deadline = max(next_tick, Clock.monotonic() + 2ms)
+    while link.receive_by(@socket, deadline) is some(datagram) {
+      if wire.decode_request(datagram.bytes) is some(request) { @handle(datagram.sender, request) }
     }
   }
-
-  true
 }
 
 fn Server.handle(edit self, peer: net.Peer, request: Request) {

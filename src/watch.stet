@@ -1,0 +1,84 @@
+// A screen for the terminal, on a link that can be made to lose datagrams.
+import net
+import settings
+import tasks
+import ./footage { group_ms }
+import ./link
+import ./screen { Screen }
+import ./wire { Join, Request, Summary }
+
+const report_interval = 20ms
+const max_silence = 10s
+
+pub type Percent = Int where 0 <= it <= 100
+
+pub type WatchError = unreachable | no_answer | full
+
+pub WatchError is Shown {
+  fn text(self) -> LogLine {
+    match self {
+      :unreachable => "the server's address can't be reached"
+      :no_answer => "the server doesn't answer"
+      :full => "the server has no room for this screen"
+    }
+  }
+}
+
+type Watcher {
+  socket: net.Socket,
+  loss: Percent,
+  screen: Screen,
+  started: MonotonicTime,
+  heard_at: MonotonicTime? = none,
+}
+
+// Prints a line for each group, until `duration` has passed or the program is told to stop.
+pub fn watch(server: settings.Peer, join: Join, loss: Percent, duration: Duration) {
+  :ok(socket) = Udp.connect(server.host, server.port) else fail WatchError.unreachable
+  var watcher = Watcher { socket, loss, screen: Screen(join), started: Clock.monotonic() }
+  tasks.cancel_when(() => watcher.run(duration), () => { _ = Signal.wait_for_term() })
+  _ = Udp.write(watcher.socket, watcher.screen.farewell().encode())
+  if watcher.heard_at is none { fail WatchError.no_answer }
+}
+
+fn Watcher.run(edit self, duration: Duration) {
+  while not tasks.is_canceled() and Clock.monotonic() - @started < duration {
+    if Clock.monotonic() - (@heard_at else @started) >= max_silence { fail WatchError.no_answer }
+    @send(@screen.next_request(link.uptime(@started)))
+    next_report = Clock.monotonic() + report_interval
+    while link.receive_by(@socket, next_report) is some(datagram) { @receive(datagram.bytes) }
+  }
+}
+
+fn Watcher.loses_datagram(self) -> Bool { Random.below(100) < @loss }
+
+// If this fails, the next request says all that it did.
+fn Watcher.send(self, request: Request) {
+  if not @loses_datagram() { _ = Udp.write(@socket, request.encode()) }
+}
+
+fn Watcher.receive(edit self, datagram: [u8]) {
+  if @loses_datagram() { return }
+  message = wire.decode_message(datagram) else return
+  @heard_at = Clock.monotonic()
+  @screen.receive(message, link.uptime(@started))
+  match message {
+    :summary(summary) => Console.print(summary_line(summary))
+    :full => fail WatchError.full
+    :challenge(_) | :fragment(_) => {}
+  }
+}
+
+fn summary_line(summary: Summary) -> Text {
+  seconds = (F64(Int(summary.group) * group_ms) / 1000.0).to_fixed(1).pad_start(7)
+  scene = if summary.scene is :rally { "rally" } else { "break" }
+  marks = summary.outcomes.map(outcome => outcome.mark).utf8_lossy()
+  viewable = summary.outcomes.count(outcome => outcome is :viewable)
+  "{seconds}s {scene} {marks} {viewable}/{summary.outcomes.size}"
+}
+
+expect summary_line(Summary {
+  group: 3,
+  scene: :pause,
+  outcomes: [:viewable, :missed, :abandoned, :withheld],
+}) == "    1.5s break #.x- 1/4"
