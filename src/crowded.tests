@@ -1,0 +1,175 @@
+// A station and its screens, on a network that loses, delays, reorders and repeats datagrams. The
+// rules are checked from the traffic alone, without asking the station what it believes.
+import addr
+import random
+import ./budget { Rate }
+import ./footage { Uptime }
+import ./group { Frame }
+import ./screen { Screen }
+import ./station { Settings, Station }
+import ./tally { Score, Tally }
+import ./wire { Fragment, Join, Message, Report, Summary }
+
+const delay_ms = 200
+const screen_count = 4
+
+data Conditions { capacity: Rate, loss: F64, max_jitter_ms: Int = 0 }
+
+type Cargo = down(Message) | up(Report)
+data Packet { peer: Int, cargo: Cargo }
+data FrameId { peer: Int, group: u32, position: Int }
+
+fn FrameId.frames(self) -> List<Frame> { footage.film(u8(@peer), @group, delay_ms).frames }
+
+fn depends_on(frames: [Frame], position: Int, other: Int) -> Bool {
+  var chain = Set.of([position])
+  for each in reverse 0..=position {
+    if chain.has(each) {
+      for need in frames[each].needs { chain.add(need) }
+    }
+  }
+
+  chain.has(other)
+}
+
+type Arena {
+  conditions: Conditions,
+  rng: random.Rng,
+  station: Station<Int>,
+  screens: List<Screen> = [],
+  now: Uptime = 0,
+  in_the_air: Map<Int, List<Packet>> = Map(),  // by when they land
+  sent: Map<FrameId, Set<Int>> = Map(),
+  arrived_at: Map<(FrameId, Int), Int> = Map(),
+  resent_at: List<Int> = [],
+  tally: Tally = Tally {},
+}
+
+fn play(conditions: Conditions, seed: u64, seconds: Int) -> Tally {
+  settings = Settings {
+    capacity: conditions.capacity,
+    delay: delay_ms,
+    screens_per_host: screen_count,
+  }
+
+  var arena = Arena { conditions, rng: random.new(seed), station: station.new(settings) }
+  host = addr.parse("10.0.0.1") else panic("that's an address")
+  for peer in 0..screen_count {
+    join = Join { court: u8(peer), name: "screen" }
+    expect arena.station.join(peer, host, join, 0)
+    arena.screens.push(Screen(join))
+  }
+
+  while arena.now < 1000 * seconds { arena.step() }
+  arena.tally
+}
+
+fn Arena.step(edit self) {
+  for outgoing in @station.tick(@now) {
+    match outgoing.message {
+      :fragment(fragment) => @check_fragment(outgoing.to, fragment)
+      :summary(summary) => @check_summary(outgoing.to, summary)
+      :challenge(_) | :full => panic("the station doesn't send those")
+    }
+
+    @transmit(Packet { peer: outgoing.to, cargo: :down(outgoing.message) })
+  }
+
+  for peer in 0..screen_count {
+    if @now % 20 == 0 and @screens[peer].next_request(@now).command is :report(report) {
+      @transmit(Packet { peer, cargo: :up(report) })
+    }
+  }
+
+  landed = @in_the_air.swap_remove(@now) else []
+  for packet in landed { @land(packet) }
+  @now += 10
+}
+
+fn Arena.transmit(edit self, packet: Packet) {
+  copies = if @rng.chance(@conditions.loss) { 0 } else if @rng.chance(0.05) { 2 } else { 1 }
+  for _ in 0..copies {
+    jitter = if @rng.chance(0.2) { @rng.between(0, @conditions.max_jitter_ms) } else { 0 }
+    @in_the_air.get_or_insert(@now + jitter.round_up(10), []).push(packet)
+  }
+}
+
+fn Arena.land(edit self, packet: Packet) {
+  match packet.cargo {
+    :up(report) => @station.acknowledge(packet.peer, report, @now)
+    :down(message) => {
+      @screens[packet.peer].receive(message, @now)
+      :fragment(fragment) = message else return
+      id = FrameId { peer: packet.peer, group: fragment.group, position: fragment.position }
+      _ = @arrived_at.get_or_insert((id, fragment.index), @now)
+    }
+  }
+}
+
+fn Arena.check_fragment(edit self, peer: Int, fragment: Fragment) {
+  id = FrameId { peer, group: fragment.group, position: fragment.position }
+  is_first_sending = @sent.get_or_insert(id, Set()).add(fragment.index)
+  if is_first_sending { return }
+
+  frames = id.frames()
+  expect any target, frame in frames {
+    frame.due_at >= @now and depends_on(frames, target, id.position)
+  }
+
+  // No stretch of time has more resends than the capacity and one burst allow.
+  @resent_at.push(@now)
+  for first, since in @resent_at {
+    expect @resent_at.size - first <= 1 + @conditions.capacity * (@now - since + 50) / 1000
+  }
+}
+
+fn Arena.check_summary(edit self, peer: Int, summary: Summary) {
+  @tally.add(summary.scene, summary.outcomes)
+  frames = FrameId { peer, group: summary.group, position: 0 }.frames()
+  for position, outcome in summary.outcomes {
+    id = FrameId { peer, group: summary.group, position }
+    expect (outcome is :withheld) == not @sent.has(id)
+    if outcome is not :viewable { continue }
+
+    for other, frame in frames {
+      if not depends_on(frames, position, other) { continue }
+      for index in 0..frame.fragment_count {
+        expect @arrived_at.get((FrameId { ..id, position: other }, index)) is some(at)
+          and at <= frames[position].due_at
+      }
+    }
+  }
+}
+
+test "the rules hold on a bad network" {
+  set_time_limit(120s)
+  conditions = Conditions {
+    capacity: each(0, 15, 150, 5000),
+    loss: each(0.05, 0.3, 0.6),
+    max_jitter_ms: each(0, 400),
+  }
+
+  tally = play(conditions, 1, 3)
+  expect tally.rallies.frames + tally.breaks.frames == screen_count * 4 * 25
+}
+
+fn percent_shown(score: Score) -> Int { 100 * score.viewable / score.frames }
+
+// Thirteen seconds cover a whole point on every court.
+fn play_point(capacity: Rate) -> Tally { play(Conditions { capacity, loss: 0.1 }, 1, 13) }
+
+test "ample capacity hides the loss of a tenth of the datagrams" {
+  tally = play_point(5000)
+  expect percent_shown(tally.rallies) == 100 and percent_shown(tally.breaks) == 100
+}
+
+test "scarce capacity goes mostly to the rallies" {
+  tally = play_point(50)
+  expect percent_shown(tally.rallies) >= 65
+  expect percent_shown(tally.rallies) >= percent_shown(tally.breaks) + 25
+}
+
+test "with no capacity, most of the frames that a loss has spoiled are never sent" {
+  tally = play_point(0)
+  expect tally.withheld > 2 * tally.abandoned
+}
