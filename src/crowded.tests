@@ -124,9 +124,9 @@ fn Arena.check_fragment(edit self, peer: Int, fragment: Fragment) {
 }
 
 fn Arena.check_summary(edit self, peer: Int, summary: Summary) {
-  @tally.add(summary.scene, summary.outcomes)
   frames = FrameId { peer, group: summary.group, position: 0 }.frames()
   for position, outcome in summary.outcomes {
+    @tally.add(summary.scene, outcome)
     id = FrameId { peer, group: summary.group, position }
     expect (outcome is :withheld) == not @sent.has(id)
     if outcome is not :viewable { continue }

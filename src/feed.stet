@@ -64,6 +64,8 @@ pub fn Feed.resend(
 }
 
 fn fragment_of(group: Group, position: Position, index: FragmentIndex, now: Millis) -> Fragment {
+  require position < group.frames.size, index < group.frames[position].fragment_count
+
   Fragment { sent_at: now, group: group.number, position, index, frame: group.frames[position] }
 }
 
@@ -82,7 +84,7 @@ pub fn Feed.settle(edit self, now: Millis) -> List<Summary> {
   while not @open.is_empty() and @settles_at(@open[0].group) <= now {
     delivery = @open.remove(0)
     outcomes = delivery.outcomes()
-    @settled.add(delivery.group.scene, outcomes)
+    for outcome in outcomes { @settled.add(delivery.group.scene, outcome) }
     summaries.push(Summary { group: delivery.group.number, scene: delivery.group.scene, outcomes })
   }
 
@@ -98,9 +100,7 @@ pub fn Feed.tally(self, now: Millis) -> Tally {
   var total = @settled
   for delivery in @open {
     for position, outcome in delivery.outcomes() {
-      if delivery.group.frames[position].due_at <= now {
-        total.add(delivery.group.scene, [outcome])
-      }
+      if delivery.group.frames[position].due_at <= now { total.add(delivery.group.scene, outcome) }
     }
   }
 

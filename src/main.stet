@@ -1,3 +1,6 @@
+// One task serves every screen, so a panic would black them all out.
+must only panic explicitly
+
 import cli
 import net
 import serving

@@ -82,8 +82,7 @@ pub fn Station.take_departures(edit self) -> List<Standing> { replace(edit @depa
 
 // Moves on to `now`, and returns what to send. Repairs come first, as they're the most urgent.
 pub fn Station.tick(edit self, now: Uptime) -> List<Outgoing<Peer>> {
-  require now >= @budget.now
-
+  if now < @budget.now { panic("the clock never goes backward") }
   @budget.advance(now)
   @drop_silent(now)
   for edit seat in @seats {
@@ -111,7 +110,9 @@ type Bid { seat: Size, slot: Size, repair: Repair }
 fn outbids(bid: Bid, other: Bid) -> Bool { bid.repair.beats(other.repair) }
 
 fn Station.best_repair(self, seat: Size, slot: Size) -> Repair? {
-  repair.best(@seats[seat].feed.open[slot], @budget)
+  bidder = @seats.get(seat) else panic("no seat is given up during the bidding")
+  delivery = bidder.feed.open.get(slot) else panic("no group is settled during the bidding")
+  repair.best(delivery, @budget)
 }
 
 fn Station.add_bid(self, edit bids: Heap<Bid>, seat: Size, slot: Size) {

@@ -22,12 +22,15 @@ pub data Tally {
   withheld: Size = 0,
 }
 
-pub fn Tally.add(edit self, scene: Scene, outcomes: [Outcome]) {
+pub fn Tally.add(edit self, scene: Scene, outcome: Outcome) {
   edit score = if scene is :rally { @rallies } else { @breaks }
-  score.viewable += outcomes.count(outcome => outcome is :viewable)
-  score.frames += outcomes.size
-  @abandoned += outcomes.count(outcome => outcome is :abandoned)
-  @withheld += outcomes.count(outcome => outcome is :withheld)
+  score.frames += 1
+  match outcome {
+    :viewable => score.viewable += 1
+    :abandoned => @abandoned += 1
+    :withheld => @withheld += 1
+    :missed => {}
+  }
 }
 
 pub Tally is Shown {
