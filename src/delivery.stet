@@ -140,9 +140,21 @@ pub fn Delivery.resend(edit self, position: Position, edit budget: Budget) -> Re
 }
 
 fn Delivery.last_deadline_helped(self, position: Position, budget: Budget) -> Millis {
+  claim result == budget.now or any target, frame in @group.frames {
+    frame.due_at == result
+      and relies_on(@group.frames, target, position)
+      and @can_be_on_time(target, budget)
+  }
+
   losses = @losses()
   var latest = budget.now
   for target, frame in @group.frames {
+    invariant latest == budget.now or any helped, other in @group.frames {
+      other.due_at == latest
+        and relies_on(@group.frames, helped, position)
+        and @can_be_on_time(helped, budget)
+    }
+
     if frame.due_at > latest
         and @group.chains[target][position]
         and @has_hope(target, losses, budget) {

@@ -63,6 +63,17 @@ test "a token is only good from the address that it was sent to" {
   })
 }
 
+test "a leave with the wrong token doesn't end a screen's footage" {
+  with_server([], () => {
+    north = connect("north")
+    _ = north.join()
+    since = checkpoint()
+    _ = Client { ..north, token: north.token ^ 1 }.send(:leave)
+    wait(1s)
+    expect since.output() == ""
+  })
+}
+
 test "screens that join at once can't share the last seat, and leaving frees it" {
   with_server(["--screens-per-host", "1"], () => {
     clients = [connect("north"), connect("south"), connect("east")]

@@ -4,7 +4,7 @@ import siphash
 import tasks
 import ./footage { Uptime }
 import ./link
-import ./station { Settings, Standing, Station }
+import ./station { Outgoing, Settings, Standing, Station }
 import ./wire { Message, Request }
 
 const tick_ms = 10
@@ -47,10 +47,7 @@ fn Server.run(edit self) {
   var next_standings = standings_interval_ms
   while not tasks.is_canceled() {
     now = @now()
-    for outgoing in @station.tick(now) {
-      if outgoing.useful_until is some(deadline) and @now() > deadline { continue }
-      @send(outgoing.to, outgoing.message)
-    }
+    for outgoing in @station.tick(now) { @send_unless_late(outgoing) }
 
     print_standings(@station.take_departures())
     if now >= next_standings {
@@ -83,6 +80,18 @@ fn Server.handle(edit self, peer: net.Peer, request: Request) {
     :report(report) => @station.acknowledge(peer, report, @now())
     :leave => @station.leave(peer, @now())
   }
+}
+
+// Time passes between choosing a repair and sending it, so the clock is read again.
+fn Server.send_unless_late(self, outgoing: Outgoing<net.Peer>) {
+  claim before Server.send(_, _, _) {
+    if outgoing.useful_until is some(deadline) {
+      last Server.now(_) returned now and now <= deadline
+    }
+  }
+
+  if outgoing.useful_until is some(deadline) and @now() > deadline { return }
+  @send(outgoing.to, outgoing.message)
 }
 
 // A datagram that can't be sent is one more loss, which the protocol already allows for.

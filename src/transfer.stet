@@ -58,6 +58,13 @@ pub fn Transfer.resend(edit self, now: Millis) -> FragmentIndex {
 pub fn Transfer.acknowledge(edit self, receipt: Receipt, through: Millis) {
   claim @fragments.size == old @fragments.size
 
+  // Nothing counts as arrived unless the screen says so.
+  claim every index, status in @fragments {
+    if status is :arrived { (old @fragments)[index] is :arrived or receipt.has(index) }
+  }
+
+  claim @whole_at == old @whole_at or (receipt is :whole(at) and @whole_at == at)
+
   if @is_unsent() or @whole_at is not none { return }
   @fragments = List.filled_by(@fragments.size, index => match @fragments[index] {
     _ if receipt.has(index) => Status.arrived
