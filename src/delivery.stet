@@ -23,6 +23,13 @@ pub type Delivery {
     }
   }
 
+  // What's abandoned stays abandoned.
+  claim every method {
+    every position in 0..old @transfers.size {
+      if (old @is_abandoned)[position] { @is_abandoned[position] }
+    }
+  }
+
 pub fn Delivery.new(take group: Group) -> Delivery {
   transfers = group.frames.map(frame => Transfer(frame.fragment_count))
   Delivery { group, transfers }
