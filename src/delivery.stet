@@ -1,5 +1,4 @@
 // One group of frames on its way to one screen.
-import arrays
 import ./budget { Budget }
 import ./group { FragmentIndex, Group, Millis, Position, max_frames, relies_on }
 import ./tally { Outcome }
@@ -237,8 +236,18 @@ fn Delivery.abandon_chain(edit self, root: Position) {
     group.reliance_is_transitive(@group.frames, position, other, root)
   }
 
-  @is_abandoned =
-    arrays.filled_by(position => @is_abandoned[position] or @group.chains[position][root])
+  // Only the finished chain meets the type's claim, so it's marked on a copy.
+  var is_abandoned = @is_abandoned
+  for position in 0..max_frames {
+    invariant every other in 0..max_frames {
+      is_abandoned[other]
+        == (@is_abandoned[other] or (other < position and @group.chains[other][root]))
+    }
+
+    if @group.chains[position][root] { is_abandoned[position] = true }
+  }
+
+  @is_abandoned = is_abandoned
 }
 
 spec fn Delivery.arrived_whole(self, position: Int, deadline: Int) -> Bool {
