@@ -1,0 +1,30 @@
+# The protocol
+
+Each datagram is `FW`, a letter for its kind, and the fields below. Numbers are unsigned and big-endian, with their sizes in bytes. A time is the milliseconds since the server started. Any other datagram is ignored.
+
+## From a screen
+| Kind | Fields |
+|-|-|
+| `J` join | token (8), court (1), name (the rest: 1 to 32 letters, digits or dashes) |
+| `R` report | token (8), through (6), count (1), and up to 7 holdings |
+| `L` leave | token (8) |
+
+A holding is a group's number (4), a count (1), and up to 25 receipts, one for each position from 0. A receipt is either a 1 and the time when the frame became whole (6), or a 0 and a bit for each fragment that's held (4), lowest first.
+
+## From the server
+| Kind | Fields |
+|-|-|
+| `c` challenge | token (8) |
+| `x` full | none |
+| `f` fragment | time sent (6), group (4), position (1), index (1), the frame's fragment count (1), time ready (6), time due (6), count (1), the position of each frame that it depends on directly (1 each), payload (1100) |
+| `s` summary | group (4), 1 for a rally or 0 for a break (1), count (1), and a mark for each position (1 each), as README.md lists them |
+
+## A session
+1. The screen joins with any token. Every request with a wrong token gets a challenge with the right one, which is good for that address and port until the server stops.
+2. It repeats its join, with that token, until fragments arrive or the server says that it's full.
+3. It reports all that it holds, about every 20 ms. Whatever was sent up to the time `through` and isn't listed counts as lost. So reports may be lost, repeated or reordered, and a repair that's on its way isn't asked for again. A report whose `through` is in the future is ignored.
+4. Half a second after a group has played, the server sends its summary, once. The screen can then forget that group and the earlier ones.
+5. After a second with no footage, the screen joins again, which also finds a server that has restarted.
+
+## The playing clock
+A screen sets its clock by the fragments that reach it fastest, so that those arrive at the time that they say they were sent. A steady network delay then doesn't count against a deadline, but extra delay does. A fragment that's sent after a deadline is sure to miss it.
