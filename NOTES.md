@@ -7,6 +7,7 @@ SPEC.md is a short brief. These are the readings that the program follows until 
 - **How much are rallies favored?** A rally frame is worth three break frames. So a repair that rescues a long chain in a break can still beat one that rescues a single rally frame.
 - **Does "the most viewable frames" ask for the best possible schedule?** No, since later losses aren't known. Each resend goes to the repair that rescues the most worth for each fragment at that moment.
 - **May a frame be repaired after its own deadline?** Yes, while a frame that depends on it can still be on time. The late frame itself doesn't count as viewable.
+- **When is a chain hopeless?** Only when the whole capacity couldn't mend it in time. So where many screens compete, a chain that keeps being outbid is abandoned near its deadline, after its frames have been sent once. Giving up sooner would save airtime, but would break rule 4.
 - **Who may watch?** Anyone who can receive at the address that they write from. There are no accounts, and a screen is believed about what it lost.
 
 ## Rules that must always hold
@@ -17,3 +18,13 @@ SPEC.md is a short brief. These are the readings that the program follows until 
 5. Repairs never use more than the capacity.
 6. The capacity goes first to the repairs that rescue the most, and rallies count for more than breaks.
 7. Nobody is sent footage that they didn't ask for, and nobody can speak for another screen by forging its address.
+
+## Other rules
+- Courts are numbered 0 to 255. Each plays 50 frames a second, and a point every 12 seconds: a rally of 3 to 8 seconds, and then a break.
+- A screen's footage starts with the next group after it joins.
+- A screen that sends no report for five seconds loses its seat, and its last line says `state=silent`.
+- A join with another name or court, from the same address and port, replaces that screen. Names needn't be unique.
+- The totals count each frame once it has had to play. A frame that no report confirms isn't viewable.
+- An abandoned frame that turns up whole and in time after all is viewable, but its chain isn't taken up again.
+- Nothing is saved, so a restart begins the footage and the totals again.
+- `watch` prints no line for a group whose summary was lost. It exits with 1 if the server is full, never answers, or is silent for ten seconds.
