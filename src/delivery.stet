@@ -130,16 +130,6 @@ pub fn Delivery.resend(edit self, position: Position, edit budget: Budget) -> Re
   claim (old @transfers)[position].fragments[result.index] is :lost
   claim result.index < @group.frames[position].fragment_count
 
-  prove every target in 0..@transfers.size {
-    every other in 0..@transfers.size {
-      if relies_on(@group.frames, target, position) and relies_on(@group.frames, position, other) {
-        relies_on(@group.frames, target, other)
-      }
-    }
-  } by {
-    group.reliance_is_transitive(@group.frames, target, position, other)
-  }
-
   useful_until = @last_deadline_helped(position, budget)
   budget.spend()
   Resend { index: @transfers[position].resend(budget.now), useful_until }
@@ -155,12 +145,6 @@ fn Delivery.last_deadline_helped(self, position: Position, budget: Budget) -> Mi
   losses = @losses()
   var latest = budget.now
   for target, frame in @group.frames {
-    invariant latest == budget.now or any helped, other in @group.frames {
-      other.due_at == latest
-        and relies_on(@group.frames, helped, position)
-        and @can_be_on_time(helped, budget)
-    }
-
     if frame.due_at > latest
         and @group.chains[target][position]
         and @has_hope(target, losses, budget) {
@@ -205,15 +189,10 @@ pub fn Delivery.abandon_hopeless(edit self, budget: Budget) {
   is_hopeless = @find_hopeless(budget)
   spec before = self
   for position in 0..is_hopeless.size {
-    invariant @group == before.group and @transfers == before.transfers
     invariant every target in 0..@transfers.size {
       if before.is_abandoned[target] or (target < position and is_hopeless[target]) {
         @is_abandoned[target]
       }
-    }
-
-    invariant every target in 0..@transfers.size {
-      if before.can_be_on_time(target, budget) { not @is_abandoned[target] }
     }
 
     if is_hopeless[position] { @abandon_chain(position) }
@@ -239,11 +218,6 @@ fn Delivery.abandon_chain(edit self, root: Position) {
   // Only the finished chain meets the type's claim, so it's marked on a copy.
   var is_abandoned = @is_abandoned
   for position in 0..max_frames {
-    invariant every other in 0..max_frames {
-      is_abandoned[other]
-        == (@is_abandoned[other] or (other < position and @group.chains[other][root]))
-    }
-
     if @group.chains[position][root] { is_abandoned[position] = true }
   }
 

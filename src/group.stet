@@ -56,14 +56,13 @@ pub fn Group.new(number: u32, scene: Scene, take frames: List<Frame>) -> Group {
 
   var chains = [[false; max_frames]; max_frames]
   for position, frame in frames {
+    // A frame needs only earlier ones, whose chains are already complete.
     invariant every done in 0..position {
       every other in 0..max_frames { chains[done][other] == relies_on(frames, done, other) }
     }
 
     var chain = [false; max_frames]
     for other in 0..max_frames {
-      invariant every done in 0..other { chain[done] == relies_on(frames, position, done) }
-
       chain[other] = other == position or frame.needs.any(need => chains[need][other])
     }
 

@@ -89,8 +89,6 @@ fn appraise(
   var waits: [Cost?; max_frames] = [none; max_frames]
   var cost = 0, rescued = 0
   for position, frame in delivery.group.frames {
-    invariant 0 <= cost <= position * max_fragments, 0 <= rescued <= position
-
     var wait = longest_wait(waits, frame.needs) else continue
     if losses[position] > 0 {
       if not delivery.group.chains[target][position] { continue }

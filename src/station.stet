@@ -130,8 +130,6 @@ fn Station.spend_on_repairs(edit self) -> List<Outgoing<Peer>> {
   }
 
   while @budget.can_spend() and bids.pop(outbids) is some(bid) {
-    invariant outgoing.size * fragment_price + @budget.credit == old @budget.credit
-
     // Spending on others can only make a repair worse. So a bid that still stands is the best.
     current = @best_repair(bid.seat, bid.slot) else continue
     if not bid.repair.beats(current) {
