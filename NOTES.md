@@ -25,6 +25,7 @@ SPEC.md is a short brief. These are the readings that the program follows until 
 - A screen that sends no report for five seconds loses its seat, and its last line says `state=silent`.
 - A join with another name or court, from the same address and port, replaces that screen. Names needn't be unique.
 - The totals count each frame once it has had to play. A frame that no report confirms isn't viewable.
+- `resent` counts the repairs that left the server. One that was dropped as too late, or that the system wouldn't send, uses capacity but isn't counted.
 - An abandoned frame that turns up whole and in time after all is viewable, but its chain isn't taken up again.
 - Nothing is saved, so a restart begins the footage and the totals again.
 - `watch` prints no line for a group whose summary was lost. It exits with 1 if the server is full, never answers, or is silent for ten seconds.

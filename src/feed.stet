@@ -59,9 +59,10 @@ pub fn Feed.resend(
   proved require @open[slot].is_worth_resending(position, budget)
 
   resend = @open[slot].resend(position, edit budget)
-  @settled.resent += 1
   (fragment_of(@open[slot].group, position, resend.index, budget.now), resend.useful_until)
 }
+
+pub fn Feed.count_resend(edit self) { @settled.resent += 1 }
 
 fn fragment_of(group: Group, position: Position, index: FragmentIndex, now: Millis) -> Fragment {
   require position < group.frames.size, index < group.frames[position].fragment_count

@@ -71,11 +71,14 @@ fn Server.handle(edit self, peer: net.Peer, request: Request) {
   // A sender's address can be forged. Until its token comes back, it gets one small reply for each
   // request, and the server keeps nothing about it.
   token = siphash.siphash(@token_key, "{endpoint}")
-  if request.token != token { return @send(peer, :challenge(token)) }
+  if request.token != token {
+    _ = @send(peer, :challenge(token))
+    return
+  }
 
   match request.command {
     :join(screen) => if not @station.join(peer, endpoint.address, screen, @now()) {
-      @send(peer, :full)
+      _ = @send(peer, :full)
     }
     :report(report) => @station.acknowledge(peer, report, @now())
     :leave => @station.leave(peer, @now())
@@ -83,18 +86,24 @@ fn Server.handle(edit self, peer: net.Peer, request: Request) {
 }
 
 // Time passes between choosing a repair and sending it, so the clock is read again.
-fn Server.send_unless_late(self, outgoing: Outgoing<net.Peer>) {
+fn Server.send_unless_late(edit self, outgoing: Outgoing<net.Peer>) {
   claim before Server.send(_, _, _) {
     if outgoing.useful_until is some(deadline) {
       last Server.now(_) returned now and now <= deadline
     }
   }
 
+  // A repair is counted just when it has left, and for the screen that it went to.
+  claim Station.count_resend.calls.size
+    == if outgoing.useful_until is not none and Udp.reply returned :sent { 1 } else { 0 }
+  claim before Station<net.Peer>.count_resend(_, peer) { peer == outgoing.to }
+
   if outgoing.useful_until is some(deadline) and @now() > deadline { return }
-  @send(outgoing.to, outgoing.message)
+  has_left = @send(outgoing.to, outgoing.message)
+  if has_left and outgoing.useful_until is not none { @station.count_resend(outgoing.to) }
 }
 
-// A datagram that can't be sent is one more loss, which the protocol already allows for.
-fn Server.send(self, peer: net.Peer, message: Message) {
-  _ = Udp.reply(@socket, peer, message.encode())
+// Returns whether it left. One that didn't is one more loss, which the protocol allows for.
+fn Server.send(self, peer: net.Peer, message: Message) -> Bool {
+  Udp.reply(@socket, peer, message.encode()) is :sent
 }

@@ -104,6 +104,13 @@ pub fn Station.tick(edit self, now: Uptime) -> List<Outgoing<Peer>> {
   outgoing
 }
 
+// A repair that a tick returns may never leave, so the caller says when one has.
+pub fn Station.count_resend(edit self, peer: Peer) {
+  edit seat = @seats.first_where(each => each.peer == peer)
+    else panic("no seat is given up while a tick's datagrams are sent")
+  seat.feed.count_resend()
+}
+
 // The best repair in one of a seat's open groups, as it was when last valued.
 type Bid { seat: Size, slot: Size, repair: Repair }
 
