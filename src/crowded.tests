@@ -5,6 +5,7 @@ import random
 import ./budget { Rate }
 import ./footage { Uptime }
 import ./group { Frame }
+import ./samples { depends_on }
 import ./screen { Screen }
 import ./station { Settings, Station }
 import ./tally { Score, Tally }
@@ -20,17 +21,6 @@ data Packet { peer: Int, cargo: Cargo }
 data FrameId { peer: Int, group: u32, position: Int }
 
 fn FrameId.frames(self) -> List<Frame> { footage.film(u8(@peer), @group, delay_ms).frames }
-
-fn depends_on(frames: [Frame], position: Int, other: Int) -> Bool {
-  var chain = Set.of([position])
-  for each in reverse 0..=position {
-    if chain.has(each) {
-      for need in frames[each].needs { chain.add(need) }
-    }
-  }
-
-  chain.has(other)
-}
 
 type Arena {
   conditions: Conditions,

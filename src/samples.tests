@@ -40,3 +40,15 @@ pub fn budget_at(now: Millis, rate: Rate) -> Budget {
   while budget.can_spend() { budget.spend() }
   budget
 }
+
+// This doesn't use a group's own `chains`, so that tests can judge those too.
+pub fn depends_on(frames: [Frame], position: Int, other: Int) -> Bool {
+  var chain = Set.of([position])
+  for each in reverse 0..=position {
+    if chain.has(each) {
+      for need in frames[each].needs { chain.add(need) }
+    }
+  }
+
+  chain.has(other)
+}

@@ -98,9 +98,18 @@ fn Server.send_unless_late(edit self, outgoing: Outgoing<net.Peer>) {
     == if outgoing.useful_until is not none and Udp.reply returned :sent { 1 } else { 0 }
   claim before Station<net.Peer>.count_resend(_, peer) { peer == outgoing.to }
 
-  if outgoing.useful_until is some(deadline) and @now() > deadline { return }
-  has_left = @send(outgoing.to, outgoing.message)
-  if has_left and outgoing.useful_until is not none { @station.count_resend(outgoing.to) }
+  deadline = outgoing.useful_until else {
+    _ = @send(outgoing.to, outgoing.message)
+    return
+  }
+
+  if @now() > deadline { return }
+
+  // A send waits while the socket's buffer is full, and a repair mustn't outwait its use.
+  too_late = @started + Duration.from_ms(deadline + 1)
+  if tasks.limit_waits(too_late - Clock.monotonic(), () => @send(outgoing.to, outgoing.message)) {
+    @station.count_resend(outgoing.to)
+  }
 }
 
 // Returns whether it left. One that didn't is one more loss, which the protocol allows for.

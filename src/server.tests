@@ -5,6 +5,7 @@ import random
 import settings
 import sim
 import server/fakes { FakeSignal }
+import ./samples { depends_on }
 import ./tally { Outcome }
 import ./watch
 import ./wire { Join }
@@ -20,6 +21,7 @@ const calm_from_ms = 2000
 // What becomes of one fragment in fifty.
 type Trouble =
   | stall    // It leaves, and then the machine is busy for a while.
+  | jam      // It has to wait for room in the socket's buffer.
   | refusal  // The system won't send it.
 
 // A repair is a fragment that the server has tried to send to that screen before.
@@ -43,6 +45,7 @@ Tap is Udp {
     is_at_risk = message is :fragment(_) and Sim.now() < calm_from_ms
     is_troubled = is_at_risk and @rng.chance(0.02)
     if is_troubled and @trouble is :refusal { return :refused }
+    if is_troubled and @trouble is :jam and tasks.sleep(200ms) is not :woke { return :timed_out }
 
     is_garbled = is_at_risk and @rng.chance(0.3)
     answer = Udp.reply(socket, to, if is_garbled { bytes[1..] } else { bytes })
@@ -120,8 +123,30 @@ test "a screen's totals are those of the datagrams that left a busy machine" (se
   }
 }
 
-test "a repair that's refused, or cut off by a stop, isn't counted" (seed: u64) with fake_net {
+test "a repair that's refused, jammed or cut off by a stop isn't counted" (seed: u64)
+    with fake_net {
   for court, departures in play(each(Trouble.all), seed, 1500) {
     expect last_line(court).ends_with(" resent={departures.count(each => each.is_repair)}")
   }
+}
+
+fn expect_no_late_repair(trouble: Trouble, seed: u64) {
+  for court, departures in play(trouble, seed, calm_from_ms) {
+    for departure in departures {
+      :fragment(fragment) = departure.message else continue
+      if not departure.is_repair { continue }
+      frames = footage.film(u8(court), fragment.group, delay_ms).frames
+      expect any target, frame in frames {
+        frame.due_at >= departure.at and depends_on(frames, target, fragment.position)
+      }
+    }
+  }
+}
+
+test "no repair leaves after the last frame that needs it has played" (seed: u64) with fake_net {
+  expect_no_late_repair(each(:stall, :jam), seed)
+}
+
+test "a repair doesn't wait out a jam that lasts past its deadline" with fake_net {
+  expect_no_late_repair(:jam, 5)
 }
