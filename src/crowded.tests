@@ -10,6 +10,7 @@ import ./screen { Screen }
 import ./station { Settings, Station }
 import ./tally { Score, Tally }
 import ./wire { Fragment, Join, Message, Report, Summary }
+import ./witness { Witness }
 
 const delay_ms = 200
 const screen_count = 4
@@ -26,6 +27,7 @@ type Arena {
   conditions: Conditions,
   rng: random.Rng,
   station: Station<Int>,
+  witness: Witness,
   screens: List<Screen> = [],
   now: Uptime = 0,
   in_the_air: Map<Int, List<Packet>> = Map(),  // by when they land
@@ -42,7 +44,13 @@ fn play(conditions: Conditions, seed: u64, seconds: Int) -> Tally {
     screens_per_host: screen_count,
   }
 
-  var arena = Arena { conditions, rng: random.new(seed), station: station.new(settings) }
+  var arena = Arena {
+    conditions,
+    rng: random.new(seed),
+    station: station.new(settings),
+    witness: Witness(settings, screen_count),
+  }
+
   host = addr.parse("10.0.0.1") else panic("that's an address")
   for peer in 0..screen_count {
     join = Join { court: u8(peer), name: "screen" }
@@ -55,7 +63,15 @@ fn play(conditions: Conditions, seed: u64, seconds: Int) -> Tally {
 }
 
 fn Arena.step(edit self) {
-  for outgoing in @station.tick(@now) {
+  outgoings = @station.tick(@now)
+  @witness.see_tick(@now, outgoings)
+  if @now % 100 == 0 {
+    for peer, standing in @station.standings(@now) {
+      expect standing.tally == @witness.totals(peer)
+    }
+  }
+
+  for outgoing in outgoings {
     match outgoing.message {
       :fragment(fragment) => @check_fragment(outgoing.to, fragment)
       :summary(summary) => @check_summary(outgoing.to, summary)
@@ -86,7 +102,10 @@ fn Arena.transmit(edit self, packet: Packet) {
 
 fn Arena.land(edit self, packet: Packet) {
   match packet.cargo {
-    :up(report) => @station.acknowledge(packet.peer, report, @now)
+    :up(report) => {
+      @station.acknowledge(packet.peer, report, @now)
+      @witness.see_report(packet.peer, report)
+    }
     :down(message) => {
       @screens[packet.peer].receive(message, @now)
       :fragment(fragment) = message else return
