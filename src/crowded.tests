@@ -1,5 +1,6 @@
 // A station and its screens, on a network that loses, delays, reorders and repeats datagrams. The
-// rules are checked from the traffic alone, without asking the station what it believes.
+// rules are checked from the traffic alone, without asking the station what it believes. A witness
+// judges each decision, and the checks here go by what really reached the screens.
 import addr
 import random
 import ./budget { Rate }
@@ -15,7 +16,7 @@ import ./witness { Witness }
 const delay_ms = 200
 const screen_count = 4
 
-data Conditions { capacity: Rate, loss: F64, max_jitter_ms: Int = 0 }
+data Conditions { capacity: Rate, loss: F64, max_jitter_ms: Int = 0, max_stall_ms: Int = 0 }
 
 type Cargo = down(Message) | up(Report)
 data Packet { peer: Int, cargo: Cargo }
@@ -30,9 +31,11 @@ type Arena {
   witness: Witness,
   screens: List<Screen> = [],
   now: Uptime = 0,
+  stalled_until: Int = 0,
   in_the_air: Map<Int, List<Packet>> = Map(),  // by when they land
   sent: Map<FrameId, Set<Int>> = Map(),
   arrived_at: Map<(FrameId, Int), Int> = Map(),
+  reported_whole: Set<FrameId> = Set(),
   resent_at: List<Int> = [],
   tally: Tally = Tally {},
 }
@@ -62,7 +65,7 @@ fn play(conditions: Conditions, seed: u64, seconds: Int) -> Tally {
   arena.tally
 }
 
-fn Arena.step(edit self) {
+fn Arena.tick(edit self) {
   outgoings = @station.tick(@now)
   @witness.see_tick(@now, outgoings)
   if @now % 100 == 0 {
@@ -81,6 +84,13 @@ fn Arena.step(edit self) {
     @transmit(Packet { peer: outgoing.to, cargo: :down(outgoing.message) })
   }
 
+  if @conditions.max_stall_ms > 0 and @rng.chance(0.02) {
+    @stalled_until = @now + @rng.between(0, @conditions.max_stall_ms)
+  }
+}
+
+fn Arena.step(edit self) {
+  if @now >= @stalled_until { @tick() }
   for peer in 0..screen_count {
     if @now % 20 == 0 and @screens[peer].next_request(@now).command is :report(report) {
       @transmit(Packet { peer, cargo: :up(report) })
@@ -105,6 +115,12 @@ fn Arena.land(edit self, packet: Packet) {
     :up(report) => {
       @station.acknowledge(packet.peer, report, @now)
       @witness.see_report(packet.peer, report)
+      for holding in report.holdings {
+        for position, receipt in holding.receipts {
+          id = FrameId { peer: packet.peer, group: holding.group, position }
+          if receipt is :whole(_) { @reported_whole.add(id) }
+        }
+      }
     }
     :down(message) => {
       @screens[packet.peer].receive(message, @now)
@@ -138,15 +154,26 @@ fn Arena.check_summary(edit self, peer: Int, summary: Summary) {
     @tally.add(summary.scene, outcome)
     id = FrameId { peer, group: summary.group, position }
     expect (outcome is :withheld) == not @sent.has(id)
-    if outcome is not :viewable { continue }
 
-    for other, frame in frames {
-      if not depends_on(frames, position, other) { continue }
-      for index in 0..frame.fragment_count {
-        expect @arrived_at.get((FrameId { ..id, position: other }, index)) is some(at)
-          and at <= frames[position].due_at
-      }
+    // A viewable frame really was on time, and one that was on time is viewable if it was reported.
+    chain = List
+      .filled_by(frames.size, other => FrameId { ..id, position: other })
+      .filter(other => depends_on(frames, position, other.position))
+    was_on_time =
+      chain.all(other => @had_arrived(other, frames[other.position], frames[position].due_at))
+    if outcome is :viewable { expect was_on_time }
+    if was_on_time and chain.all(other => @reported_whole.has(other)) {
+      expect outcome is :viewable
     }
+
+    // Nothing was sent that could never be shown for want of a frame which wasn't.
+    if @sent.has(id) { expect chain.all(other => @sent.has(other)) }
+  }
+}
+
+fn Arena.had_arrived(self, id: FrameId, frame: Frame, deadline: Int) -> Bool {
+  every index in 0..frame.fragment_count {
+    @arrived_at.get((id, index)) is some(at) and at <= deadline
   }
 }
 
@@ -160,6 +187,27 @@ test "the rules hold on a bad network" {
 
   tally = play(conditions, 1, 3)
   expect tally.rallies.frames + tally.breaks.frames == screen_count * 4 * 25
+}
+
+type Percent = Int where 0 <= it <= 60
+type SmallRate = Int where 0 <= it <= 1000
+
+test "the rules hold on any such network, though the server stalls" (
+  capacity: SmallRate,
+  loss: Percent,
+  seed: u64,
+) {
+  set_time_limit(120s)
+  _ = play(
+    Conditions {
+      capacity,
+      loss: F64(loss) / 100.0,
+      max_jitter_ms: 100,
+      max_stall_ms: each(200, 1500),
+    },
+    seed,
+    3,
+  )
 }
 
 fn percent_shown(score: Score) -> Int { 100 * score.viewable / score.frames }
