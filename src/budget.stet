@@ -45,6 +45,13 @@ pub fn Budget.can_send(self, count: Int, deadline: Millis) -> Bool {
   @now <= deadline and i128(count) * fragment_price <= @credit_by(deadline)
 }
 
+// Whether this is what remains of `earlier` after paying for `count` fragments.
+pub spec fn Budget.is_left_of(self, earlier: Budget, count: Int) -> Bool {
+  @rate == earlier.rate
+    and @now == earlier.now
+    and @credit == earlier.credit - count * fragment_price
+}
+
 pub fn Budget.can_spend(self) -> Bool { @credit >= fragment_price }
 
 pub fn Budget.spend(edit self) {

@@ -78,6 +78,28 @@ spec fn losses_behind(group: Group, transfers: [Transfer], target: Int, count: I
   losses_behind(group, transfers, target, count - 1) + lost
 }
 
+proof fn one_resend_mends_one_loss(
+  group: Group,
+  before: [Transfer],
+  after: [Transfer],
+  position: Int,
+  target: Int,
+  count: Int,
+) {
+  require before.size == after.size
+  require every at, transfer in before {
+    transfer.lost_count() == after[at].lost_count() + if at == position { 1 } else { 0 }
+  }
+
+  claim losses_behind(group, before, target, count)
+    <= losses_behind(group, after, target, count) + if position < count { 1 } else { 0 }
+  decreases max(count, 0)
+
+  if count > 0 {
+    one_resend_mends_one_loss(group, before, after, position, target, count - 1)
+  }
+}
+
 // Whether all that `target` is waiting for could be resent before it has to play. This hopes for
 // the best: that it gets all the capacity, and that nothing more is lost.
 pub spec fn Delivery.can_be_on_time(self, target: Int, budget: Budget) -> Bool {
@@ -119,6 +141,42 @@ pub spec fn Delivery.is_worth_resending(self, position: Int, budget: Budget) -> 
     and @can_help(position, budget)
 }
 
+// Whether a frame that plays at `deadline` needs this one, and can still be on time.
+pub spec fn Delivery.is_needed_at(self, position: Int, deadline: Int, budget: Budget) -> Bool {
+  any target, frame in @group.frames {
+    frame.due_at == deadline
+      and relies_on(@group.frames, target, position)
+      and @can_be_on_time(target, budget)
+  }
+}
+
+// Rules 1 and 2, for a fragment that would be sent again by `deadline`.
+pub spec fn Delivery.may_resend(
+  self,
+  position: Int,
+  index: Int,
+  deadline: Int,
+  budget: Budget,
+) -> Bool {
+  @transfers.get(position) is some(transfer)
+    and transfer.fragments.get(index) is some(:lost)
+    and @is_needed_at(position, deadline, budget)
+    and not @relies_on_abandoned(position)
+}
+
+// Whether this is `earlier`, but for at most `count` lost fragments that are on their way again.
+pub spec fn Delivery.is_mending_of(self, earlier: Delivery, count: Int) -> Bool {
+  identical(@group, earlier.group)
+    and @is_abandoned == earlier.is_abandoned
+    and (every position, transfer in @transfers {
+      earlier.transfers.get(position) is some(was) and transfer.is_mending_of(was)
+    })
+    and every target in 0..@transfers.size {
+      losses_behind(@group, earlier.transfers, target, @transfers.size)
+        <= losses_behind(@group, @transfers, target, @transfers.size) + count
+    }
+}
+
 // `useful_until` is the last deadline that the fragment can help a frame to meet.
 pub data Resend { index: FragmentIndex, useful_until: Millis }
 
@@ -129,17 +187,28 @@ pub fn Delivery.resend(edit self, position: Position, edit budget: Budget) -> Re
   claim not @relies_on_abandoned(position)
   claim (old @transfers)[position].fragments[result.index] is :lost
   claim result.index < @group.frames[position].fragment_count
+  claim (old self).may_resend(position, result.index, result.useful_until, old budget)
+  claim @is_mending_of(old self, 1) and budget.is_left_of(old budget, 1)
 
   useful_until = @last_deadline_helped(position, budget)
   budget.spend()
-  Resend { index: @transfers[position].resend(budget.now), useful_until }
+  index = @transfers[position].resend(budget.now)
+  prove every target in 0..@transfers.size {
+    losses_behind(@group, old @transfers, target, @transfers.size)
+      <= losses_behind(@group, @transfers, target, @transfers.size) + 1
+  } by {
+    one_resend_mends_one_loss(@group, old @transfers, @transfers, position, target, @transfers.size)
+  }
+
+  Resend { index, useful_until }
 }
 
 fn Delivery.last_deadline_helped(self, position: Position, budget: Budget) -> Millis {
-  claim result == budget.now or any target, frame in @group.frames {
-    frame.due_at == result
-      and relies_on(@group.frames, target, position)
-      and @can_be_on_time(target, budget)
+  claim result == budget.now or @is_needed_at(position, result, budget)
+  claim every target, frame in @group.frames {
+    if relies_on(@group.frames, target, position) and @can_be_on_time(target, budget) {
+      frame.due_at <= result
+    }
   }
 
   losses = @losses()

@@ -48,6 +48,54 @@ pub fn Feed.send_ready(edit self, now: Millis) -> List<Fragment> {
   fragments
 }
 
+// Whether `fragment` is labeled as a part of one of `group`'s frames, sent at `now`.
+spec fn is_cut_from(fragment: Fragment, group: Group, now: Int) -> Bool {
+  fragment.group == group.number
+    and group.frames.get(fragment.position) == fragment.frame
+    and fragment.sent_at == now
+}
+
+pub spec fn Feed.may_resend(self, fragment: Fragment, deadline: Int, budget: Budget) -> Bool {
+  any delivery in @open {
+    is_cut_from(fragment, delivery.group, budget.now)
+      and delivery.may_resend(fragment.position, fragment.index, deadline, budget)
+  }
+}
+
+pub spec fn Feed.is_mending_of(self, earlier: Feed, count: Int) -> Bool {
+  @screen == earlier.screen
+    and @delay == earlier.delay
+    and @open.size == earlier.open.size
+    and every slot, delivery in @open { delivery.is_mending_of(earlier.open[slot], count) }
+}
+
+// A resend costs as much as it mends. So whatever may be resent later in a tick could have been at
+// its start.
+pub proof fn mending_adds_no_hope(
+  feed: Feed,
+  earlier: Feed,
+  budget: Budget,
+  earlier_budget: Budget,
+  count: Int,
+) {
+  require feed.is_mending_of(earlier, count), budget.is_left_of(earlier_budget, count)
+  claim every fragment: Fragment {
+    every deadline: Millis {
+      if feed.may_resend(fragment, deadline, budget) {
+        earlier.may_resend(fragment, deadline, earlier_budget)
+      }
+    }
+  }
+
+  prove every slot, delivery in feed.open {
+    every target in 0..delivery.transfers.size {
+      if delivery.can_be_on_time(target, budget) {
+        earlier.open[slot].can_be_on_time(target, earlier_budget)
+      }
+    }
+  }
+}
+
 // Returns a lost fragment of a frame in `open[slot]`, and the time after which it's of no use.
 pub fn Feed.resend(
   edit self,
@@ -57,6 +105,9 @@ pub fn Feed.resend(
 ) -> (Fragment, Millis) {
   require slot < @open.size, position < @open[slot].transfers.size, budget.can_spend()
   proved require @open[slot].is_worth_resending(position, budget)
+  claim result.0.group == (old @open)[slot].group.number and result.0.position == position
+  claim (old self).may_resend(result.0, result.1, old budget)
+  claim @is_mending_of(old self, 1) and budget.is_left_of(old budget, 1)
 
   resend = @open[slot].resend(position, edit budget)
   (fragment_of(@open[slot].group, position, resend.index, budget.now), resend.useful_until)

@@ -80,8 +80,16 @@ pub fn Station.standings(self, now: Uptime) -> List<Standing> {
 // Returns the final standing of each screen that has gone since the last call.
 pub fn Station.take_departures(edit self) -> List<Standing> { replace(edit @departures, []) }
 
-// Moves on to `now`, and returns what to send. Repairs come first, as they're the most urgent.
-pub fn Station.tick(edit self, now: Uptime) -> List<Outgoing<Peer>> {
+// Whether the rules allow this repair, for the screen that it's addressed to.
+spec fn Station.allows_repair(self, outgoing: Outgoing<Peer>) -> Bool {
+  outgoing.message is :fragment(fragment)
+    and outgoing.useful_until is some(deadline)
+    and any seat in @seats {
+      seat.peer == outgoing.to and seat.feed.may_resend(fragment, deadline, @budget)
+    }
+}
+
+fn Station.catch_up(edit self, now: Uptime) {
   if now < @budget.now { panic("the clock never goes backward") }
   @budget.advance(now)
   @drop_silent(now)
@@ -89,7 +97,29 @@ pub fn Station.tick(edit self, now: Uptime) -> List<Outgoing<Peer>> {
     seat.feed.advance(now)
     seat.feed.abandon_hopeless(@budget)
   }
+}
 
+// The station as a tick finds it when it decides what to send. Only claims call this.
+fn Station.caught_up(self, now: Uptime) -> Station<Peer> {
+  var station = self
+  station.catch_up(now)
+  station
+}
+
+// Moves on to `now`, and returns what to send. Repairs come first, as they're the most urgent.
+pub fn Station.tick(edit self, now: Uptime) -> List<Outgoing<Peer>> {
+  spec ready = (old self).caught_up(now)
+  claim every outgoing in result {
+    if outgoing.useful_until is not none { ready.allows_repair(outgoing) }
+  }
+
+  // Just the repairs that are returned are paid for.
+  claim @budget.is_left_of(
+    ready.budget,
+    result.count(outgoing => outgoing.useful_until is not none),
+  )
+
+  @catch_up(now)
   var outgoing = @spend_on_repairs()
   for edit seat in @seats {
     for fragment in seat.feed.send_ready(now) {
@@ -126,10 +156,19 @@ fn Station.add_bid(self, edit bids: Heap<Bid>, seat: Size, slot: Size) {
   if @best_repair(seat, slot) is some(best) { bids.push(Bid { seat, slot, repair: best }, outbids) }
 }
 
+spec fn Station.is_mending_of(self, earlier: Station<Peer>, count: Int) -> Bool {
+  @seats.size == earlier.seats.size and every at, seat in @seats {
+    seat.peer == earlier.seats[at].peer and seat.feed.is_mending_of(earlier.seats[at].feed, count)
+  }
+}
+
 // Gives each fragment of the budget to the best repair on any screen.
 fn Station.spend_on_repairs(edit self) -> List<Outgoing<Peer>> {
   // Every resend is paid for.
   claim result.size * fragment_price + @budget.credit == old @budget.credit
+  claim @budget.is_left_of(old @budget, result.size)
+  claim every outgoing in result { (old self).allows_repair(outgoing) }
+  claim @is_mending_of(old self, result.size)
 
   var outgoing = List<Outgoing<Peer>>(), bids = Heap<Bid>()
   for seat in 0..@seats.size {
@@ -137,10 +176,21 @@ fn Station.spend_on_repairs(edit self) -> List<Outgoing<Peer>> {
   }
 
   while @budget.can_spend() and bids.pop(outbids) is some(bid) {
+    invariant @budget.is_left_of(old @budget, outgoing.size)
+    invariant @is_mending_of(old self, outgoing.size)
+    invariant every each in outgoing { (old self).allows_repair(each) }
+
     // Spending on others can only make a repair worse. So a bid that still stands is the best.
     current = @best_repair(bid.seat, bid.slot) else continue
     if not bid.repair.beats(current) {
       edit seat = @seats[bid.seat]
+      proof feed.mending_adds_no_hope(
+        seat.feed,
+        (old @seats)[bid.seat].feed,
+        @budget,
+        old @budget,
+        outgoing.size,
+      )
       (fragment, useful_until) = seat.feed.resend(bid.slot, current.first, edit @budget)
       outgoing.push(Outgoing { to: seat.peer, message: :fragment(fragment), useful_until })
     }

@@ -43,10 +43,21 @@ pub fn Transfer.send(edit self, now: Millis) {
   for edit status in @fragments { status = :in_flight(now) }
 }
 
+// Whether this is `earlier`, but for lost fragments that are on their way again.
+pub spec fn Transfer.is_mending_of(self, earlier: Transfer) -> Bool {
+  @whole_at == earlier.whole_at
+    and @fragments.size == earlier.fragments.size
+    and every index, status in earlier.fragments {
+      @fragments[index] == status or (status is :lost and @fragments[index] is :in_flight(_))
+    }
+}
+
 // Returns the lost fragment that is to go out again.
 pub fn Transfer.resend(edit self, now: Millis) -> FragmentIndex {
   proved require @lost_count() > 0
   claim (old @fragments)[result] is :lost and @fragments.size == old @fragments.size
+  claim @fragments[result] == :in_flight(now)
+  claim @is_mending_of(old self) and @lost_count() == (old self).lost_count() - 1
 
   index = @fragments.find(:lost) else panic("callers prove that a fragment is lost")
   @fragments[index] = :in_flight(now)
