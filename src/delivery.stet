@@ -40,14 +40,34 @@ pub spec fn Delivery.relies_on_abandoned(self, position: Int) -> Bool {
   }
 }
 
+// Rule 2, for a frame that would be sent for the first time.
+pub spec fn Delivery.is_ready(self, position: Int, now: Int) -> Bool {
+  @group.frames.get(position) is some(frame)
+    and frame.ready_at <= now
+    and @transfers[position].fragments[0] is :unsent
+    and not @relies_on_abandoned(position)
+}
+
 // Returns the frames that are to go out now for the first time.
 pub fn Delivery.send_ready(edit self, now: Millis) -> List<Position> {
   claim every position in result {
     position < @transfers.size and not @relies_on_abandoned(position)
   }
 
+  claim every position: Position { result.has(position) == (old self).is_ready(position, now) }
+  claim every position: Position { not @is_ready(position, now) }
+
   var sent = List<Position>()
   for position, frame in @group.frames {
+    invariant every each: Position {
+      sent.has(each) == (each < position and (old self).is_ready(each, now))
+    }
+
+    invariant every each in 0..position { not @is_ready(each, now) }
+    invariant every each in position..@transfers.size {
+      identical(@transfers[each], (old @transfers)[each])
+    }
+
     if frame.ready_at <= now and @transfers[position].is_unsent() and not @is_abandoned[position] {
       @transfers[position].send(now)
       sent.push(position)

@@ -34,14 +34,58 @@ pub fn Feed.abandon_hopeless(edit self, budget: Budget) {
   for edit delivery in @open { delivery.abandon_hopeless(budget) }
 }
 
+pub spec fn Feed.is_ready(self, fragment: Fragment, now: Int) -> Bool {
+  any delivery in @open {
+    is_cut_from(fragment, delivery.group, now) and delivery.is_ready(fragment.position, now)
+  }
+}
+
 // Returns the fragments that are to go out now for the first time.
 pub fn Feed.send_ready(edit self, now: Millis) -> List<Fragment> {
+  claim every fragment: Fragment { result.has(fragment) == (old self).is_ready(fragment, now) }
+
   var fragments = List<Fragment>()
-  for edit delivery in @open {
-    for position in delivery.send_ready(now) {
-      for index in 0..delivery.group.frames[position].fragment_count {
-        fragments.push(fragment_of(delivery.group, position, index, now))
+  for slot in 0..@open.size {
+    invariant @open.size == old @open.size
+    invariant every later in slot..@open.size { identical(@open[later], (old @open)[later]) }
+    invariant every fragment: Fragment {
+      fragments.has(fragment) == any done in 0..slot {
+        is_cut_from(fragment, (old @open)[done].group, now)
+          and (old @open)[done].is_ready(fragment.position, now)
       }
+    }
+
+    positions = @open[slot].send_ready(now)
+    fragments.append(cut_up(@open[slot].group, positions, now))
+  }
+
+  fragments
+}
+
+fn cut_up(group: Group, positions: [Position], now: Millis) -> List<Fragment> {
+  require every position in positions { position < group.frames.size }
+  claim every fragment: Fragment {
+    result.has(fragment) == (is_cut_from(fragment, group, now) and positions.has(fragment.position))
+  }
+
+  var fragments = List<Fragment>()
+  for at, position in positions {
+    invariant every fragment: Fragment {
+      fragments.has(fragment)
+        == (is_cut_from(fragment, group, now) and positions[..at].has(fragment.position))
+    }
+
+    spec before = fragments
+    for index in 0..group.frames[position].fragment_count {
+      invariant every fragment: Fragment {
+        fragments.has(fragment)
+          == (before.has(fragment)
+            or (is_cut_from(fragment, group, now)
+              and fragment.position == position
+              and fragment.index < index))
+      }
+
+      fragments.push(fragment_of(group, position, index, now))
     }
   }
 

@@ -39,6 +39,7 @@ pub fn Transfer.is_whole_by(self, deadline: Millis) -> Bool {
 // A frame's fragments first go out all together.
 pub fn Transfer.send(edit self, now: Millis) {
   require @is_unsent()
+  claim @whole_at == old @whole_at and every status in @fragments { status == :in_flight(now) }
 
   for edit status in @fragments { status = :in_flight(now) }
 }
