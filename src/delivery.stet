@@ -56,11 +56,17 @@ pub fn Delivery.send_ready(edit self, now: Millis) -> List<Position> {
 
   claim every position: Position { result.has(position) == (old self).is_ready(position, now) }
   claim every position: Position { not @is_ready(position, now) }
+  claim @has_marks_of(old self)
 
   var sent = List<Position>()
   for position, frame in @group.frames {
     invariant every each: Position {
       sent.has(each) == (each < position and (old self).is_ready(each, now))
+    }
+
+    invariant every each, was in old @transfers {
+      @transfers[each].whole_at == was.whole_at
+        and if @is_abandoned[each] { identical(@transfers[each], was) }
     }
 
     invariant every each in 0..position { not @is_ready(each, now) }
@@ -339,9 +345,34 @@ fn Delivery.is_viewable(self, position: Position) -> Bool {
   true
 }
 
+// Rule 3, and what the other marks mean.
+pub spec fn Delivery.deserves(self, position: Int, outcome: Outcome) -> Bool {
+  frame = @group.frames.get(position) else return false
+  was_on_time = every other in 0..@transfers.size {
+    if relies_on(@group.frames, position, other) { @arrived_whole(other, frame.due_at) }
+  }
+
+  was_sent = @transfers[position].fragments[0] is not :unsent
+  match outcome {
+    :viewable => was_on_time
+    :abandoned => not was_on_time and @is_abandoned[position] and was_sent
+    :withheld => not was_on_time and @is_abandoned[position] and not was_sent
+    :missed => not was_on_time and not @is_abandoned[position]
+  }
+}
+
+pub spec fn Delivery.has_marks_of(self, other: Delivery) -> Bool {
+  identical(@group, other.group) and every position in 0..@transfers.size {
+    every outcome: Outcome {
+      @deserves(position, outcome) == other.deserves(position, outcome)
+    }
+  }
+}
+
 pub fn Delivery.outcomes(self) -> List<Outcome> {
   claim result.size == @transfers.size
   claim every position, outcome in result { (outcome is :viewable) == @is_viewable(position) }
+  claim every position, outcome in result { @deserves(position, outcome) }
 
   List.filled_by(@transfers.size, position => @outcome(position))
 }

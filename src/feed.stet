@@ -4,7 +4,7 @@ import ./delivery { Delivery }
 import ./footage { Delay, Uptime, group_ms }
 import ./group { FragmentIndex, Group, Millis, Position }
 import ./tally { Tally }
-import ./wire { Fragment, Join, Report, Summary }
+import ./wire { Fragment, Join, Message, Report, Summary }
 
 // After a group has played, its last reports get this long to arrive.
 const report_grace_ms = 500
@@ -16,6 +16,13 @@ pub type Feed {
   pub readonly open: List<Delivery> = [],  // oldest first
   settled: Tally = Tally {},
 }
+  // No group is open twice, so a datagram's group number says which delivery it's about.
+  claim every slot, delivery in @open { delivery.group.number == @next_group - @open.size + slot }
+
+  // A screen only gets the court that it asked for.
+  claim every delivery in @open {
+    identical(delivery.group, footage.film(@screen.court, delivery.group.number, @delay))
+  }
 
 // A feed starts with the next group, since nothing can be shown without a key frame.
 pub fn Feed.new(take screen: Join, delay: Delay, now: Uptime) -> Feed {
@@ -43,10 +50,11 @@ pub spec fn Feed.is_ready(self, fragment: Fragment, now: Int) -> Bool {
 // Returns the fragments that are to go out now for the first time.
 pub fn Feed.send_ready(edit self, now: Millis) -> List<Fragment> {
   claim every fragment: Fragment { result.has(fragment) == (old self).is_ready(fragment, now) }
+  claim @has_marks_of(old self)
 
   var fragments = List<Fragment>()
   for slot in 0..@open.size {
-    invariant @open.size == old @open.size
+    invariant @has_marks_of(old self)
     invariant every later in slot..@open.size { identical(@open[later], (old @open)[later]) }
     invariant every fragment: Fragment {
       fragments.has(fragment) == any done in 0..slot {
@@ -174,10 +182,68 @@ pub fn Feed.acknowledge(edit self, report: Report) {
   }
 }
 
+// Whether this is the true summary of a group that has played.
+pub spec fn Feed.is_summed_up_by(self, summary: Summary, now: Int) -> Bool {
+  any delivery in @open {
+    @settles_at(delivery.group) <= now and sums_up(summary, delivery)
+  }
+}
+
+spec fn sums_up(summary: Summary, delivery: Delivery) -> Bool {
+  summary.group == delivery.group.number
+    and summary.scene == delivery.group.scene
+    and summary.outcomes.size == delivery.group.frames.size
+    and every position, outcome in summary.outcomes { delivery.deserves(position, outcome) }
+}
+
+pub spec fn Feed.has_marks_of(self, other: Feed) -> Bool {
+  @delay == other.delay
+    and @open.size == other.open.size
+    and every slot, delivery in @open { delivery.has_marks_of(other.open[slot]) }
+}
+
+// Whether this is a first sending or a summary that's due.
+pub spec fn Feed.owes(self, message: Message, now: Int) -> Bool {
+  match message {
+    :fragment(fragment) => @is_ready(fragment, now)
+    :summary(summary) => @is_summed_up_by(summary, now)
+    :challenge(_) | :full => false
+  }
+}
+
+pub proof fn mending_owes_the_same(
+  feed: Feed,
+  earlier: Feed,
+  count: Int,
+  message: Message,
+  now: Int,
+) {
+  require feed.is_mending_of(earlier, count)
+  claim feed.owes(message, now) == earlier.owes(message, now)
+
+  prove feed.has_marks_of(earlier)
+  prove every slot, delivery in feed.open {
+    every position: Position {
+      delivery.is_ready(position, now) == earlier.open[slot].is_ready(position, now)
+    }
+  }
+}
+
 // Closes the groups that have played, and says what the screen could show of each.
 pub fn Feed.settle(edit self, now: Millis) -> List<Summary> {
+  claim every summary in result { (old self).is_summed_up_by(summary, now) }
+  claim every summary: Summary {
+    if (old self).is_summed_up_by(summary, now) { result.has(summary) }
+  }
+
   var summaries = List<Summary>()
   while not @open.is_empty() and @settles_at(@open[0].group) <= now {
+    invariant summaries.size <= old @open.size
+      and identical(@open[..], (old @open)[summaries.size..])
+    invariant every slot, summary in summaries {
+      @settles_at((old @open)[slot].group) <= now and sums_up(summary, (old @open)[slot])
+    }
+
     delivery = @open.remove(0)
     outcomes = delivery.outcomes()
     for outcome in outcomes { @settled.add(delivery.group.scene, outcome) }

@@ -23,10 +23,29 @@ pub fn Standing.line(self) -> Text {
   "screen={@screen.name} court={@screen.court} state={@presence.name} {@tally}"
 }
 
-type Seat<Peer> { peer: Peer, host: Addr, heard_at: Uptime, feed: Feed }
+type Seat<Peer: Plain + Equal> { peer: Peer, host: Addr, heard_at: Uptime, feed: Feed }
 
 fn Seat.standing(self, presence: Presence, now: Uptime) -> Standing {
   Standing { screen: @feed.screen, presence, tally: @feed.tally(now) }
+}
+
+spec fn Seat.is_owed(self, outgoing: Outgoing<Peer>, now: Int) -> Bool {
+  outgoing.to == @peer and outgoing.useful_until is none and @feed.owes(outgoing.message, now)
+}
+
+fn Seat.take_owed(edit self, now: Uptime) -> List<Outgoing<Peer>> {
+  claim every outgoing: Outgoing<Peer> { result.has(outgoing) == (old self).is_owed(outgoing, now) }
+
+  fragments = @feed.send_ready(now)
+  summaries = @feed.settle(now)
+  prove every summary: wire.Summary {
+    summaries.has(summary) == (old @feed).is_summed_up_by(summary, now)
+  }
+
+  messages = fragments.map(fragment => Message.fragment(fragment))
+    + summaries.map(summary => Message.summary(summary))
+  prove every message: Message { messages.has(message) == (old @feed).owes(message, now) }
+  messages.map(message => Outgoing { to: @peer, message })
 }
 
 pub type Station<Peer: Plain + Equal> {
@@ -89,6 +108,11 @@ spec fn Station.allows_repair(self, outgoing: Outgoing<Peer>) -> Bool {
     }
 }
 
+// Whether this is a first sending or a summary that's due, to the screen that it's addressed to.
+spec fn Station.owes(self, outgoing: Outgoing<Peer>, now: Int) -> Bool {
+  any seat in @seats { seat.is_owed(outgoing, now) }
+}
+
 fn Station.catch_up(edit self, now: Uptime) {
   if now < @budget.now { panic("the clock never goes backward") }
   @budget.advance(now)
@@ -113,6 +137,11 @@ pub fn Station.tick(edit self, now: Uptime) -> List<Outgoing<Peer>> {
     if outgoing.useful_until is not none { ready.allows_repair(outgoing) }
   }
 
+  // The rest is exactly what's due.
+  claim every outgoing: Outgoing<Peer> {
+    if outgoing.useful_until is none { result.has(outgoing) == ready.owes(outgoing, now) }
+  }
+
   // Just the repairs that are returned are paid for.
   claim @budget.is_left_of(
     ready.budget,
@@ -120,18 +149,44 @@ pub fn Station.tick(edit self, now: Uptime) -> List<Outgoing<Peer>> {
   )
 
   @catch_up(now)
-  var outgoing = @spend_on_repairs()
-  for edit seat in @seats {
-    for fragment in seat.feed.send_ready(now) {
-      outgoing.push(Outgoing { to: seat.peer, message: :fragment(fragment) })
-    }
-
-    for summary in seat.feed.settle(now) {
-      outgoing.push(Outgoing { to: seat.peer, message: :summary(summary) })
+  spec before = self
+  repairs = @spend_on_repairs()
+  prove every outgoing: Outgoing<Peer> { @owes(outgoing, now) == before.owes(outgoing, now) } by {
+    prove every at, seat in @seats {
+      seat.is_owed(outgoing, now) == before.seats[at].is_owed(outgoing, now)
+    } by {
+      feed.mending_owes_the_same(
+        seat.feed,
+        before.seats[at].feed,
+        repairs.size,
+        outgoing.message,
+        now,
+      )
     }
   }
 
-  outgoing
+  owed = @take_owed(now)
+  prove every outgoing in owed { outgoing.useful_until is none }
+  prove owed.count(outgoing => outgoing.useful_until is not none) == 0
+  prove repairs.count(outgoing => outgoing.useful_until is not none) == repairs.size
+  repairs + owed
+}
+
+fn Station.take_owed(edit self, now: Uptime) -> List<Outgoing<Peer>> {
+  claim every outgoing: Outgoing<Peer> { result.has(outgoing) == (old self).owes(outgoing, now) }
+
+  var owed = List<Outgoing<Peer>>()
+  for at in 0..@seats.size {
+    invariant @seats.size == old @seats.size
+    invariant every later in at..@seats.size { identical(@seats[later], (old @seats)[later]) }
+    invariant every outgoing: Outgoing<Peer> {
+      owed.has(outgoing) == any done in 0..at { (old @seats)[done].is_owed(outgoing, now) }
+    }
+
+    owed.append(@seats[at].take_owed(now))
+  }
+
+  owed
 }
 
 // A repair that a tick returns may never leave, so the caller says when one has.
