@@ -29,7 +29,12 @@ pub type Delivery {
     }
   }
 
+  // Nothing else gives up on a frame.
+  claim every method except [abandon_hopeless, abandon_chain] { @is_abandoned == old @is_abandoned }
+
 pub fn Delivery.new(take group: Group) -> Delivery {
+  claim result.is_fresh(0)
+
   transfers = group.frames.map(frame => Transfer(frame.fragment_count))
   Delivery { group, transfers }
 }
@@ -268,6 +273,39 @@ fn Delivery.find_hopeless(self, budget: Budget) -> List<Bool> {
   })
 }
 
+// Rule 4. Whether this is `earlier` with its hopeless frames abandoned, and none that had hope.
+pub spec fn Delivery.is_pruning_of(self, earlier: Delivery, budget: Budget) -> Bool {
+  identical(@group, earlier.group)
+    and identical(@transfers, earlier.transfers)
+    and every position in 0..@transfers.size {
+      if @is_abandoned[position] {
+        not earlier.can_be_on_time(position, budget)
+      } else {
+        not earlier.is_abandoned[position] and not earlier.is_hopeless(position, budget)
+      }
+    }
+}
+
+// Whether nothing has been sent, and only frames that have already had to play are abandoned.
+pub spec fn Delivery.is_fresh(self, now: Int) -> Bool {
+  (every transfer in @transfers { transfer.fragments.all(status => status is :unsent) })
+    and every position, frame in @group.frames {
+      if @is_abandoned[position] { frame.due_at < now }
+    }
+}
+
+pub proof fn pruning_leaves_it_fresh(delivery: Delivery, earlier: Delivery, budget: Budget) {
+  require delivery.is_pruning_of(earlier, budget), earlier.is_fresh(0)
+  claim delivery.is_fresh(budget.now)
+
+  prove every transfer in earlier.transfers { transfer.lost_count() == 0 }
+  prove every target in 0..earlier.transfers.size {
+    every count in 0..=earlier.transfers.size {
+      losses_behind(earlier.group, earlier.transfers, target, count) == 0
+    }
+  }
+}
+
 // Gives up on each incomplete frame that can no longer help, and on all that depends on it.
 pub fn Delivery.abandon_hopeless(edit self, budget: Budget) {
   claim every position in 0..@transfers.size {
@@ -280,6 +318,8 @@ pub fn Delivery.abandon_hopeless(edit self, budget: Budget) {
   claim every target in 0..@transfers.size {
     if (old self).can_be_on_time(target, budget) { not @is_abandoned[target] }
   }
+
+  claim @is_pruning_of(old self, budget)
 
   is_hopeless = @find_hopeless(budget)
   spec before = self

@@ -24,21 +24,60 @@ pub type Feed {
     identical(delivery.group, footage.film(@screen.court, delivery.group.number, @delay))
   }
 
+  // No group is opened again, so what's abandoned stays abandoned.
+  claim every method {
+    @screen == old @screen and @next_group >= old @next_group and every delivery in @open {
+      delivery.group.number >= old @next_group or any was in old @open {
+        was.group.number == delivery.group.number and every position in 0..was.transfers.size {
+          if was.is_abandoned[position] { delivery.is_abandoned[position] }
+        }
+      }
+    }
+  }
+
 // A feed starts with the next group, since nothing can be shown without a key frame.
 pub fn Feed.new(take screen: Join, delay: Delay, now: Uptime) -> Feed {
   Feed { screen, delay, next_group: u32(now.ceil_div(group_ms)) }
 }
 
 // Opens the groups that have begun.
-pub fn Feed.advance(edit self, now: Uptime) {
+fn Feed.advance(edit self, now: Uptime) {
+  claim @next_group > now / group_ms and @open.size >= old @open.size
+  claim every slot, delivery in @open {
+    if (old @open).get(slot) is some(was) { identical(delivery, was) } else { delivery.is_fresh(0) }
+  }
+
   while @next_group <= now / group_ms {
     @open.push(Delivery(footage.film(@screen.court, @next_group, @delay)))
     @next_group += 1
   }
 }
 
-pub fn Feed.abandon_hopeless(edit self, budget: Budget) {
-  for edit delivery in @open { delivery.abandon_hopeless(budget) }
+// Whether this is `earlier` with every group that has begun, and its hopeless chains abandoned.
+pub spec fn Feed.has_caught_up_from(self, earlier: Feed, budget: Budget) -> Bool {
+  @screen == earlier.screen
+    and @next_group > budget.now / group_ms
+    and @open.size >= earlier.open.size
+    and every slot, delivery in @open {
+      if earlier.open.get(slot) is some(was) {
+        delivery.is_pruning_of(was, budget)
+      } else {
+        delivery.is_fresh(budget.now)
+      }
+    }
+}
+
+pub fn Feed.catch_up(edit self, now: Uptime, budget: Budget) {
+  proved require budget.now == now
+  claim @has_caught_up_from(old self, budget)
+
+  @advance(now)
+  spec opened = @open
+  for edit each in @open { each.abandon_hopeless(budget) }
+  prove every slot, each in @open { each.is_pruning_of(opened[slot], budget) }
+  prove every slot in old @open.size..@open.size { @open[slot].is_fresh(now) } by {
+    delivery.pruning_leaves_it_fresh(@open[slot], opened[slot], budget)
+  }
 }
 
 pub spec fn Feed.is_ready(self, fragment: Fragment, now: Int) -> Bool {

@@ -25,6 +25,8 @@ pub fn Standing.line(self) -> Text {
 
 type Seat<Peer: Plain + Equal> { peer: Peer, host: Addr, heard_at: Uptime, feed: Feed }
 
+fn Seat.is_silent(self, now: Uptime) -> Bool { now - @heard_at >= max_silence_ms }
+
 fn Seat.standing(self, presence: Presence, now: Uptime) -> Standing {
   Standing { screen: @feed.screen, presence, tally: @feed.tally(now) }
 }
@@ -53,6 +55,20 @@ pub type Station<Peer: Plain + Equal> {
   budget: Budget,
   seats: List<Seat<Peer>> = [],
   departures: List<Standing> = [],
+}
+  // An address has one seat at most, so it says whose feed a datagram belongs to.
+  claim every at, seat in @seats {
+    every earlier in 0..at { @seats[earlier].peer != seat.peer }
+  }
+
+  // The budget grows no faster than the capacity that was set.
+  claim @budget.rate == @settings.capacity
+  claim every method {
+    @budget.credit <= old @budget.credit + old @settings.capacity * (@budget.now - old @budget.now)
+  }
+
+pub spec fn Station.has_seat(self, peer: Peer) -> Bool {
+  any seat in @seats { seat.peer == peer }
 }
 
 pub fn new<Peer: Plain + Equal>(settings: Settings) -> Station<Peer> {
@@ -87,7 +103,13 @@ pub fn Station.leave(edit self, peer: Peer, now: Uptime) {
 }
 
 fn Station.drop_silent(edit self, now: Uptime) {
-  while @seats.find_where(seat => now - seat.heard_at >= max_silence_ms) is some(at) {
+  claim every seat in @seats {
+    any was in old @seats { identical(was, seat) }
+  }
+
+  claim every was in old @seats { was.is_silent(now) or @has_seat(was.peer) }
+
+  while @seats.find_where(seat => seat.is_silent(now)) is some(at) {
     @departures.push(@seats.remove(at).standing(:silent, now))
   }
 }
@@ -113,13 +135,24 @@ spec fn Station.owes(self, outgoing: Outgoing<Peer>, now: Int) -> Bool {
   any seat in @seats { seat.is_owed(outgoing, now) }
 }
 
+// Drops the silent screens, opens the groups that have begun, and abandons the hopeless chains.
 fn Station.catch_up(edit self, now: Uptime) {
+  claim @budget.now == now
+  claim every seat in @seats {
+    any was in old @seats {
+      was.peer == seat.peer and seat.feed.has_caught_up_from(was.feed, @budget)
+    }
+  }
+
+  claim every was in old @seats { was.is_silent(now) or @has_seat(was.peer) }
+
   if now < @budget.now { panic("the clock never goes backward") }
   @budget.advance(now)
   @drop_silent(now)
-  for edit seat in @seats {
-    seat.feed.advance(now)
-    seat.feed.abandon_hopeless(@budget)
+  spec kept = @seats
+  for edit seat in @seats { seat.feed.catch_up(now, @budget) }
+  prove every at, seat in @seats {
+    seat.peer == kept[at].peer and seat.feed.has_caught_up_from(kept[at].feed, @budget)
   }
 }
 
