@@ -29,7 +29,13 @@ pub type Delivery {
     }
   }
 
-  // Nothing else gives up on a frame.
+  // Only a screen's receipt records that a frame is whole.
+  claim every method except [acknowledge] {
+    @transfers.size == old @transfers.size
+      and every position, was in old @transfers { @transfers[position].whole_at == was.whole_at }
+  }
+
+  // Only the search for hopeless chains gives up on a frame.
   claim every method except [abandon_hopeless, abandon_chain] { @is_abandoned == old @is_abandoned }
 
 pub fn Delivery.new(take group: Group) -> Delivery {
@@ -88,8 +94,25 @@ pub fn Delivery.send_ready(edit self, now: Millis) -> List<Position> {
   sent
 }
 
+pub spec fn Delivery.has_taken_in(
+  self,
+  earlier: Delivery,
+  receipts: [Receipt],
+  through: Int,
+) -> Bool {
+  identical(@group, earlier.group) and every position, transfer in @transfers {
+    transfer.has_taken_in(
+      earlier.transfers[position],
+      receipts.get(position) else :partial(0),
+      through,
+    )
+  }
+}
+
 // The screen has nothing of the frames past the end of `receipts`.
 pub fn Delivery.acknowledge(edit self, receipts: [Receipt], through: Millis) {
+  claim @has_taken_in(old self, receipts, through)
+
   for position in 0..@transfers.size {
     @transfers[position].acknowledge(receipts.get(position) else :partial(0), through)
   }

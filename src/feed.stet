@@ -212,7 +212,19 @@ fn fragment_of(group: Group, position: Position, index: FragmentIndex, now: Mill
   Fragment { sent_at: now, group: group.number, position, index, frame: group.frames[position] }
 }
 
+// Whether each open group has been given its own receipts from the report.
+pub spec fn Feed.has_taken_in(self, earlier: Feed, report: Report) -> Bool {
+  @open.size == earlier.open.size and every slot, was in earlier.open {
+    match report.holdings.find_where(holding => holding.group == was.group.number) {
+      some(at) => @open[slot].has_taken_in(was, report.holdings[at].receipts, report.through)
+      none => @open[slot].has_taken_in(was, [], report.through)
+    }
+  }
+}
+
 pub fn Feed.acknowledge(edit self, report: Report) {
+  claim @has_taken_in(old self, report)
+
   for edit delivery in @open {
     match report.holdings.first_where(holding => holding.group == delivery.group.number) {
       some(holding) => delivery.acknowledge(holding.receipts, report.through)

@@ -90,6 +90,15 @@ fn Station.has_room_for(self, host: Addr) -> Bool {
 }
 
 pub fn Station.acknowledge(edit self, peer: Peer, report: Report, now: Uptime) {
+  // A report goes to its sender's feed, and to no other.
+  claim @seats.size == old @seats.size and every at, was in old @seats {
+    if was.peer == peer and report.through <= now {
+      @seats[at].peer == peer and @seats[at].feed.has_taken_in(was.feed, report)
+    } else {
+      identical(@seats[at], was)
+    }
+  }
+
   // A report from the future would declare fragments lost as soon as they're sent.
   if report.through > now { return }
   edit seat = @seats.first_where(each => each.peer == peer) else return

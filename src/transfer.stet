@@ -65,6 +65,30 @@ pub fn Transfer.resend(edit self, now: Millis) -> FragmentIndex {
   index
 }
 
+// Whether this is `earlier` with all that the receipt says of it, and no more.
+pub spec fn Transfer.has_taken_in(self, earlier: Transfer, receipt: Receipt, through: Int) -> Bool {
+  if earlier.fragments[0] is :unsent or earlier.whole_at is not none {
+    return identical(self, earlier)
+  }
+
+  has_the_time = match receipt {
+    :whole(at) => @whole_at == at
+    :partial(_) => @whole_at is none
+  }
+
+  has_the_time
+    and @fragments.size == earlier.fragments.size
+    and every index, was in earlier.fragments {
+      if receipt.has(index) {
+        @fragments[index] is :arrived
+      } else if was is :in_flight(sent_at) and sent_at <= through {
+        @fragments[index] is :lost
+      } else {
+        @fragments[index] == was
+      }
+    }
+}
+
 // The receipt accounts for all that was sent up to `through`. So a report that's old or repeated
 // says nothing of a fragment that has been sent since.
 pub fn Transfer.acknowledge(edit self, receipt: Receipt, through: Millis) {
@@ -76,6 +100,7 @@ pub fn Transfer.acknowledge(edit self, receipt: Receipt, through: Millis) {
   }
 
   claim @whole_at == old @whole_at or (receipt is :whole(at) and @whole_at == at)
+  claim @has_taken_in(old self, receipt, through)
 
   if @is_unsent() or @whole_at is not none { return }
   @fragments = List.filled_by(@fragments.size, index => match @fragments[index] {
