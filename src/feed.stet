@@ -146,6 +146,17 @@ spec fn is_cut_from(fragment: Fragment, group: Group, now: Int) -> Bool {
     and fragment.sent_at == now
 }
 
+pub spec fn is_from_court(message: Message, court: u8) -> Bool {
+  any delay: Delay {
+    match message {
+      :fragment(fragment) =>
+        is_cut_from(fragment, footage.film(court, fragment.group, delay), fragment.sent_at)
+      :summary(summary) => summary.scene == footage.film(court, summary.group, delay).scene
+      :challenge(_) | :full => false
+    }
+  }
+}
+
 pub spec fn Feed.may_resend(self, fragment: Fragment, deadline: Int, budget: Budget) -> Bool {
   any delivery in @open {
     is_cut_from(fragment, delivery.group, budget.now)

@@ -17,6 +17,14 @@ pub fn uptime(started: MonotonicTime) -> Uptime {
 
 // Returns none once the deadline has passed, or if the task is canceled.
 pub fn receive_by(socket: net.Socket, deadline: MonotonicTime) -> Datagram? {
+  claim if succeeds and result is some(datagram) {
+    any Udp.receive(_, bytes) returned :ok(_, sender) {
+      sender == datagram.sender and bytes == datagram.bytes
+    }
+  }
+
+  claim never uses Udp except [Udp.receive]
+
   while Clock.monotonic() < deadline {
     var bytes = List<u8>()
     received = tasks.limit_waits(

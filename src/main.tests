@@ -74,6 +74,36 @@ test "a leave with the wrong token doesn't end a screen's footage" {
   })
 }
 
+test "a join or a report with the wrong token changes nothing for a screen" {
+  with_server([], () => {
+    north = connect("north")
+    forger = Client { ..north, token: connect("south").token }
+    since = checkpoint()
+    some(:fragment(first)) = north.join() else panic("no fragment")
+    holding = wire.Holding { group: first.group, receipts: [:whole(first.sent_at)] }
+    _ = forger.send(
+      each(
+        wire.Command.join(Join { court: 2, name: "forged" }),
+        wire.Command.report(wire.Report { through: first.sent_at, holdings: [holding] }),
+      )
+    )
+    wait(390ms)
+    _ = north.send(:leave)
+    wait(100ms)
+    expect since.output()
+      == "screen=north court=1 state=left rally=0/5 break=0/0 abandoned=0 withheld=0 resent=0\n"
+  })
+}
+
+test "a token is no good once the server has restarted" {
+  with_server([], () => {
+    north = connect("north")
+    scenarios.kill()
+    scenarios.start(["serve", "--listen", "127.0.0.1:8090"])
+    expect north.join() is some(:challenge(token)) and token != north.token
+  })
+}
+
 test "screens that join at once can't share the last seat, and leaving frees it" {
   with_server(["--screens-per-host", "1"], () => {
     clients = [connect("north"), connect("south"), connect("east")]

@@ -2,10 +2,11 @@
 import net
 import siphash
 import tasks
+import ./feed
 import ./footage { Uptime }
 import ./link
 import ./station { Outgoing, Settings, Standing, Station }
-import ./wire { Message, Request }
+import ./wire { Join, Message, Request }
 
 const tick_ms = 10
 const standings_interval_ms = 10_000
@@ -19,6 +20,13 @@ type Server {
 
 // Runs until the program is told to stop.
 pub fn serve(take socket: net.Socket, settings: Settings) {
+  // There's no way round the claims of `run` and `handle`.
+  claim never uses Udp except [Server.send, link.receive_by, Udp.close]
+  claim never uses Server.send except [Server.run]
+  claim never uses Station.join except [Server.handle]
+  claim never uses Station.acknowledge except [Server.handle]
+  claim never uses Station.leave except [Server.handle]
+
   var server = Server {
     socket,
     started: Clock.monotonic(),
@@ -43,9 +51,53 @@ fn new_token_key() -> [u8; 16] {
 
 fn Server.now(self) -> Uptime { link.uptime(@started) }
 
+// Two links can each have a sender at one link-local address, which only the zone tells apart.
+fn token_for(key: [u8; 16], peer: net.Peer) -> u64? {
+  endpoint = try peer.endpoint()
+  siphash.siphash(key, "{endpoint}%{peer.zone}")
+}
+
+// Whether this join has come from `peer`, with that address's token.
+spec fn has_asked(key: [u8; 16], peer: net.Peer, screen: Join) -> Bool {
+  any Server.handle(_, sender, request) returned _ {
+    sender == peer and token_for(key, peer) == request.token and request.command == :join(screen)
+  }
+}
+
+spec fn Server.seats_only_those_who_asked(self) -> Bool {
+  every peer: net.Peer {
+    every screen: Join {
+      if @station.is_watching(peer, screen) { has_asked(@token_key, peer, screen) }
+    }
+  }
+}
+
 fn Server.run(edit self) {
+  proved require every peer: net.Peer {
+    every screen: Join { not @station.is_watching(peer, screen) }
+  }
+
+  // Footage only goes to an address that asked for it, and a token only to its own address.
+  claim before Server.send(_, to, message) {
+    match message {
+      :fragment(_) | :summary(_) => any screen: Join {
+        has_asked(old @token_key, to, screen) and feed.is_from_court(message, screen.court)
+      }
+      :challenge(token) => token_for(old @token_key, to) == token
+      :full => true
+    }
+  }
+
+  claim before Server.handle(_, peer, request) {
+    last link.receive_by returned some(datagram)
+      and datagram.sender == peer
+      and wire.decode_request(datagram.bytes) == request
+  }
+
   var next_standings = standings_interval_ms
   while not tasks.is_canceled() {
+    invariant @seats_only_those_who_asked()
+
     now = @now()
     for outgoing in @station.tick(now) { @send_unless_late(outgoing) }
 
@@ -60,17 +112,43 @@ fn Server.run(edit self) {
     // Even a server that's running behind has to hear from its screens.
     deadline = max(next_tick, Clock.monotonic() + 2ms)
     while link.receive_by(@socket, deadline) is some(datagram) {
+      invariant @seats_only_those_who_asked()
+
       if wire.decode_request(datagram.bytes) is some(request) { @handle(datagram.sender, request) }
     }
   }
 }
 
 fn Server.handle(edit self, peer: net.Peer, request: Request) {
+  spec is_genuine = token_for(old @token_key, peer) == request.token
+
+  // A request without its address's token changes nothing, and none touches another's seat.
+  claim if not is_genuine { identical(@station, old @station) }
+  claim @station.differs_only_for(peer, old @station)
+  claim every screen: Join {
+    if @station.is_watching(peer, screen) {
+      (old @station).is_watching(peer, screen) or request.command == :join(screen)
+    }
+  }
+
+  // Only its sender is answered, and once at most.
+  claim before Server.send(_, to, message) { to == peer and message is :challenge(_) | :full }
+  claim Server.send.calls.size <= 1
+
+  // A genuine request is carried out.
+  claim if is_genuine {
+    match request.command {
+      :join(screen) => Station<net.Peer>.join(peer: peer, screen: screen) called
+      :report(report) => Station<net.Peer>.acknowledge(peer: peer, report: report) called
+      :leave => Station<net.Peer>.leave(peer: peer) called
+    }
+  }
+
   endpoint = peer.endpoint() else return
 
   // A sender's address can be forged. Until its token comes back, it gets one small reply for each
   // request, and the server keeps nothing about it.
-  token = siphash.siphash(@token_key, "{endpoint}")
+  token = token_for(@token_key, peer) else return
   if request.token != token {
     _ = @send(peer, :challenge(token))
     return
@@ -93,6 +171,9 @@ fn Server.send_unless_late(edit self, outgoing: Outgoing<net.Peer>) {
     }
   }
 
+  claim before Server.send(_, to, message) { to == outgoing.to and message == outgoing.message }
+  claim Udp.reply.calls.size <= 1
+
   // A repair is counted just when it has left, and for the screen that it went to.
   claim Station.count_resend.calls.size
     == if outgoing.useful_until is not none and Udp.reply returned :sent { 1 } else { 0 }
@@ -114,5 +195,8 @@ fn Server.send_unless_late(edit self, outgoing: Outgoing<net.Peer>) {
 
 // Returns whether it left. One that didn't is one more loss, which the protocol allows for.
 fn Server.send(self, peer: net.Peer, message: Message) -> Bool {
+  claim before Udp.reply(_, to, bytes) { to == peer and bytes == message.encode() }
+  claim never uses Udp except [Udp.reply]
+
   Udp.reply(@socket, peer, message.encode()) is :sent
 }

@@ -67,7 +67,26 @@ pub type Station<Peer: Plain + Equal> {
     @budget.credit <= old @budget.credit + old @settings.capacity * (@budget.now - old @budget.now)
   }
 
-pub spec fn Station.has_seat(self, peer: Peer) -> Bool {
+  // Only a join seats a screen, or changes what it watches.
+  claim every method except [join] {
+    every seat in @seats { (old self).is_watching(seat.peer, seat.feed.screen) }
+  }
+
+pub spec fn Station.is_watching(self, peer: Peer, screen: Join) -> Bool {
+  any seat in @seats { seat.peer == peer and seat.feed.screen == screen }
+}
+
+// Whether the two have the same seats, apart from `peer`'s.
+pub spec fn Station.differs_only_for(self, peer: Peer, other: Station<Peer>) -> Bool {
+  (every seat in @seats {
+    seat.peer == peer or any each in other.seats { identical(each, seat) }
+  })
+    and every seat in other.seats {
+      seat.peer == peer or any each in @seats { identical(each, seat) }
+    }
+}
+
+spec fn Station.has_seat(self, peer: Peer) -> Bool {
   any seat in @seats { seat.peer == peer }
 }
 
@@ -78,6 +97,10 @@ pub fn new<Peer: Plain + Equal>(settings: Settings) -> Station<Peer> {
 // Returns false if there's no room. A screen repeats its join until footage arrives, so a repeat
 // changes nothing.
 pub fn Station.join(edit self, peer: Peer, host: Addr, screen: Join, now: Uptime) -> Bool {
+  claim @differs_only_for(peer, old self)
+  claim every asked: Join { @is_watching(peer, asked) == (result and asked == screen) }
+  claim if (old self).has_room_for(host) { result }
+
   if @seats.any(seat => seat.peer == peer and seat.feed.screen == screen) { return true }
   @leave(peer, now)
   if not @has_room_for(host) { return false }
@@ -107,6 +130,8 @@ pub fn Station.acknowledge(edit self, peer: Peer, report: Report, now: Uptime) {
 }
 
 pub fn Station.leave(edit self, peer: Peer, now: Uptime) {
+  claim @differs_only_for(peer, old self) and not @has_seat(peer)
+
   at = @seats.find_where(seat => seat.peer == peer) else return
   @departures.push(@seats.remove(at).standing(:left, now))
 }
@@ -182,6 +207,18 @@ pub fn Station.tick(edit self, now: Uptime) -> List<Outgoing<Peer>> {
   // The rest is exactly what's due.
   claim every outgoing: Outgoing<Peer> {
     if outgoing.useful_until is none { result.has(outgoing) == ready.owes(outgoing, now) }
+  }
+
+  // All of it is from a court that its recipient asked for.
+  claim every outgoing in result {
+    any screen: Join {
+      (old self).is_watching(outgoing.to, screen)
+        and feed.is_from_court(outgoing.message, screen.court)
+    }
+  } by {
+    prove any seat in ready.seats {
+      seat.peer == outgoing.to and feed.is_from_court(outgoing.message, seat.feed.screen.court)
+    }
   }
 
   // Just the repairs that are returned are paid for.
