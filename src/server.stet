@@ -20,9 +20,12 @@ type Server {
 
 // Runs until the program is told to stop.
 pub fn serve(take socket: net.Socket, settings: Settings) {
-  // There's no way round the claims of `run` and `handle`.
+  // There's no way round the claims of the functions that are listed here.
   claim never uses Udp except [Server.send, link.receive_by, Udp.close]
   claim never uses Server.send except [Server.run]
+  claim never uses Server.send except [Server.send_unless_late, Server.handle]
+  claim never uses Server.send_unless_late except [Server.tick]
+  claim never uses Station.count_resend except [Server.send_unless_late]
   claim never uses Station.join except [Server.handle]
   claim never uses Station.acknowledge except [Server.handle]
   claim never uses Station.leave except [Server.handle]
@@ -99,7 +102,7 @@ fn Server.run(edit self) {
     invariant @seats_only_those_who_asked()
 
     now = @now()
-    for outgoing in @station.tick(now) { @send_unless_late(outgoing) }
+    @tick(now)
 
     print_standings(@station.take_departures())
     if now >= next_standings {
@@ -117,6 +120,19 @@ fn Server.run(edit self) {
       if wire.decode_request(datagram.bytes) is some(request) { @handle(datagram.sender, request) }
     }
   }
+}
+
+fn Server.tick(edit self, now: Uptime) {
+  // All that the station chose is passed on as it is, and nothing else.
+  claim before Server.send_unless_late(_, outgoing) {
+    last Station<net.Peer>.tick returned chosen
+      and chosen.get(Server.send_unless_late.calls.size) == outgoing
+  }
+
+  claim last Station<net.Peer>.tick returned chosen
+    and Server.send_unless_late.calls.size == chosen.size
+
+  for outgoing in @station.tick(now) { @send_unless_late(outgoing) }
 }
 
 fn Server.handle(edit self, peer: net.Peer, request: Request) {
@@ -173,6 +189,10 @@ fn Server.send_unless_late(edit self, outgoing: Outgoing<net.Peer>) {
 
   claim before Server.send(_, to, message) { to == outgoing.to and message == outgoing.message }
   claim Udp.reply.calls.size <= 1
+  claim Udp.reply called
+    or (outgoing.useful_until is some(deadline)
+      and last Server.now(_) returned now
+      and now > deadline)
 
   // A repair is counted just when it has left, and for the screen that it went to.
   claim Station.count_resend.calls.size
