@@ -190,7 +190,7 @@ fn Station.catch_up(edit self, now: Uptime) {
   }
 }
 
-// The station as a tick finds it when it decides what to send. Only claims call this.
+// The station as it is when a tick decides what to send. Only claims and tests call this.
 fn Station.caught_up(self, now: Uptime) -> Station<Peer> {
   var station = self
   station.catch_up(now)

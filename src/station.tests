@@ -1,3 +1,6 @@
+import random
+import ./transfer
+
 fn new_station() -> Station<Int> {
   new(Settings { capacity: 100, delay: 300, screens_per_host: 2 })
 }
@@ -96,4 +99,47 @@ test "a key frame is repaired up to the last deadline in its group, and no later
   now = each(780, 781)
   deadlines = station.tick(now).filter_map(outgoing => outgoing.useful_until)
   expect deadlines == if now == 780 { [780] } else { [] }
+}
+
+fn Station.all_best_repairs(self) -> List<Repair> {
+  @seats.flat_map(seat => seat.feed.open.filter_map(delivery => repair.best(delivery, @budget)))
+}
+
+// Each fragment is lost one time in sixteen.
+fn random_report(edit rng: random.Rng, through: Millis) -> Report {
+  holdings = [u32(0), 1].map(group => wire.Holding {
+    group,
+    receipts: List.filled_by(25, _ => {
+      var held = u32(0)
+      for index in 0..32 {
+        if rng.below(16) > 0 { held |= u32(1) << index }
+      }
+
+      transfer.Receipt.partial(held)
+    }),
+  })
+
+  Report { through, holdings }
+}
+
+// The station keeps bids that may be stale. This values every repair afresh for each fragment.
+test "no resend is beaten by a repair in any group on any screen" (seed: u64) {
+  var rng = random.new(seed), station = station_watching([rally_court, break_court, 1, 2])
+  for now in 20..=560 by 20 { _ = station.tick(now) }
+  for peer in 0..4 { station.acknowledge(peer, random_report(edit rng, 560), 560) }
+
+  for now in 570..1000 by 50 {
+    var replay = station.caught_up(now)
+    for outgoing in station.tick(now) {
+      if outgoing.useful_until is none { continue }
+      :fragment(fragment) = outgoing.message else panic("only fragments are resent")
+      slot = Int(fragment.group)
+      chosen = replay.best_repair(outgoing.to, slot) else panic("nothing there is worth resending")
+      expect chosen.first == fragment.position
+      expect not replay.all_best_repairs().any(rival => rival.beats(chosen))
+      var budget = replay.budget
+      _ = replay.seats[outgoing.to].feed.resend(slot, chosen.first, edit budget)
+      replay.budget = budget
+    }
+  }
 }
