@@ -48,6 +48,10 @@ fn Feed.advance(edit self, now: Uptime) {
   }
 
   while @next_group <= now / group_ms {
+    invariant every delivery in @open {
+      identical(delivery.group, footage.film(@screen.court, delivery.group.number, @delay))
+    }
+
     @open.push(Delivery(footage.film(@screen.court, @next_group, @delay)))
     @next_group += 1
   }
@@ -89,11 +93,16 @@ pub spec fn Feed.is_ready(self, fragment: Fragment, now: Int) -> Bool {
 // Returns the fragments that are to go out now for the first time.
 pub fn Feed.send_ready(edit self, now: Millis) -> List<Fragment> {
   claim every fragment: Fragment { result.has(fragment) == (old self).is_ready(fragment, now) }
+  claim every fragment: Fragment { not @is_ready(fragment, now) }
   claim @has_marks_of(old self)
 
   var fragments = List<Fragment>()
   for slot in 0..@open.size {
     invariant @has_marks_of(old self)
+    invariant every done in 0..slot {
+      every position: Position { not @open[done].is_ready(position, now) }
+    }
+
     invariant every later in slot..@open.size { identical(@open[later], (old @open)[later]) }
     invariant every fragment: Fragment {
       fragments.has(fragment) == any done in 0..slot {
@@ -273,6 +282,11 @@ pub spec fn Feed.owes(self, message: Message, now: Int) -> Bool {
   }
 }
 
+pub proof fn mending_keeps_marks(feed: Feed, earlier: Feed, count: Int) {
+  require feed.is_mending_of(earlier, count)
+  claim feed.has_marks_of(earlier)
+}
+
 pub proof fn mending_owes_the_same(
   feed: Feed,
   earlier: Feed,
@@ -283,12 +297,19 @@ pub proof fn mending_owes_the_same(
   require feed.is_mending_of(earlier, count)
   claim feed.owes(message, now) == earlier.owes(message, now)
 
-  prove feed.has_marks_of(earlier)
+  mending_keeps_marks(feed, earlier, count)
   prove every slot, delivery in feed.open {
     every position: Position {
       delivery.is_ready(position, now) == earlier.open[slot].is_ready(position, now)
     }
   }
+}
+
+// Whether the groups that are still open stand as they did in `earlier`.
+pub spec fn Feed.is_remainder_of(self, earlier: Feed) -> Bool {
+  closed = earlier.open.size - @open.size
+  closed >= 0
+    and every slot, delivery in @open { delivery.has_marks_of(earlier.open[closed + slot]) }
 }
 
 // Closes the groups that have played, and says what the screen could show of each.
@@ -297,6 +318,9 @@ pub fn Feed.settle(edit self, now: Millis) -> List<Summary> {
   claim every summary: Summary {
     if (old self).is_summed_up_by(summary, now) { result.has(summary) }
   }
+
+  claim result.size <= old @open.size and identical(@open[..], (old @open)[result.size..])
+  claim every delivery in @open { now < @settles_at(delivery.group) }
 
   var summaries = List<Summary>()
   while not @open.is_empty() and @settles_at(@open[0].group) <= now {

@@ -55,6 +55,8 @@ fn scene_at(court: u8, number: u32) -> Scene {
 }
 
 pub fn film(court: u8, number: u32, delay: Delay) -> Group {
+  claim result.number == number
+
   scene = scene_at(court, number)
   start = Int(number) * group_ms
   var rng = random.stream(number, court), frames = List<Frame>()

@@ -21,7 +21,7 @@ type Server {
 // Runs until the program is told to stop.
 pub fn serve(take socket: net.Socket, settings: Settings) {
   // There's no way round the claims of the functions that are listed here.
-  claim never uses Udp except [Server.send, link.receive_by, Udp.close]
+  claim never uses Udp except [Server.send, link.receive_by]
   claim never uses Server.send except [Server.run]
   claim never uses Server.send except [Server.send_unless_late, Server.handle]
   claim never uses Server.send_unless_late except [Server.tick]

@@ -35,8 +35,15 @@ spec fn Seat.is_owed(self, outgoing: Outgoing<Peer>, now: Int) -> Bool {
   outgoing.to == @peer and outgoing.useful_until is none and @feed.owes(outgoing.message, now)
 }
 
+spec fn Seat.is_paid_up_from(self, earlier: Seat<Peer>, now: Int) -> Bool {
+  @peer == earlier.peer
+    and @feed.is_remainder_of(earlier.feed)
+    and every message: Message { not @feed.owes(message, now) }
+}
+
 fn Seat.take_owed(edit self, now: Uptime) -> List<Outgoing<Peer>> {
   claim every outgoing: Outgoing<Peer> { result.has(outgoing) == (old self).is_owed(outgoing, now) }
+  claim @is_paid_up_from(old self, now)
 
   fragments = @feed.send_ready(now)
   summaries = @feed.settle(now)
@@ -169,6 +176,11 @@ spec fn Station.owes(self, outgoing: Outgoing<Peer>, now: Int) -> Bool {
   any seat in @seats { seat.is_owed(outgoing, now) }
 }
 
+spec fn Station.is_paid_up_from(self, earlier: Station<Peer>, now: Int) -> Bool {
+  @seats.size == earlier.seats.size
+    and every at, seat in @seats { seat.is_paid_up_from(earlier.seats[at], now) }
+}
+
 // Drops the silent screens, opens the groups that have begun, and abandons the hopeless chains.
 fn Station.catch_up(edit self, now: Uptime) {
   claim @budget.now == now
@@ -227,6 +239,9 @@ pub fn Station.tick(edit self, now: Uptime) -> List<Outgoing<Peer>> {
     result.count(outgoing => outgoing.useful_until is not none),
   )
 
+  // Sending leaves nothing due, and changes no frame's mark.
+  claim @is_paid_up_from(ready, now)
+
   @catch_up(now)
   spec before = self
   repairs = @spend_on_repairs()
@@ -244,6 +259,10 @@ pub fn Station.tick(edit self, now: Uptime) -> List<Outgoing<Peer>> {
     }
   }
 
+  prove every at, seat in @seats { seat.feed.has_marks_of(before.seats[at].feed) } by {
+    feed.mending_keeps_marks(seat.feed, before.seats[at].feed, repairs.size)
+  }
+
   owed = @take_owed(now)
   prove every outgoing in owed { outgoing.useful_until is none }
   prove owed.count(outgoing => outgoing.useful_until is not none) == 0
@@ -253,10 +272,12 @@ pub fn Station.tick(edit self, now: Uptime) -> List<Outgoing<Peer>> {
 
 fn Station.take_owed(edit self, now: Uptime) -> List<Outgoing<Peer>> {
   claim every outgoing: Outgoing<Peer> { result.has(outgoing) == (old self).owes(outgoing, now) }
+  claim @is_paid_up_from(old self, now)
 
   var owed = List<Outgoing<Peer>>()
   for at in 0..@seats.size {
     invariant @seats.size == old @seats.size
+    invariant every done in 0..at { @seats[done].is_paid_up_from((old @seats)[done], now) }
     invariant every later in at..@seats.size { identical(@seats[later], (old @seats)[later]) }
     invariant every outgoing: Outgoing<Peer> {
       owed.has(outgoing) == any done in 0..at { (old @seats)[done].is_owed(outgoing, now) }
