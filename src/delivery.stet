@@ -1,4 +1,6 @@
 // One group of frames on its way to one screen.
+part proofs/delivery
+
 import ./budget { Budget }
 import ./group { FragmentIndex, Group, Millis, Position, max_frames, relies_on }
 import ./tally { Outcome }
@@ -130,28 +132,6 @@ spec fn losses_behind(group: Group, transfers: [Transfer], target: Int, count: I
   }
 
   losses_behind(group, transfers, target, count - 1) + lost
-}
-
-proof fn one_resend_mends_one_loss(
-  group: Group,
-  before: [Transfer],
-  after: [Transfer],
-  position: Int,
-  target: Int,
-  count: Int,
-) {
-  require before.size == after.size
-  require every at, transfer in before {
-    transfer.lost_count() == after[at].lost_count() + if at == position { 1 } else { 0 }
-  }
-
-  claim losses_behind(group, before, target, count)
-    <= losses_behind(group, after, target, count) + if position < count { 1 } else { 0 }
-  decreases max(count, 0)
-
-  if count > 0 {
-    one_resend_mends_one_loss(group, before, after, position, target, count - 1)
-  }
 }
 
 // Whether all that `target` is waiting for could be resent before it has to play. This hopes for
@@ -315,18 +295,6 @@ pub spec fn Delivery.is_fresh(self, now: Int) -> Bool {
     and every position, frame in @group.frames {
       if @is_abandoned[position] { frame.due_at < now }
     }
-}
-
-pub proof fn pruning_leaves_it_fresh(delivery: Delivery, earlier: Delivery, budget: Budget) {
-  require delivery.is_pruning_of(earlier, budget), earlier.is_fresh(0)
-  claim delivery.is_fresh(budget.now)
-
-  prove every transfer in earlier.transfers { transfer.lost_count() == 0 }
-  prove every target in 0..earlier.transfers.size {
-    every count in 0..=earlier.transfers.size {
-      losses_behind(earlier.group, earlier.transfers, target, count) == 0
-    }
-  }
 }
 
 // Gives up on each incomplete frame that can no longer help, and on all that depends on it.

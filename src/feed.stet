@@ -1,4 +1,6 @@
 // One screen's footage, from when it joins until it leaves.
+part proofs/feed
+
 import ./budget { Budget }
 import ./delivery { Delivery }
 import ./footage { Delay, Uptime, group_ms }
@@ -180,33 +182,6 @@ pub spec fn Feed.is_mending_of(self, earlier: Feed, count: Int) -> Bool {
     and every slot, delivery in @open { delivery.is_mending_of(earlier.open[slot], count) }
 }
 
-// A resend costs as much as it mends. So whatever may be resent later in a tick could have been at
-// its start.
-pub proof fn mending_adds_no_hope(
-  feed: Feed,
-  earlier: Feed,
-  budget: Budget,
-  earlier_budget: Budget,
-  count: Int,
-) {
-  require feed.is_mending_of(earlier, count), budget.is_left_of(earlier_budget, count)
-  claim every fragment: Fragment {
-    every deadline: Millis {
-      if feed.may_resend(fragment, deadline, budget) {
-        earlier.may_resend(fragment, deadline, earlier_budget)
-      }
-    }
-  }
-
-  prove every slot, delivery in feed.open {
-    every target in 0..delivery.transfers.size {
-      if delivery.can_be_on_time(target, budget) {
-        earlier.open[slot].can_be_on_time(target, earlier_budget)
-      }
-    }
-  }
-}
-
 // Returns a lost fragment of a frame in `open[slot]`, and the time after which it's of no use.
 pub fn Feed.resend(
   edit self,
@@ -279,29 +254,6 @@ pub spec fn Feed.owes(self, message: Message, now: Int) -> Bool {
     :fragment(fragment) => @is_ready(fragment, now)
     :summary(summary) => @is_summed_up_by(summary, now)
     :challenge(_) | :full => false
-  }
-}
-
-pub proof fn mending_keeps_marks(feed: Feed, earlier: Feed, count: Int) {
-  require feed.is_mending_of(earlier, count)
-  claim feed.has_marks_of(earlier)
-}
-
-pub proof fn mending_owes_the_same(
-  feed: Feed,
-  earlier: Feed,
-  count: Int,
-  message: Message,
-  now: Int,
-) {
-  require feed.is_mending_of(earlier, count)
-  claim feed.owes(message, now) == earlier.owes(message, now)
-
-  mending_keeps_marks(feed, earlier, count)
-  prove every slot, delivery in feed.open {
-    every position: Position {
-      delivery.is_ready(position, now) == earlier.open[slot].is_ready(position, now)
-    }
   }
 }
 

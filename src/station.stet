@@ -1,4 +1,6 @@
 // All the screens that are watching. `Peer` is whatever the caller needs in order to reach one.
+part proofs/station
+
 import addr { Addr }
 import ./budget { Budget, Rate, fragment_price }
 import ./feed { Feed }
@@ -245,24 +247,7 @@ pub fn Station.tick(edit self, now: Uptime) -> List<Outgoing<Peer>> {
   @catch_up(now)
   spec before = self
   repairs = @spend_on_repairs()
-  prove every outgoing: Outgoing<Peer> { @owes(outgoing, now) == before.owes(outgoing, now) } by {
-    prove every at, seat in @seats {
-      seat.is_owed(outgoing, now) == before.seats[at].is_owed(outgoing, now)
-    } by {
-      feed.mending_owes_the_same(
-        seat.feed,
-        before.seats[at].feed,
-        repairs.size,
-        outgoing.message,
-        now,
-      )
-    }
-  }
-
-  prove every at, seat in @seats { seat.feed.has_marks_of(before.seats[at].feed) } by {
-    feed.mending_keeps_marks(seat.feed, before.seats[at].feed, repairs.size)
-  }
-
+  proof mending_changes_nothing_else(self, before, repairs.size, now)
   owed = @take_owed(now)
   prove every outgoing in owed { outgoing.useful_until is none }
   prove owed.count(outgoing => outgoing.useful_until is not none) == 0

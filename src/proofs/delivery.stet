@@ -1,0 +1,36 @@
+// Lemmas about the losses along a chain.
+part of delivery
+
+proof fn one_resend_mends_one_loss(
+  group: Group,
+  before: [Transfer],
+  after: [Transfer],
+  position: Int,
+  target: Int,
+  count: Int,
+) {
+  require before.size == after.size
+  require every at, transfer in before {
+    transfer.lost_count() == after[at].lost_count() + if at == position { 1 } else { 0 }
+  }
+
+  claim losses_behind(group, before, target, count)
+    <= losses_behind(group, after, target, count) + if position < count { 1 } else { 0 }
+  decreases max(count, 0)
+
+  if count > 0 {
+    one_resend_mends_one_loss(group, before, after, position, target, count - 1)
+  }
+}
+
+pub proof fn pruning_leaves_it_fresh(delivery: Delivery, earlier: Delivery, budget: Budget) {
+  require delivery.is_pruning_of(earlier, budget), earlier.is_fresh(0)
+  claim delivery.is_fresh(budget.now)
+
+  prove every transfer in earlier.transfers { transfer.lost_count() == 0 }
+  prove every target in 0..earlier.transfers.size {
+    every count in 0..=earlier.transfers.size {
+      losses_behind(earlier.group, earlier.transfers, target, count) == 0
+    }
+  }
+}
