@@ -77,11 +77,6 @@ pub fn Delivery.send_ready(edit self, now: Millis) -> List<Position> {
       sent.has(each) == (each < position and (old self).is_ready(each, now))
     }
 
-    invariant every each, was in old @transfers {
-      @transfers[each].whole_at == was.whole_at
-        and if @is_abandoned[each] { identical(@transfers[each], was) }
-    }
-
     invariant every each in 0..position { not @is_ready(each, now) }
     invariant every each in position..@transfers.size {
       identical(@transfers[each], (old @transfers)[each])

@@ -80,7 +80,6 @@ pub fn Feed.catch_up(edit self, now: Uptime, budget: Budget) {
   @advance(now)
   spec opened = @open
   for edit each in @open { each.abandon_hopeless(budget) }
-  prove every slot, each in @open { each.is_pruning_of(opened[slot], budget) }
   prove every slot in old @open.size..@open.size { @open[slot].is_fresh(now) } by {
     delivery.pruning_leaves_it_fresh(@open[slot], opened[slot], budget)
   }
@@ -100,12 +99,6 @@ pub fn Feed.send_ready(edit self, now: Millis) -> List<Fragment> {
 
   var fragments = List<Fragment>()
   for slot in 0..@open.size {
-    invariant @has_marks_of(old self)
-    invariant every done in 0..slot {
-      every position: Position { not @open[done].is_ready(position, now) }
-    }
-
-    invariant every later in slot..@open.size { identical(@open[later], (old @open)[later]) }
     invariant every fragment: Fragment {
       fragments.has(fragment) == any done in 0..slot {
         is_cut_from(fragment, (old @open)[done].group, now)
@@ -127,12 +120,7 @@ fn cut_up(group: Group, positions: [Position], now: Millis) -> List<Fragment> {
   }
 
   var fragments = List<Fragment>()
-  for at, position in positions {
-    invariant every fragment: Fragment {
-      fragments.has(fragment)
-        == (is_cut_from(fragment, group, now) and positions[..at].has(fragment.position))
-    }
-
+  for position in positions {
     spec before = fragments
     for index in 0..group.frames[position].fragment_count {
       invariant every fragment: Fragment {

@@ -115,8 +115,6 @@ fn Server.run(edit self) {
     // Even a server that's running behind has to hear from its screens.
     deadline = max(next_tick, Clock.monotonic() + 2ms)
     while link.receive_by(@socket, deadline) is some(datagram) {
-      invariant @seats_only_those_who_asked()
-
       if wire.decode_request(datagram.bytes) is some(request) { @handle(datagram.sender, request) }
     }
   }

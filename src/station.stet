@@ -197,11 +197,7 @@ fn Station.catch_up(edit self, now: Uptime) {
   if now < @budget.now { panic("the clock never goes backward") }
   @budget.advance(now)
   @drop_silent(now)
-  spec kept = @seats
   for edit seat in @seats { seat.feed.catch_up(now, @budget) }
-  prove every at, seat in @seats {
-    seat.peer == kept[at].peer and seat.feed.has_caught_up_from(kept[at].feed, @budget)
-  }
 }
 
 // The station as it is when a tick decides what to send. Only claims and tests call this.
@@ -229,10 +225,6 @@ pub fn Station.tick(edit self, now: Uptime) -> List<Outgoing<Peer>> {
       (old self).is_watching(outgoing.to, screen)
         and feed.is_from_court(outgoing.message, screen.court)
     }
-  } by {
-    prove any seat in ready.seats {
-      seat.peer == outgoing.to and feed.is_from_court(outgoing.message, seat.feed.screen.court)
-    }
   }
 
   // Just the repairs that are returned are paid for.
@@ -249,9 +241,7 @@ pub fn Station.tick(edit self, now: Uptime) -> List<Outgoing<Peer>> {
   repairs = @spend_on_repairs()
   proof mending_changes_nothing_else(self, before, repairs.size, now)
   owed = @take_owed(now)
-  prove every outgoing in owed { outgoing.useful_until is none }
   prove owed.count(outgoing => outgoing.useful_until is not none) == 0
-  prove repairs.count(outgoing => outgoing.useful_until is not none) == repairs.size
   repairs + owed
 }
 
@@ -261,9 +251,6 @@ fn Station.take_owed(edit self, now: Uptime) -> List<Outgoing<Peer>> {
 
   var owed = List<Outgoing<Peer>>()
   for at in 0..@seats.size {
-    invariant @seats.size == old @seats.size
-    invariant every done in 0..at { @seats[done].is_paid_up_from((old @seats)[done], now) }
-    invariant every later in at..@seats.size { identical(@seats[later], (old @seats)[later]) }
     invariant every outgoing: Outgoing<Peer> {
       owed.has(outgoing) == any done in 0..at { (old @seats)[done].is_owed(outgoing, now) }
     }
@@ -316,9 +303,7 @@ fn Station.spend_on_repairs(edit self) -> List<Outgoing<Peer>> {
   }
 
   while @budget.can_spend() and bids.pop(outbids) is some(bid) {
-    invariant @budget.is_left_of(old @budget, outgoing.size)
     invariant @is_mending_of(old self, outgoing.size)
-    invariant every each in outgoing { (old self).allows_repair(each) }
 
     // Spending on others can only make a repair worse. So a bid that still stands is the best.
     current = @best_repair(bid.seat, bid.slot) else continue

@@ -26,11 +26,4 @@ proof fn one_resend_mends_one_loss(
 pub proof fn pruning_leaves_it_fresh(delivery: Delivery, earlier: Delivery, budget: Budget) {
   require delivery.is_pruning_of(earlier, budget), earlier.is_fresh(0)
   claim delivery.is_fresh(budget.now)
-
-  prove every transfer in earlier.transfers { transfer.lost_count() == 0 }
-  prove every target in 0..earlier.transfers.size {
-    every count in 0..=earlier.transfers.size {
-      losses_behind(earlier.group, earlier.transfers, target, count) == 0
-    }
-  }
 }

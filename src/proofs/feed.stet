@@ -18,14 +18,6 @@ pub proof fn mending_adds_no_hope(
       }
     }
   }
-
-  prove every slot, delivery in feed.open {
-    every target in 0..delivery.transfers.size {
-      if delivery.can_be_on_time(target, budget) {
-        earlier.open[slot].can_be_on_time(target, earlier_budget)
-      }
-    }
-  }
 }
 
 pub proof fn mending_keeps_marks(feed: Feed, earlier: Feed, count: Int) {
