@@ -9,6 +9,8 @@ SPEC.md is a short brief. These are the readings that the program follows until 
 - **May a frame be repaired after its own deadline?** Yes, while a frame that depends on it can still be on time. The late frame itself doesn't count as viewable.
 - **When is a chain hopeless?** Only when the whole capacity couldn't mend it in time. So where many screens compete, a chain that keeps being outbid is abandoned near its deadline, after its frames have been sent once. Giving up sooner would save airtime, but would break rule 4.
 - **Who may watch?** Anyone who can receive at the address that they write from. There are no accounts, and a screen is believed about what it lost.
+- **Does rule 7 have to hold against someone who overhears the traffic?** No. A token travels in the clear and is good until the server stops, so whoever has seen one can forge requests from its address.
+- **When does a repair use the capacity?** When it's chosen. If the server is held up before it has sent a tick's repairs, they can leave back to back with the next tick's.
 
 ## Rules that must always hold
 1. A fragment is never resent once it can help no frame arrive on time.
@@ -26,6 +28,7 @@ SPEC.md is a short brief. These are the readings that the program follows until 
 - A join with another name or court, from the same address and port, replaces that screen. Names needn't be unique.
 - The totals count each frame once it has had to play. A frame that no report confirms isn't viewable.
 - `resent` counts the repairs that left the server. One that was dropped as too late, or that the system wouldn't send, uses capacity but isn't counted.
+- A first sending that the system wouldn't send counts as sent and lost, so its frame is never marked as withheld.
 - An abandoned frame that turns up whole and in time after all is viewable, but its chain isn't taken up again.
 - Nothing is saved, so a restart begins the footage and the totals again.
 - `watch` prints no line for a group whose summary was lost. It exits with 1 if the server is full, never answers, or is silent for ten seconds.

@@ -43,17 +43,26 @@ Each group has a key frame and 24 frames that depend on it and on each other. Ev
 | tally | What a screen could show |
 | wire, link, server | Datagrams and the server's loop |
 | screen, watch | A screen |
+| proofs/ | Lemmas for the modules of the same names |
 
 ## What's proved
-- A fragment is only chosen for resending if it's lost, and it can help some frame to be on time. One that's then held up past the deadline it was given is dropped.
-- No frame that is abandoned, or depends on one that is, is chosen for sending or resending. An abandoned frame stays abandoned.
-- Looking for hopeless chains abandons all of them, and no frame that could still be on time.
-- A frame is marked viewable exactly when it and everything it depends on are recorded as whole by its deadline. Only a screen's receipt for a frame records that.
-- Each repair is paid for from a budget that grows no faster than the capacity, and saves up at most 50 ms of it and one fragment.
-- No index or sum in this program's own code can fail, apart from a counter that overflows. A few stated assumptions, such as that the clock never goes backward, are checked at run time.
+The numbers are those of the rules in NOTES.md. The proofs follow a request from the socket to its screen's record, and each decision from that record back to the socket. They believe what a screen reports, and don't cover how a datagram's bytes are laid out.
+
+- **Rule 1.** Each repair is a fragment that its own screen lost, and carries the deadline of a frame that needs it and can still be on time. The clock is read again before it's sent, and it's dropped if that has passed. Giving up a wait for room in the socket is only tested.
+- **Rule 2.** No fragment is sent or resent if its frame is abandoned, or depends on one that is. An abandoned frame stays abandoned. Every other frame is handed to the socket whole, in the first tick when it's ready.
+- **Rule 3.** A summary marks a frame viewable exactly when it and everything it depends on are recorded as whole by its deadline. Only that screen's receipt for that frame records it, and the first such receipt always does, if the frame has been sent, its group hasn't been summed up and the report isn't from the future.
+- **Rule 4.** Each tick abandons all the hopeless chains, and no frame that could still be on time, going by the losses reported so far.
+- **Rule 5.** Each repair is paid for, when it's chosen, from a budget that grows no faster than the capacity, and saves up at most 50 ms of it and one fragment.
+- **Rule 7.** Fragments and summaries only go to an address that has joined with its own token, and are of the court that it asked for. A challenge holds only its recipient's token. A request with a wrong token changes nothing, and no request changes another address's seat. A join with the right token is seated if there's room. That nobody can guess a token rests on SipHash, and isn't proved.
+- A tick returns just those repairs, first sendings and summaries, each addressed to its own screen. The server tries to send each of them once, apart from a late repair. It counts a repair as resent exactly when the system says that it was sent.
+- No index or sum in this program's own code can fail, apart from a counter that overflows.
+
+A few stated assumptions are checked at run time, such as that the clock never goes backward, and that no seat is given up in the middle of a tick.
 
 ## What's only tested
-- That the repair which is chosen rescues the most for each fragment, against a model that plays each one out, and that rallies are favored. The choice is greedy, and isn't the best possible schedule.
-- The code around the proved decisions: turning them into datagrams, matching reports to frames, telling when a fragment is lost, and adding up the totals. src/crowded.tests checks the rules from the traffic alone, on a network that loses, delays, reorders and repeats.
-- The datagrams' layout, tokens, seats, restarts, and the screen and its clock.
+- **Rule 6.** That the repair which is chosen rescues the most for each fragment, against a model that plays each one out, that no other screen had a better one, and that rallies are favored. The choice is greedy, and isn't the best possible schedule.
+- That no capacity is left idle while a repair is worth making, that a tick returns nothing twice, and when a summary is due. src/crowded.tests checks those, rules 1 to 5 and the totals of frames from the traffic alone, on a network that loses, delays, reorders and repeats, with a server that stalls. It also expects a frame that arrived in time, and was reported, to be marked viewable.
+- Adding up and printing the totals. src/server.tests compares them with the datagrams that left a server that stalls, and `resent` also where the socket jams or refuses, or the server is stopped. It checks that no repair left late.
+- That tokens differ between addresses and between runs. No test has a link-local address.
+- The datagrams' layout, the limits on seats, restarts, and the screen and its clock.
 - The built server under overload with all 128 seats taken, in test/full-house.sh.
