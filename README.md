@@ -61,7 +61,7 @@ A few stated assumptions are checked at run time, such as that the clock never g
 
 ## What's only tested
 - **Rule 6.** That the repair which is chosen rescues the most for each fragment, against a model that plays each one out, that no other screen had a better one, and that rallies are favored. The choice is greedy, and isn't the best possible schedule.
-- That no capacity is left idle while a repair is worth making, that a tick returns nothing twice, and when a summary is due. src/crowded.tests checks those, rules 1 to 5 and the totals of frames from the traffic alone, on a network that loses, delays, reorders and repeats, with a server that stalls. It also expects a frame that arrived in time, and was reported, to be marked viewable.
+- That no capacity is left idle while a repair is worth making, that a tick returns nothing twice, when a summary is due, and which bit of a receipt stands for which fragment. src/crowded.tests checks those, rules 1 to 5 and the totals of frames from the traffic alone, on a network that loses, delays, reorders and repeats, with a server that stalls. It also expects a frame that arrived in time, and was reported, to be marked viewable.
 - Adding up and printing the totals. src/server.tests compares them with the datagrams that left a server that stalls, and `resent` also where the socket jams or refuses, or the server is stopped. It checks that no repair left late.
 - That tokens differ between addresses and between runs. No test has a link-local address.
 - The datagrams' layout, the limits on seats, restarts, and the screen and its clock.

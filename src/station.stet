@@ -147,7 +147,7 @@ pub fn Station.leave(edit self, peer: Peer, now: Uptime) {
 
 fn Station.drop_silent(edit self, now: Uptime) {
   claim every seat in @seats {
-    any was in old @seats { identical(was, seat) }
+    not seat.is_silent(now) and any was in old @seats { identical(was, seat) }
   }
 
   claim every was in old @seats { was.is_silent(now) or @has_seat(was.peer) }
