@@ -37,6 +37,15 @@ test "a report leaves time for stragglers, and a screen that hears nothing joins
   expect screen.next_request(1000).command == :join(north)
 }
 
+test "a pause partway through a frame doesn't make the rest of it lost" {
+  var screen = Screen(north), sent = transfer.Transfer(2)
+  sent.send(500)
+  screen.receive(half(0, 500), 0)
+  report = screen.report(50) else panic("footage has arrived")
+  sent.acknowledge(report.holdings[0].receipts[0], report.through)
+  expect sent.lost_count() == 0
+}
+
 test "only a new token makes a screen start afresh" {
   var screen = Screen(north)
   screen.receive(:challenge(7), 0)
