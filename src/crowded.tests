@@ -16,7 +16,16 @@ import ./witness { Witness }
 const delay_ms = 200
 const screen_count = 4
 
-data Conditions { capacity: Rate, loss: F64, max_jitter_ms: Int = 0, max_stall_ms: Int = 0 }
+data Conditions {
+  capacity: Rate,
+  loss: F64,
+  max_jitter_ms: Int = 0,
+  max_stall_ms: Int = 0,
+  max_pause_ms: Int = 0,
+}
+
+// The last hop to a screen. It may pause after any datagram, and keeps the rest in order.
+data Hop { paused_until: Int = 0, waiting: Deque<Message> = Deque() }
 
 type Cargo = down(Message) | up(Report)
 data Packet { peer: Int, cargo: Cargo }
@@ -30,6 +39,7 @@ type Arena {
   station: Station<Int>,
   witness: Witness,
   screens: List<Screen> = [],
+  hops: List<Hop> = [],
   now: Uptime = 0,
   stalled_until: Int = 0,
   in_the_air: Map<Int, List<Packet>> = Map(),  // by when they land
@@ -59,10 +69,11 @@ fn play(conditions: Conditions, seed: u64, seconds: Int) -> Tally {
     join = Join { court: u8(peer), name: "screen" }
     expect arena.station.join(peer, host, join, 0)
     arena.screens.push(Screen(join))
+    arena.hops.push(Hop {})
   }
 
   while arena.now < 1000 * seconds { arena.step() }
-  arena.tally
+  Tally { ..arena.tally, resent: arena.resent_at.size }
 }
 
 fn Arena.tick(edit self) {
@@ -99,6 +110,7 @@ fn Arena.step(edit self) {
 
   landed = @in_the_air.swap_remove(@now) else []
   for packet in landed { @land(packet) }
+  for peer in 0..screen_count { @drain_hop(peer) }
   @now += 10
 }
 
@@ -122,13 +134,24 @@ fn Arena.land(edit self, packet: Packet) {
         }
       }
     }
-    :down(message) => {
-      @screens[packet.peer].receive(message, @now)
-      :fragment(fragment) = message else return
-      id = FrameId { peer: packet.peer, group: fragment.group, position: fragment.position }
-      _ = @arrived_at.get_or_insert((id, fragment.index), @now)
+    :down(message) => @hops[packet.peer].waiting.push_back(message)
+  }
+}
+
+fn Arena.drain_hop(edit self, peer: Int) {
+  while @now >= @hops[peer].paused_until and @hops[peer].waiting.pop_front() is some(message) {
+    @deliver(peer, message)
+    if @conditions.max_pause_ms > 0 and @rng.chance(0.01) {
+      @hops[peer].paused_until = @now + @rng.between(0, @conditions.max_pause_ms)
     }
   }
+}
+
+fn Arena.deliver(edit self, peer: Int, message: Message) {
+  @screens[peer].receive(message, @now)
+  :fragment(fragment) = message else return
+  id = FrameId { peer, group: fragment.group, position: fragment.position }
+  _ = @arrived_at.get_or_insert((id, fragment.index), @now)
 }
 
 fn Arena.check_fragment(edit self, peer: Int, fragment: Fragment) {
@@ -208,6 +231,15 @@ test "the rules hold on any such network, though the server stalls" (
     seed,
     3,
   )
+}
+
+test "nothing is resent or abandoned on a network that pauses, but loses nothing" (
+  capacity: SmallRate,
+  seed: u64,
+) {
+  set_time_limit(120s)
+  tally = play(Conditions { capacity, loss: 0.0, max_pause_ms: each(100, 1500) }, seed, 2)
+  expect (tally.resent, tally.abandoned, tally.withheld) == (0, 0, 0)
 }
 
 fn percent_shown(score: Score) -> Int { 100 * score.viewable / score.frames }
