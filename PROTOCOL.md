@@ -22,7 +22,7 @@ A holding is a group's number (4), a count (1), and up to 25 receipts, one for e
 ## A session
 1. The screen joins with any token. Every request with a wrong token gets a challenge with the right one, which is good for that address and port until the server stops.
 2. It repeats its join, with that token, until fragments arrive or the server says that it's full.
-3. It reports all that it holds, about every 20 ms. Whatever was sent up to the time `through` and isn't listed counts as lost. So reports may be lost, repeated or reordered, and a repair that's on its way isn't asked for again. A report whose `through` is in the future is ignored.
+3. It reports all that it holds, about every 20 ms. Whatever was sent up to the time `through` and isn't listed counts as lost. So reports may be lost, repeated or reordered, and a repair that's on its way isn't asked for again. A report whose `through` is in the future is ignored. Fragments go out in batches that share one time sent, and a batch may be held up partway. So `through` has to be earlier than the latest time sent that the screen has seen.
 4. Half a second after a group has played, the server sends its summary, once. The screen can then forget that group and the earlier ones.
 5. After a second with no footage, the screen joins again, which also finds a server that has restarted.
 

@@ -84,13 +84,14 @@ pub fn Screen.next_request(self, local: Uptime) -> Request {
   }
 }
 
-// A report reaches no further than the newest fragment. So while nothing gets through, no more
-// losses are reported, and no repairs are wasted on a dead link.
+// A report stops short of the newest fragment's time, since others of that time may be on their
+// way. So while nothing gets through, no more losses are reported, and no repairs are wasted on a
+// link that's paused or dead.
 fn Screen.report(self, local: Uptime) -> Report? {
   newest = try @newest
   quiet_ms = local - newest.local
   if quiet_ms >= rejoin_ms { return none }
-  unsettled_ms = max(reorder_ms - quiet_ms, 0)
+  unsettled_ms = max(reorder_ms - quiet_ms, 1)
   Report { through: try Millis.of(newest.sent_at - unsettled_ms), holdings: @holdings }
 }
 

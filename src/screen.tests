@@ -33,7 +33,7 @@ test "a report leaves time for stragglers, and a screen that hears nothing joins
   var screen = Screen(north)
   screen.receive(half(0, 500), 0)
   expect screen.report(5)?.through == 485
-  expect screen.report(999)?.through == 500
+  expect screen.report(999)?.through == 499
   expect screen.next_request(1000).command == :join(north)
 }
 
@@ -73,5 +73,5 @@ test "a straggler from an earlier server doesn't stop the reports for good" {
   screen.receive(half(0, 900_000, 1800), 0)
   screen.receive(half(0, 1000, 2), 1000)
   expect screen.report(1020)
-    == Report { through: 1000, holdings: [Holding { group: 2, receipts: [:partial(1)] }] }
+    == Report { through: 999, holdings: [Holding { group: 2, receipts: [:partial(1)] }] }
 }
