@@ -19,6 +19,13 @@ test "a frame is whole when its last fragment arrives, and a duplicate adds noth
   expect screen.holdings[0].receipts == [:whole(580)]
 }
 
+test "a frame that was held up is late, even if it's the first to arrive" {
+  var screen = Screen(north)
+  for index in 0..2 { screen.receive(half(index, 500), 7000) }
+  screen.receive(half(0, 1500, 2), 7000)
+  expect screen.report(7000)?.holdings.first() == Holding { group: 0, receipts: [:whole(1500)] }
+}
+
 test "a screen's clock that runs fast doesn't make frames look late" {
   var screen = Screen(north)
   for second in 0..3600 {
