@@ -22,6 +22,7 @@ data Conditions {
   max_jitter_ms: Int = 0,
   max_stall_ms: Int = 0,
   max_pause_ms: Int = 0,
+  backlog_ms: Int = 0,  // how long the first footage is queued, which takes twice that to clear
 }
 
 // The last hop to a screen. It may pause after any datagram, and keeps the rest in order.
@@ -116,9 +117,10 @@ fn Arena.step(edit self) {
 
 fn Arena.transmit(edit self, packet: Packet) {
   copies = if @rng.chance(@conditions.loss) { 0 } else if @rng.chance(0.05) { 2 } else { 1 }
+  queued = if packet.cargo is :down(_) { max(@conditions.backlog_ms - @now / 2, 0) } else { 0 }
   for _ in 0..copies {
     jitter = if @rng.chance(0.2) { @rng.between(0, @conditions.max_jitter_ms) } else { 0 }
-    @in_the_air.get_or_insert(@now + jitter.round_up(10), []).push(packet)
+    @in_the_air.get_or_insert(@now + (queued + jitter).round_up(10), []).push(packet)
   }
 }
 
@@ -240,6 +242,14 @@ test "nothing is resent or abandoned on a network that pauses, but loses nothing
   set_time_limit(120s)
   tally = play(Conditions { capacity, loss: 0.0, max_pause_ms: each(100, 1500) }, seed, 2)
   expect (tally.resent, tally.abandoned, tally.withheld) == (0, 0, 0)
+}
+
+// A longer one is still there at the first summary, and until then it's like a steady delay.
+type Backlog = Int where 0 <= it <= 500
+
+test "the rules hold for screens that join behind a backlog" (backlog_ms: Backlog, seed: u64) {
+  set_time_limit(120s)
+  _ = play(Conditions { capacity: 200, loss: 0.0, backlog_ms }, seed, 2)
 }
 
 fn percent_shown(score: Score) -> Int { 100 * score.viewable / score.frames }
