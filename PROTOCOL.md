@@ -28,3 +28,5 @@ A holding is a group's number (4), a count (1), and up to 25 receipts, one for e
 
 ## The playing clock
 A screen sets its clock by the fragments that reach it fastest, so that those arrive at the time that they say they were sent. A steady network delay then doesn't count against a deadline, but extra delay does. A fragment that's sent after a deadline is sure to miss it.
+
+The first fragments may have been held up too. So when a faster one moves the clock forward, the screen moves the times in its receipts forward by as much. The server keeps the latest time that it's told for each frame, until it sends the summary.

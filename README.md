@@ -50,7 +50,7 @@ The numbers are those of the rules in NOTES.md. The proofs follow a request from
 
 - **Rule 1.** Each repair is a fragment that its own screen lost, and carries the deadline of a frame that needs it and can still be on time. The clock is read again before it's sent, and it's dropped if that has passed. Giving up a wait for room in the socket is only tested.
 - **Rule 2.** No fragment is sent or resent if its frame is abandoned, or depends on one that is. An abandoned frame stays abandoned. Every other frame is handed to the socket whole, in the first tick when it's ready.
-- **Rule 3.** A summary marks a frame viewable exactly when it and everything it depends on are recorded as whole by its deadline. Only that screen's receipt for that frame records it, and the first such receipt always does, if the frame has been sent, its group hasn't been summed up and the report isn't from the future.
+- **Rule 3.** A summary marks a frame viewable exactly when it and everything it depends on are recorded as whole by its deadline. Only that screen's receipt for that frame records it, and such a receipt always does, if the frame has been sent, its group hasn't been summed up and the report isn't from the future. If receipts give different times, the latest stands.
 - **Rule 4.** Each tick abandons all the hopeless chains, and no frame that could still be on time, going by the losses reported so far.
 - **Rule 5.** Each repair is paid for, when it's chosen, from a budget that grows no faster than the capacity, and saves up at most 50 ms of it and one fragment.
 - **Rule 7.** Fragments and summaries only go to an address that has joined with its own token, and are of the court that it asked for. A challenge holds only its recipient's token. A request with a wrong token changes nothing, and no request changes another address's seat. A join with the right token is seated if there's room. That nobody can guess a token rests on SipHash, and isn't proved.

@@ -13,6 +13,9 @@ const rejoin_ms = 1000
 // When a fragment left, by the server's clock, and when it arrived, by the screen's.
 type Arrival { sent_at: Millis, local: Uptime }
 
+// How long it took, plus the unknown difference between the two clocks.
+fn Arrival.lag(self) -> Int { @local - @sent_at }
+
 // This runs slow by one part in a thousand, so that it never drifts ahead of the server.
 fn Arrival.server_time(self, local: Uptime) -> Int {
   elapsed = local - @local
@@ -50,8 +53,23 @@ fn Screen.set_clock(edit self, sent_at: Millis, local: Uptime) -> Millis? {
 
   arrival = Arrival { sent_at, local }
   if sent_at >= (@newest else arrival).sent_at { @newest = arrival }
-  if sent_at >= (@fastest else arrival).server_time(local) { @fastest = arrival }
-  Millis.of((@fastest else arrival).server_time(local))
+  fastest = @fastest else arrival
+  if sent_at < fastest.server_time(local) { return Millis.of(fastest.server_time(local)) }
+
+  @fastest = arrival
+  gain_ms = fastest.lag() - arrival.lag()
+  if gain_ms > 0 { @correct_receipts(gain_ms, sent_at) }
+  sent_at
+}
+
+// The clock was `gain_ms` behind, so each frame became whole that much later, though not after
+// `now`.
+fn Screen.correct_receipts(edit self, gain_ms: Size, now: Millis) {
+  for edit holding in @holdings {
+    for edit receipt in holding.receipts {
+      if receipt is :whole(at) { receipt = :whole(min(at + gain_ms, now)) }
+    }
+  }
 }
 
 fn Screen.hold(edit self, fragment: Fragment, now: Millis) {

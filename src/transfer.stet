@@ -67,13 +67,12 @@ pub fn Transfer.resend(edit self, now: Millis) -> FragmentIndex {
 
 // Whether this is `earlier` with all that the receipt says of it, and no more.
 pub spec fn Transfer.has_taken_in(self, earlier: Transfer, receipt: Receipt, through: Int) -> Bool {
-  if earlier.fragments[0] is :unsent or earlier.whole_at is not none {
-    return identical(self, earlier)
-  }
+  if earlier.fragments[0] is :unsent { return identical(self, earlier) }
 
   has_the_time = match receipt {
+    :whole(at) if earlier.whole_at is some(later) and later > at => @whole_at == later
     :whole(at) => @whole_at == at
-    :partial(_) => @whole_at is none
+    :partial(_) => @whole_at == earlier.whole_at
   }
 
   has_the_time
@@ -102,12 +101,15 @@ pub fn Transfer.acknowledge(edit self, receipt: Receipt, through: Millis) {
   claim @whole_at == old @whole_at or (receipt is :whole(at) and @whole_at == at)
   claim @has_taken_in(old self, receipt, through)
 
-  if @is_unsent() or @whole_at is not none { return }
-  @fragments = List.filled_by(@fragments.size, index => match @fragments[index] {
-    _ if receipt.has(index) => Status.arrived
-    :in_flight(sent_at) if sent_at <= through => Status.lost
-    else => @fragments[index]
-  })
+  if @is_unsent() { return }
+  if @whole_at is none {
+    @fragments = List.filled_by(@fragments.size, index => match @fragments[index] {
+      _ if receipt.has(index) => Status.arrived
+      :in_flight(sent_at) if sent_at <= through => Status.lost
+      else => @fragments[index]
+    })
+  }
 
-  if receipt is :whole(at) { @whole_at = at }
+  // A screen only ever corrects a time forward, so the latest is right in any order of reports.
+  if receipt is :whole(at) { @whole_at = max(@whole_at else at, at) }
 }

@@ -23,6 +23,12 @@ test "an old report doesn't take back what a newer one said" {
   expect transfer.is_whole_by(130) and not transfer.is_whole_by(129)
 }
 
+test "a corrected time stands, whichever report comes first" {
+  var transfer = sent_at_100()
+  for at in each([130, 900], [900, 130]) { transfer.acknowledge(:whole(at), at) }
+  expect transfer.whole_at == 900
+}
+
 test "a frame that was never sent can't have arrived" {
   var transfer = Transfer(2)
   transfer.acknowledge(each(:whole(50), :partial(0b11)), 100)

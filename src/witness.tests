@@ -74,7 +74,7 @@ pub fn Witness.see_report(edit self, peer: Int, report: Report) {
     for position in 0..group.logs.size {
       edit log = group.logs[position]
       receipt = holding?.receipts.get(position) else :partial(0)
-      if receipt is :whole(at) { log.whole_at = at }
+      if receipt is :whole(at) and at >= (log.whole_at else 0) { log.whole_at = at }
       for index in 0..log.fates.size {
         if receipt is not :partial(held) or (held & (u32(1) << index)) != 0 {
           log.fates[index] = :confirmed
