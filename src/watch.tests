@@ -52,3 +52,14 @@ test "a fragment from a server that ran for a second doesn't make all of the nex
     with fake_net {
   expect_clean_restart(Echo { original: 200, again_at_ms: restart_ms + 500 })
 }
+
+// The first server sends more datagrams than this, and the first of them is a challenge.
+type Original = Int where 0 <= it <= 200
+type Lateness = Int where 0 <= it <= 2000
+
+test "nothing that the first server sent spoils the next one's footage" (
+  original: Original,
+  lateness_ms: Lateness,
+) with fake_net {
+  expect_clean_restart(Echo { original: each(original, 0), again_at_ms: restart_ms + lateness_ms })
+}
