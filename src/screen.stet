@@ -23,7 +23,7 @@ fn Arrival.server_time(self, local: Uptime) -> Int {
 }
 
 pub type Screen {
-  join: Join,
+  pub readonly join: Join,
   token: u64 = 0,
   fastest: Arrival? = none,  // sets the clock that frames play by
   newest: Arrival? = none,
@@ -31,6 +31,10 @@ pub type Screen {
 } where holdings.size <= max_report_groups
 
 pub fn Screen.new(take join: Join) -> Screen { Screen { join } }
+
+pub fn Screen.is_from_new_server(self, message: Message) -> Bool {
+  message is :challenge(token) and @token != 0 and token != @token
+}
 
 pub fn Screen.receive(edit self, message: Message, local: Uptime) {
   match message {

@@ -25,6 +25,7 @@ pub WatchError is Shown {
 }
 
 type Watcher {
+  server: settings.Peer,
   socket: net.Socket,
   loss: Percent,
   screen: Screen,
@@ -35,7 +36,7 @@ type Watcher {
 // Prints a line for each group, until `duration` has passed or the program is told to stop.
 pub fn watch(server: settings.Peer, join: Join, loss: Percent, duration: Duration) {
   :ok(socket) = Udp.connect(server.host, server.port) else fail WatchError.unreachable
-  var watcher = Watcher { socket, loss, screen: Screen(join), started: Clock.monotonic() }
+  var watcher = Watcher { server, socket, loss, screen: Screen(join), started: Clock.monotonic() }
   tasks.cancel_when(() => watcher.run(duration), () => { _ = Signal.wait_for_term() })
   _ = Udp.write(watcher.socket, watcher.screen.farewell().encode())
   if watcher.heard_at is none { fail WatchError.no_answer }
@@ -61,12 +62,23 @@ fn Watcher.receive(edit self, datagram: [u8]) {
   if @loses_datagram() { return }
   message = wire.decode_message(datagram) else return
   @heard_at = Clock.monotonic()
+  if @screen.is_from_new_server(message) and @start_afresh() { return }
   @screen.receive(message, link.uptime(@started))
   match message {
     :summary(summary) => Console.print(summary_line(summary))
     :full => fail WatchError.full
     :challenge(_) | :fragment(_) => {}
   }
+}
+
+// Nothing says which server a datagram is from, so a new port leaves the old one's stragglers
+// behind. Returns false if there's none to be had.
+fn Watcher.start_afresh(edit self) -> Bool {
+  :ok(socket) = Udp.connect(@server.host, @server.port) else return false
+  @send(@screen.farewell())  // The challenge may have been forged, and the seat still be held.
+  @socket = socket
+  @screen = Screen(@screen.join)
+  true
 }
 
 fn summary_line(summary: Summary) -> Text {
