@@ -82,3 +82,12 @@ test "a straggler from an earlier server doesn't stop the reports for good" {
   expect screen.report(1020)
     == Report { through: 999, holdings: [Holding { group: 2, receipts: [:partial(1)] }] }
 }
+
+test "a repeat that ends an outage doesn't make a screen forget what it holds" {
+  var screen = Screen(north)
+  screen.receive(half(0, 480), 480)
+  screen.receive(half(0, 500, 1), 500)
+  screen.receive(half(0, 480), 1600)
+  screen.receive(half(1, 1620, 1), 1620)
+  expect screen.holdings.last() == Holding { group: 1, receipts: [:whole(1620)] }
+}
