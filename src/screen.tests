@@ -1,3 +1,4 @@
+import random
 import ./group { FragmentIndex, Frame }
 
 const north = Join { court: 1, name: "north" }
@@ -90,4 +91,46 @@ test "a repeat that ends an outage doesn't make a screen forget what it holds" {
   screen.receive(half(0, 480), 1600)
   screen.receive(half(1, 1620, 1), 1620)
   expect screen.holdings.last() == Holding { group: 1, receipts: [:whole(1620)] }
+}
+
+data Landing { at: Uptime, sent_at: Millis, number: u32, index: FragmentIndex }
+
+// The first fragment arrives at once, and the others are sparse, repeated, and maybe seconds late.
+fn random_landings(seed: u64) -> List<Landing> {
+  var rng = random.new(seed)
+  var landings: List<Landing> = [Landing { at: 0, sent_at: 0, number: 0, index: 0 }]
+  for _ in 0..12 {
+    number = rng.below(max_report_groups)
+    sent_at = 500 * number + rng.below(2500)
+    delay = if rng.chance(0.5) { rng.below(8000) } else { 0 }
+    landings.push(Landing {
+      at: sent_at + delay,
+      sent_at,
+      number: u32(number),
+      index: rng.below(2),
+    })
+  }
+
+  landings.sorted_by(landing => landing.at)
+}
+
+test "a screen knows what arrived, and when, for as long as its group may be open" (seed: u64) {
+  var screen = Screen(north), arrived_at = Map<(u32, Int), Int>(), last_prompt = 0
+  for landing in random_landings(seed) {
+    screen.receive(half(landing.index, landing.sent_at, landing.number), landing.at)
+    _ = arrived_at.get_or_insert((landing.number, landing.index), landing.at)
+    if landing.at == landing.sent_at { last_prompt = landing.at }
+    for (number, index), at in arrived_at {
+      // Even at the longest delay, a group is summed up three seconds after it begins.
+      if landing.at >= 500 * Int(number) + 3000 { continue }
+      receipt =
+        screen.holdings.first_where(each => each.group == number)?.receipts.first() else :partial(0)
+      expect receipt.has(index)
+
+      // After a longer outage than that, a screen may set its clock as a new one would.
+      if receipt is :whole(whole_at) and landing.at - last_prompt <= 3000 {
+        expect whole_at >= at - at / 1000
+      }
+    }
+  }
 }
