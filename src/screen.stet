@@ -1,5 +1,5 @@
 // A screen's side of the protocol. `local` is the screen's own clock, in milliseconds.
-import ./footage { Uptime }
+import ./footage { Uptime, group_ms }
 import ./group { Millis }
 import ./transfer { Receipt }
 import ./wire { Fragment, Holding, Join, Message, Report, Request, max_report_groups }
@@ -9,6 +9,9 @@ const reorder_ms = 20
 
 // After this long without footage, the screen may have lost its seat.
 const rejoin_ms = 1000
+
+// After this long without footage, every group that the screen holds has been summed up.
+const forget_ms = max_report_groups * group_ms
 
 // When a fragment left, by the server's clock, and when it arrived, by the screen's.
 type Arrival { sent_at: Millis, local: Uptime }
@@ -50,8 +53,8 @@ pub fn Screen.receive(edit self, message: Message, local: Uptime) {
 
 // Returns the time on the playing clock, or none if that's past what the protocol can express.
 fn Screen.set_clock(edit self, sent_at: Millis, local: Uptime) -> Millis? {
-  // If only older footage has come for so long, the newest was a straggler from an earlier server.
-  if @newest is some(newest) and sent_at < newest.sent_at and local - newest.local >= rejoin_ms {
+  // If only older footage has come for so long, the newest may have been another server's.
+  if @newest is some(newest) and sent_at < newest.sent_at and local - newest.local >= forget_ms {
     self = Screen { join: @join, token: @token }
   }
 

@@ -79,9 +79,9 @@ test "a screen keeps the newest groups that aren't settled" {
 test "a straggler from an earlier server doesn't stop the reports for good" {
   var screen = Screen(north)
   screen.receive(half(0, 900_000, 1800), 0)
-  screen.receive(half(0, 1000, 2), 1000)
-  expect screen.report(1020)
-    == Report { through: 999, holdings: [Holding { group: 2, receipts: [:partial(1)] }] }
+  screen.receive(half(0, 3500, 7), 3500)
+  expect screen.report(3520)
+    == Report { through: 3499, holdings: [Holding { group: 7, receipts: [:partial(1)] }] }
 }
 
 test "a repeat that ends an outage doesn't make a screen forget what it holds" {
