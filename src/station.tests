@@ -50,6 +50,22 @@ fn station_watching(courts: [u8]) -> Station<Int> {
   station
 }
 
+fn Station.switch_court(edit self, peer: Peer, court: u8, now: Uptime) {
+  host = addr.parse("10.0.0.1") else panic("that's an address")
+  expect @join(peer, host, Join { court, name: "north" }, now)
+}
+
+test "a receipt for one court's key frame doesn't count for the next court's" {
+  var station = station_watching([1])
+  _ = station.tick(500)
+  station.switch_court(0, 2, 500)
+  _ = station.tick(510)
+  holding = wire.Holding { group: 1, receipts: [:whole(500)] }
+  station.acknowledge(0, Report { through: 499, holdings: [holding] }, 510)
+  shown = station.standings(1000)[0].tally
+  expect shown.rallies.viewable + shown.breaks.viewable == 0
+}
+
 fn Station.lose_from_key_frame(edit self, peer: Peer, lost: u32) {
   holding = wire.Holding { group: 0, receipts: [:partial(~lost)] }
   @acknowledge(peer, Report { through: @budget.now, holdings: [holding] }, @budget.now)
