@@ -66,6 +66,35 @@ test "a receipt for one court's key frame doesn't count for the next court's" {
   expect shown.rallies.viewable + shown.breaks.viewable == 0
 }
 
+type Move = watch_rally | watch_break | leave | tick | wait_a_moment | wait_for_group
+
+// What a screen that keeps changing its mind has caused.
+data Aftermath { sent: List<Outgoing<Int>>, now: Uptime }
+
+fn make_moves(moves: [Move]) -> Aftermath {
+  var station = new_station(), sent = List<Outgoing<Int>>(), now = 0
+  for move in moves {
+    match move {
+      :watch_rally => station.switch_court(0, rally_court, now)
+      :watch_break => station.switch_court(0, break_court, now)
+      :leave => station.leave(0, now)
+      :tick => sent.append(station.tick(now))
+      :wait_a_moment => now += 1
+      :wait_for_group => now = (now + 1).round_up(500)
+    }
+  }
+
+  Aftermath { sent, now }
+}
+
+test "however a screen comes and goes, no two first sendings share a label" (moves: List<Move>) {
+  var labels = Set<(u32, Int, Int)>()
+  for outgoing in make_moves(moves).sent {
+    :fragment(fragment) = outgoing.message else continue
+    expect labels.add((fragment.group, fragment.position, fragment.index))
+  }
+}
+
 fn Station.lose_from_key_frame(edit self, peer: Peer, lost: u32) {
   holding = wire.Holding { group: 0, receipts: [:partial(~lost)] }
   @acknowledge(peer, Report { through: @budget.now, holdings: [holding] }, @budget.now)
