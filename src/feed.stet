@@ -37,9 +37,10 @@ pub type Feed {
     }
   }
 
-// A feed starts with the next group, since nothing can be shown without a key frame.
-pub fn Feed.new(take screen: Join, delay: Delay, now: Uptime) -> Feed {
-  Feed { screen, delay, next_group: u32(now.ceil_div(group_ms)) }
+// A feed starts with the next group, since nothing can be shown without a key frame. One that
+// begins just now may already have gone out on the screen's last feed, which `earliest` rules out.
+pub fn Feed.new(take screen: Join, delay: Delay, now: Uptime, earliest: u32) -> Feed {
+  Feed { screen, delay, next_group: max(u32(now.ceil_div(group_ms)), earliest) }
 }
 
 // Opens the groups that have begun.

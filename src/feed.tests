@@ -1,4 +1,4 @@
-fn feed_from(now: Uptime) -> Feed { Feed(Join { court: 0, name: "north" }, 300, now) }
+fn feed_from(now: Uptime) -> Feed { Feed(Join { court: 0, name: "north" }, 300, now, 0) }
 
 fn Feed.sent_at(edit self, now: Uptime) -> List<(u32, Position)> {
   @advance(now)
@@ -28,7 +28,7 @@ test "a report that comes after a group has played still counts, until the group
 }
 
 test "a report has room for every open group" {
-  var feed = Feed(Join { court: 0, name: "north" }, 2000, 0)
+  var feed = Feed(Join { court: 0, name: "north" }, 2000, 0, 0)
   for now in 0..5000 by 10 {
     feed.advance(now)
     expect feed.open.size <= wire.max_report_groups

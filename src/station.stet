@@ -4,7 +4,7 @@ part proofs/station
 import addr { Addr }
 import ./budget { Budget, Rate, fragment_price }
 import ./feed { Feed }
-import ./footage { Delay, Uptime }
+import ./footage { Delay, Uptime, group_ms }
 import ./group { Millis }
 import ./repair { Repair }
 import ./tally { Tally }
@@ -64,6 +64,7 @@ pub type Station<Peer: Plain + Equal> {
   budget: Budget,
   seats: List<Seat<Peer>> = [],
   departures: List<Standing> = [],
+  next_group: u32 = 0,  // the first that no tick has opened
 }
   // An address has one seat at most, so it says whose feed a datagram belongs to.
   claim every at, seat in @seats {
@@ -113,7 +114,13 @@ pub fn Station.join(edit self, peer: Peer, host: Addr, screen: Join, now: Uptime
   if @seats.any(seat => seat.peer == peer and seat.feed.screen == screen) { return true }
   @leave(peer, now)
   if not @has_room_for(host) { return false }
-  @seats.push(Seat { peer, host, heard_at: now, feed: Feed(screen, @settings.delay, now) })
+  @seats.push(Seat {
+    peer,
+    host,
+    heard_at: now,
+    feed: Feed(screen, @settings.delay, now, @next_group),
+  })
+
   true
 }
 
@@ -196,6 +203,7 @@ fn Station.catch_up(edit self, now: Uptime) {
 
   if now < @budget.now { panic("the clock never goes backward") }
   @budget.advance(now)
+  @next_group = u32(now / group_ms + 1)
   @drop_silent(now)
   for edit seat in @seats { seat.feed.catch_up(now, @budget) }
 }
