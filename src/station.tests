@@ -38,9 +38,10 @@ test "a screen loses its seat after five seconds without a believable report" {
 const rally_court: u8 = 0
 const break_court: u8 = 3
 
-// Screen n watches `courts[n]`, and has been sent its key frame. One repair fits in each tick.
-fn station_watching(courts: [u8]) -> Station<Int> {
-  var station = new<Int>(Settings { capacity: 100, delay: 300, screens_per_host: courts.size })
+// Screen n watches `courts[n]`, and has been sent its key frame. By default, one repair fits in
+// each tick.
+fn station_watching(courts: [u8], capacity: Rate = 100, delay: Delay = 300) -> Station<Int> {
+  var station = new<Int>(Settings { capacity, delay, screens_per_host: courts.size })
   host = addr.parse("10.0.0.1") else panic("that's an address")
   for peer, court in courts {
     expect station.join(peer, host, Join { court, name: "north" }, 0)
@@ -144,6 +145,14 @@ test "a key frame is repaired up to the last deadline in its group, and no later
   now = each(780, 781)
   deadlines = station.tick(now).filter_map(outgoing => outgoing.useful_until)
   expect deadlines == if now == 780 { [780] } else { [] }
+}
+
+test "a repair isn't begun if no tick would come in time to finish it" {
+  var station = station_watching([rally_court], capacity: 200, delay: 309)
+  station.lose_from_key_frame(0, (1 << 14) - 1)
+
+  // Eleven fragments are saved up, the tick at 780 adds two, and the last deadline is 789.
+  expect station.tick(770).count(outgoing => outgoing.useful_until is not none) == 0
 }
 
 fn Station.all_best_repairs(self) -> List<Repair> {
