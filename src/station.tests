@@ -155,6 +155,29 @@ test "a repair isn't begun if no tick would come in time to finish it" {
   expect station.tick(770).count(outgoing => outgoing.useful_until is not none) == 0
 }
 
+type SmallRate = Int where 0 <= it <= 400
+type TicksLeft = Int where 0 <= it <= 20
+
+test "at any delay, a lone repair is sent in full if the ticks allow it, and else not at all" (
+  capacity: SmallRate,
+  delay: Delay,
+  ticks_left: TicksLeft,
+) {
+  var station = station_watching([rally_court], capacity, delay)
+  lost = each(1..=20)
+  station.lose_from_key_frame(0, u32((1 << lost) - 1))
+  last_tick = (480 + delay) / 10 * 10
+  first_tick = last_tick - 10 * ticks_left
+  var resent = 0
+  for now in first_tick..=last_tick + 10 by 10 {
+    resent += station.tick(now).count(outgoing => outgoing.useful_until is not none)
+  }
+
+  saved_up = min(capacity * first_tick, capacity * 50 + 1000)
+  room = (saved_up + capacity * (last_tick - first_tick)) / 1000
+  expect resent == if lost <= room { lost } else { 0 }
+}
+
 fn Station.all_best_repairs(self) -> List<Repair> {
   @seats.flat_map(seat => seat.feed.open.filter_map(delivery => repair.best(delivery, @budget)))
 }
