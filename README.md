@@ -29,9 +29,9 @@ The server prints each screen's totals every ten seconds, when the screen goes, 
 Nothing is encrypted and screens don't sign in, so run it on the venue's own network. PROTOCOL.md has what a real screen needs, and NOTES.md has the rules and the open questions.
 
 ## How it decides
-Each group has a key frame and 24 frames that depend on it and on each other. Every 10 ms, the server:
+Each group has a key frame and 24 frames that depend on it and on each other. In a tick, every 10 ms, the server:
 
-1. Abandons each incomplete frame that can no longer help any frame, along with all that depends on it. A frame can still be on time if the whole capacity could resend what it's waiting for by its deadline.
+1. Abandons each incomplete frame that can no longer help any frame, along with all that depends on it. A frame can still be on time if the whole capacity could resend what it's waiting for in the ticks up to its deadline.
 2. Values each repair: all that one frame is waiting for, against all the frames which that rescues. Each resend goes to the best value per fragment on any screen.
 3. Sends the new frames that haven't been abandoned.
 

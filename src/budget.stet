@@ -7,6 +7,9 @@ pub type Rate = Int where 0 <= it <= 1_000_000
 // Credit is in thousandths of a fragment, so that each millisecond adds exactly `rate`.
 pub const fragment_price = 1000
 
+// The server sends at each multiple of this.
+pub const tick_ms = 10
+
 // Unused capacity is kept for this long, since losses come in bursts.
 const burst_ms = 50
 
@@ -34,15 +37,18 @@ pub fn Budget.advance(edit self, now: Millis) {
   @now = now
 }
 
+// What's earned after the last tick before a deadline comes too late to be spent.
+fn Budget.last_chance(self, deadline: Int) -> Int { max(deadline - deadline % tick_ms, @now) }
+
 // Whether `count` more fragments could go out by `deadline`, if they had all the capacity.
 pub spec fn Budget.allows(self, count: Int, deadline: Int) -> Bool {
-  @now <= deadline and count <= (@credit + @rate * (deadline - @now)) / fragment_price
+  @now <= deadline and count <= (@credit + @rate * (@last_chance(deadline) - @now)) / fragment_price
 }
 
 pub fn Budget.can_send(self, count: Int, deadline: Millis) -> Bool {
   claim result == @allows(count, deadline)
 
-  @now <= deadline and i128(count) * fragment_price <= @credit_by(deadline)
+  @now <= deadline and i128(count) * fragment_price <= @credit_by(@last_chance(deadline))
 }
 
 // Whether this is what remains of `earlier` after paying for `count` fragments.

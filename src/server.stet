@@ -2,13 +2,13 @@
 import net
 import siphash
 import tasks
+import ./budget { tick_ms }
 import ./feed
 import ./footage { Uptime }
 import ./link
 import ./station { Outgoing, Settings, Standing, Station }
 import ./wire { Join, Message, Request }
 
-const tick_ms = 10
 const standings_interval_ms = 10_000
 
 type Server {
