@@ -67,6 +67,12 @@ test "a receipt for one court's key frame doesn't count for the next court's" {
   expect shown.rallies.viewable + shown.breaks.viewable == 0
 }
 
+test "a flood of joins doesn't become a flood of totals" {
+  var station = new_station()
+  for n in 0..1000 { station.switch_court(0, u8(n % 2), n) }
+  expect station.take_departures().size == 0
+}
+
 type Move = watch_rally | watch_break | leave | tick | wait_a_moment | wait_for_group
 
 // What a screen that keeps changing its mind has caused.
