@@ -76,7 +76,7 @@ test "a flood of joins doesn't become a flood of totals" {
 type Move = watch_rally | watch_break | leave | tick | wait_a_moment | wait_for_group
 
 // What a screen that keeps changing its mind has caused.
-data Aftermath { sent: List<Outgoing<Int>>, now: Uptime }
+data Aftermath { sent: List<Outgoing<Int>>, departures: List<Standing>, now: Uptime }
 
 fn make_moves(moves: [Move]) -> Aftermath {
   var station = new_station(), sent = List<Outgoing<Int>>(), now = 0
@@ -91,7 +91,7 @@ fn make_moves(moves: [Move]) -> Aftermath {
     }
   }
 
-  Aftermath { sent, now }
+  Aftermath { sent, departures: station.take_departures(), now }
 }
 
 test "however a screen comes and goes, no two first sendings share a label" (moves: List<Move>) {
@@ -100,6 +100,13 @@ test "however a screen comes and goes, no two first sendings share a label" (mov
     :fragment(fragment) = outgoing.message else continue
     expect labels.add((fragment.group, fragment.position, fragment.index))
   }
+}
+
+test "however a screen comes and goes, it gets one last line for each group at most" (
+  moves: List<Move>,
+) {
+  aftermath = make_moves(moves)
+  expect aftermath.departures.size <= aftermath.now / 500 + 1
 }
 
 fn Station.lose_from_key_frame(edit self, peer: Peer, lost: u32) {
