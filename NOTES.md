@@ -27,6 +27,7 @@ SPEC.md is a short brief. These are the readings that the program follows until 
 - A screen that sends no report for five seconds loses its seat, and its last line says `state=silent`.
 - A join with another name or court, from the same address and port, replaces that screen. Names needn't be unique.
 - The totals count each frame once it has had to play. A frame that no report confirms isn't viewable.
+- A screen that goes before any of its frames has had to play gets no last line.
 - `resent` counts the repairs that left the server. One that was dropped as too late, or that the system wouldn't send, uses capacity but isn't counted.
 - A first sending that the system wouldn't send counts as sent and lost, so its frame is never marked as withheld.
 - An abandoned frame that turns up whole and in time after all is viewable, but its chain isn't taken up again.

@@ -33,6 +33,12 @@ fn Seat.standing(self, presence: Presence, now: Uptime) -> Standing {
   Standing { screen: @feed.screen, presence, tally: @feed.tally(now) }
 }
 
+// A stay in which nothing played isn't reported, or a flood of joins would bury the real totals.
+fn Seat.depart(self, edit departures: List<Standing>, presence: Presence, now: Uptime) {
+  standing = @standing(presence, now)
+  if standing.tally.has_frames() { departures.push(standing) }
+}
+
 spec fn Seat.is_owed(self, outgoing: Outgoing<Peer>, now: Int) -> Bool {
   outgoing.to == @peer and outgoing.useful_until is none and @feed.owes(outgoing.message, now)
 }
@@ -149,7 +155,7 @@ pub fn Station.leave(edit self, peer: Peer, now: Uptime) {
   claim @differs_only_for(peer, old self) and not @has_seat(peer)
 
   at = @seats.find_where(seat => seat.peer == peer) else return
-  @departures.push(@seats.remove(at).standing(:left, now))
+  @seats.remove(at).depart(edit @departures, :left, now)
 }
 
 fn Station.drop_silent(edit self, now: Uptime) {
@@ -160,7 +166,7 @@ fn Station.drop_silent(edit self, now: Uptime) {
   claim every was in old @seats { was.is_silent(now) or @has_seat(was.peer) }
 
   while @seats.find_where(seat => seat.is_silent(now)) is some(at) {
-    @departures.push(@seats.remove(at).standing(:silent, now))
+    @seats.remove(at).depart(edit @departures, :silent, now)
   }
 }
 

@@ -33,6 +33,8 @@ pub fn Tally.add(edit self, scene: Scene, outcome: Outcome) {
   }
 }
 
+pub fn Tally.has_frames(self) -> Bool { @rallies.frames > 0 or @breaks.frames > 0 }
+
 pub Tally is Shown {
   fn text(self) -> LogLine {
     "rally={@rallies} break={@breaks} abandoned={@abandoned} withheld={@withheld} resent={@resent}"
