@@ -178,6 +178,28 @@ test "a screen picks up again after the server is killed and restarted" {
   })
 }
 
+fn expect_freeze_to_lose_no_report(at_ms: Int, for_ms: Int) {
+  scenarios.run(main, autostart: false, () => {
+    frozen = start_command("serve --listen 127.0.0.1:8090")
+    screens = List.filled_by(2, _ => start_command(watch_north))
+    wait(Duration.from_ms(at_ms))
+    frozen.signal(:stop)
+    wait(Duration.from_ms(for_ms))
+    frozen.signal(:cont)
+    wait(1500ms)
+    expect not frozen.stdout().contains("state=silent")
+
+    sent_before = "#".repeat((at_ms - 500).ceil_div(20))
+    for screen in screens {
+      expect screen.stdout().starts_with("    0.5s rally {sent_before}")
+    }
+  })
+}
+
+test "screens whose reports wait in a frozen server's socket aren't dropped as silent" {
+  expect_freeze_to_lose_no_report(905, 5500)
+}
+
 test "a screen says so if the server is full, or isn't there" {
   with_server(["--screens-per-host", "1"], () => {
     _ = connect("south").join()
