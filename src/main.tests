@@ -200,6 +200,19 @@ test "screens whose reports wait in a frozen server's socket aren't dropped as s
   expect_freeze_to_lose_no_report(905, 5500)
 }
 
+type InFirstGroup = Int where 500 <= it < 1000
+
+// A screen reports for a second after its footage stops, and then has five more.
+type FreezeLength = Int where 0 <= it <= 5900
+
+test "no freeze costs a screen its seat, or the frames that it has reported" (
+  at_ms: InFirstGroup,
+  for_ms: FreezeLength,
+) {
+  set_time_limit(120s)
+  expect_freeze_to_lose_no_report(at_ms, for_ms)
+}
+
 test "a screen says so if the server is full, or isn't there" {
   with_server(["--screens-per-host", "1"], () => {
     _ = connect("south").join()
