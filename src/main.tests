@@ -200,7 +200,8 @@ test "screens whose reports wait in a frozen server's socket aren't dropped as s
   expect_freeze_to_lose_no_report(905, 5500)
 }
 
-type InFirstGroup = Int where 500 <= it < 1000
+// A screen has nothing to report until its first key frame has left, at 500.
+type InFirstGroup = Int where 500 < it < 1000
 
 // A screen reports for a second after its footage stops, and then has five more.
 type FreezeLength = Int where 0 <= it <= 5900

@@ -112,10 +112,17 @@ fn Server.run(edit self) {
 
     next_tick = @started + Duration.from_ms((now + 1).round_up(tick_ms))
 
-    // Even a server that's running behind has to hear from its screens.
-    deadline = max(next_tick, Clock.monotonic() + 2ms)
-    while link.receive_by(@socket, deadline) is some(datagram) {
-      if wire.decode_request(datagram.bytes) is some(request) { @handle(datagram.sender, request) }
+    // Even a server that's running behind has to hear from its screens. If it's held up in this
+    // very wait, it listens once more, so that it doesn't judge them with their reports unread.
+    for _ in 0..2 {
+      deadline = max(next_tick, Clock.monotonic() + 2ms)
+      while link.receive_by(@socket, deadline) is some(datagram) {
+        if wire.decode_request(datagram.bytes) is some(request) {
+          @handle(datagram.sender, request)
+        }
+      }
+
+      if (Clock.monotonic() - deadline).ms() < tick_ms { break }
     }
   }
 }
