@@ -97,6 +97,9 @@ fn Server.run(edit self) {
       and wire.decode_request(datagram.bytes) == request
   }
 
+  // Deadlines are judged by the clock's latest reading.
+  claim before Server.tick(_, time) { last Server.now(_) returned reading and reading == time }
+
   var next_standings = standings_interval_ms
   while not tasks.is_canceled() {
     invariant @seats_only_those_who_asked()

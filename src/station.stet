@@ -116,6 +116,7 @@ pub fn Station.join(edit self, peer: Peer, host: Addr, screen: Join, now: Uptime
   claim @differs_only_for(peer, old self)
   claim every asked: Join { @is_watching(peer, asked) == (result and asked == screen) }
   claim if (old self).has_room_for(host) { result }
+  claim if (old self).is_watching(peer, screen) { identical(self, old self) }
 
   if @seats.any(seat => seat.peer == peer and seat.feed.screen == screen) { return true }
   @leave(peer, now)
@@ -138,7 +139,9 @@ pub fn Station.acknowledge(edit self, peer: Peer, report: Report, now: Uptime) {
   // A report goes to its sender's feed, and to no other.
   claim @seats.size == old @seats.size and every at, was in old @seats {
     if was.peer == peer and report.through <= now {
-      @seats[at].peer == peer and @seats[at].feed.has_taken_in(was.feed, report)
+      @seats[at].peer == peer
+        and @seats[at].heard_at == now
+        and @seats[at].feed.has_taken_in(was.feed, report)
     } else {
       identical(@seats[at], was)
     }
