@@ -7,10 +7,14 @@ SPEC.md is a short brief. These are the readings that the program follows until 
 - **How much are rallies favored?** A rally frame is worth three break frames. So a repair that rescues a long chain in a break can still beat one that rescues a single rally frame.
 - **Does "the most viewable frames" ask for the best possible schedule?** No, since later losses aren't known. Each resend goes to the repair that rescues the most worth for each fragment at that moment.
 - **May a frame be repaired after its own deadline?** Yes, while a frame that depends on it can still be on time. The late frame itself doesn't count as viewable.
-- **When is a chain hopeless?** Only when the whole capacity couldn't mend it in time. So where many screens compete, a chain that keeps being outbid is abandoned near its deadline, after its frames have been sent once. Giving up sooner would save airtime, but would break rule 4.
-- **Who may watch?** Anyone who can receive at the address that they write from. There are no accounts, and a screen is believed about what it lost.
-- **Does rule 7 have to hold against someone who overhears the traffic?** No. A token travels in the clear and is good until the server stops, so whoever has seen one can forge requests from its address.
+- **When is a chain hopeless?** Only when the whole capacity couldn't mend it in time. So where many screens compete, a chain that keeps being outbid is abandoned near its deadline, after its frames have been sent once. Giving up sooner would save airtime, but would break rule 4. This also hopes that each tick is punctual, so a late one can waste a repair that had no time to spare.
+- **Who may watch?** Anyone who can receive at the address that they write from. There are no accounts.
+- **May one host take all the capacity?** Yes. A screen is believed about what it lost, so a few that keep claiming one fragment of a key frame outbid every honest screen. A share for each host would stop that, but would break rule 6.
+- **Should a screen fall back if its link stays slower?** Hardly. Its clock gives back a millisecond a second, so a lasting rise of 400 ms blacks it out for minutes. Falling back sooner would call more late frames viewable.
+- **Is a late copy of a join or a leave obeyed?** Yes, since requests aren't numbered. So a join that's repeated after its leave holds a seat for five seconds, and is reported as a screen that showed nothing.
+- **Does rule 7 have to hold against someone who overhears the traffic?** No. A token travels in the clear and is good until the server stops, so whoever has seen one can forge requests from its address. A screen likewise believes whatever comes from the server's address.
 - **When does a repair use the capacity?** When it's chosen. If the server is held up before it has sent a tick's repairs, they can leave back to back with the next tick's.
+- **May a first sending wait for room in the socket?** Yes, for up to ten seconds, and every screen waits with it. Dropping it at once would lose parts of key frames whenever many screens are sent theirs together.
 
 ## Rules that must always hold
 1. A fragment is never resent once it can help no frame arrive on time.
@@ -32,4 +36,5 @@ SPEC.md is a short brief. These are the readings that the program follows until 
 - A first sending that the system wouldn't send counts as sent and lost, so its frame is never marked as withheld.
 - An abandoned frame that turns up whole and in time after all is viewable, but its chain isn't taken up again.
 - Nothing is saved, so a restart begins the footage and the totals again.
+- `watch` notices a loss only once a later fragment has arrived. So while the rest of a group is withheld, a lost repair may go unnoticed until the next group.
 - `watch` prints no line for a group whose summary was lost. It exits with 1 if the server is full, never answers, or is silent for ten seconds.

@@ -49,7 +49,7 @@ Each group has a key frame and 24 frames that depend on it and on each other. In
 The numbers are those of the rules in NOTES.md. The proofs follow a request from the socket to its screen's record, and each decision from that record back to the socket. They believe what a screen reports, and don't cover how a datagram's bytes are laid out.
 
 - **Rule 1.** Each repair is a fragment that its own screen lost, and carries the deadline of a frame that needs it and can still be on time. The clock is read again before it's sent, and it's dropped if that has passed. Giving up a wait for room in the socket is only tested.
-- **Rule 2.** No fragment is sent or resent if its frame is abandoned, or depends on one that is. An abandoned frame stays abandoned. Every other frame is handed to the socket whole, in the first tick when it's ready.
+- **Rule 2.** No fragment is sent or resent if its frame is abandoned, or depends on one that is. An abandoned frame stays abandoned while its screen keeps its seat, and a repeated join changes nothing. Every other frame is handed to the socket whole, in the first tick when it's ready.
 - **Rule 3.** A summary marks a frame viewable exactly when it and everything it depends on are recorded as whole by its deadline. Only that screen's receipt for that frame records it, and such a receipt always does, if the frame has been sent, its group hasn't been summed up and the report isn't from the future. If receipts give different times, the latest stands.
 - **Rule 4.** Each tick abandons all the hopeless chains, and no frame that could still be on time, going by the losses reported so far.
 - **Rule 5.** Each repair is paid for, when it's chosen, from a budget that grows no faster than the capacity, and saves up at most 50 ms of it and one fragment.
@@ -62,7 +62,11 @@ A few stated assumptions are checked at run time, such as that the clock never g
 ## What's only tested
 - **Rule 6.** That the repair which is chosen rescues the most for each fragment, against a model that plays each one out, that no other screen had a better one, and that rallies are favored. The choice is greedy, and isn't the best possible schedule.
 - That no capacity is left idle while a repair is worth making, that a tick returns nothing twice, when a summary is due, and which bit of a receipt stands for which fragment. src/crowded.tests checks those, rules 1 to 5 and the totals of frames from the traffic alone, on a network that loses, delays, reorders and repeats, with a server that stalls. It also expects a frame that arrived in time, and was reported, to be marked viewable.
+- That the server hands on every request that it reads, and hears its screens before it judges them, even after a freeze.
+- That the forecast behind "can still be on time" matches what the ticks can then send, if they're punctual.
+- That a screen which leaves or switches courts is never sent a group twice, and can't flood the totals.
+- That `watch` tells the truth about its losses and times through pauses, backlogs, outages and restarts. Rules 3 and 4 are only as good as those reports.
 - Adding up and printing the totals. src/server.tests compares them with the datagrams that left a server that stalls, and `resent` also where the socket jams or refuses, or the server is stopped. It checks that no repair left late.
 - That tokens differ between addresses and between runs. No test has a link-local address.
-- The datagrams' layout, the limits on seats, restarts, and the screen and its clock.
+- The datagrams' layout, the limits on seats, and restarts.
 - The built server under overload with all 128 seats taken, in test/full-house.sh.
