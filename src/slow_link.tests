@@ -42,6 +42,7 @@ SlowLink is Udp {
 }
 
 fn watch_over(stretches: [Stretch], stay_ms: Int) {
+  sim.set_max_delay(0ms)  // The delays are the link's alone.
   options = Settings { capacity: 200, delay: 300, screens_per_host: 16 }
   address = settings.parse_peer("127.0.0.1:8090") else panic("that's an address")
   var network = SlowLink { stretches }
@@ -71,4 +72,23 @@ test "the picture comes back when a link stays 400 ms slower" with fake_net {
   expect_groups(500, 2500, "25/25")
   expect_groups(3000, 5000, "0/25")
   expect_groups(7000, 28_000, "25/25")
+}
+
+// With a rise on top, a longer one would be too slow for a group's last reports to count.
+type FirstDelay = Int where 0 <= it <= 150
+type Rise = Int where 0 <= it <= 600
+type Onset = Int where 0 <= it <= 4000
+
+test "within five seconds of any lasting rise in delay, a screen shows whole groups" (
+  first_ms: FirstDelay,
+  rise_ms: Rise,
+  onset_ms: Onset,
+) with fake_net {
+  set_time_limit(120s)
+  delay_ms = first_ms + rise_ms
+  watch_over([delayed(0, first_ms), delayed(onset_ms, delay_ms)], onset_ms + 10_000)
+
+  // A group has played to its end 800 ms after it began to arrive.
+  latest_start = onset_ms + 5000 - delay_ms - 800
+  expect_groups(latest_start / 500 * 500, onset_ms + 7500, "25/25")
 }
