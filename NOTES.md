@@ -10,7 +10,6 @@ SPEC.md is a short brief. These are the readings that the program follows until 
 - **When is a chain hopeless?** Only when the whole capacity couldn't mend it in time. So where many screens compete, a chain that keeps being outbid is abandoned near its deadline, after its frames have been sent once. Giving up sooner would save airtime, but would break rule 4. This also hopes that each tick is punctual, so a late one can waste a repair that had no time to spare.
 - **Who may watch?** Anyone who can receive at the address that they write from. There are no accounts.
 - **May one host take all the capacity?** Yes. A screen is believed about what it lost, so a few that keep claiming one fragment of a key frame outbid every honest screen. A share for each host would stop that, but would break rule 6.
-- **Should a screen fall back if its link stays slower?** Hardly. Its clock gives back a millisecond a second, so a lasting rise of 400 ms blacks it out for minutes. Falling back sooner would call more late frames viewable.
 - **Is a late copy of a join or a leave obeyed?** Yes, since requests aren't numbered. So a join that's repeated after its leave holds a seat for five seconds, and is reported as a screen that showed nothing.
 - **Does rule 7 have to hold against someone who overhears the traffic?** No. A token travels in the clear and is good until the server stops, so whoever has seen one can forge requests from its address. A screen likewise believes whatever comes from the server's address.
 - **When does a repair use the capacity?** When it's chosen. If the server is held up before it has sent a tick's repairs, they can leave back to back with the next tick's.
@@ -24,6 +23,8 @@ SPEC.md is a short brief. These are the readings that the program follows until 
 5. Repairs never use more than the capacity.
 6. The capacity goes first to the repairs that rescue the most, and rallies count for more than breaks.
 7. Nobody is sent footage that they didn't ask for, and nobody can speak for another screen by forging its address.
+8. A screen on a link that loses nothing, and gets steadily slower by up to 600 ms, shows whole groups again within five seconds, at the default playing delay.
+9. Falling back never makes a frame viewable that had already arrived late.
 
 ## Other rules
 - Courts are numbered 0 to 255. Each plays 50 frames a second, and a point every 12 seconds: a rally of 3 to 8 seconds, and then a break.

@@ -31,3 +31,10 @@ A holding is a group's number (4), a count (1), and up to 25 receipts, one for e
 A screen sets its clock by the fragments that reach it fastest, so that those arrive at the time that they say they were sent. A steady network delay then doesn't count against a deadline, but extra delay does. A fragment that's sent after a deadline is sure to miss it.
 
 The first fragments may have been held up too. So when a faster one moves the clock forward, the screen moves the times in its receipts forward by as much. The server keeps the latest time that it's told for each frame, until it sends the summary.
+
+## Falling back
+A fragment lags if it arrives, by the playing clock, more than 50 ms after its time sent. When lagging fragments have kept arriving for three seconds, the screen falls back: it sets its playing clock back by the smallest lag among them. The three seconds run from the arrival of the first. They begin again after a fragment that doesn't lag, after a second with no fragments, and after a fall back.
+
+The screen keeps its seat and its holdings, and doesn't tell the server. No time in a receipt moves back, so a frame that had already arrived late stays late. That includes a frame made whole by the fragment that ends the three seconds.
+
+When the link gets faster again, the clock moves forward as above.

@@ -16,6 +16,8 @@ The screen prints a line for each half-second group, with its frames in the orde
 
 `#` was viewable, `x` was abandoned, `-` was withheld (abandoned before it was ever sent), and `.` was late or never confirmed.
 
+If its link stays more than 50 ms slower for three seconds, the screen sets its playing clock back to match, and prints a line such as `fell back 397 ms`. It catches up when the link does.
+
 The server prints each screen's totals every ten seconds, when the screen goes, and when the server stops. `resent` counts fragments, and the rest count frames:
 
     screen=north court=1 state=left rally=41/125 break=164/236 abandoned=111 withheld=28 resent=150
@@ -42,7 +44,7 @@ Each group has a key frame and 24 frames that depend on it and on each other. In
 | budget, repair, station | The capacity, the value of a repair, and sharing among screens |
 | tally | What a screen could show |
 | wire, link, server | Datagrams and the server's loop |
-| screen, watch | A screen |
+| screen, lag, watch | A screen, and when it falls back |
 | proofs/ | Lemmas for the modules of the same names |
 
 ## What's proved

@@ -150,7 +150,7 @@ fn Arena.drain_hop(edit self, peer: Int) {
 }
 
 fn Arena.deliver(edit self, peer: Int, message: Message) {
-  @screens[peer].receive(message, @now)
+  _ = @screens[peer].receive(message, @now)
   :fragment(fragment) = message else return
   id = FrameId { peer, group: fragment.group, position: fragment.position }
   _ = @arrived_at.get_or_insert((id, fragment.index), @now)

@@ -1,6 +1,7 @@
 // A screen's side of the protocol. `local` is the screen's own clock, in milliseconds.
 import ./footage { Uptime, group_ms }
 import ./group { Millis }
+import ./lag { LagTimer }
 import ./transfer { Receipt }
 import ./wire { Fragment, Holding, Join, Message, Report, Request, max_report_groups }
 
@@ -17,7 +18,7 @@ const forget_ms = max_report_groups * group_ms
 type Arrival { sent_at: Millis, local: Uptime }
 
 // How long it took, plus the unknown difference between the two clocks.
-fn Arrival.lag(self) -> Int { @local - @sent_at }
+fn Arrival.transit(self) -> Int { @local - @sent_at }
 
 // This runs slow by one part in a thousand, so that it never drifts ahead of the server.
 fn Arrival.server_time(self, local: Uptime) -> Int {
@@ -30,6 +31,7 @@ pub type Screen {
   token: u64 = 0,
   fastest: Arrival? = none,  // sets the clock that frames play by
   newest: Arrival? = none,
+  lag_timer: LagTimer = LagTimer(),
   holdings: List<Holding> = [],
 } where holdings.size <= max_report_groups
 
@@ -39,16 +41,26 @@ pub fn Screen.is_from_new_server(self, message: Message) -> Bool {
   message is :challenge(token) and @token != 0 and token != @token
 }
 
-pub fn Screen.receive(edit self, message: Message, local: Uptime) {
+// Returns how far the screen fell back, if it did.
+pub fn Screen.receive(edit self, message: Message, local: Uptime) -> Millis? {
   match message {
     // A new token may come from a new server, with a clock and groups of its own.
     :challenge(token) => if token != @token { self = Screen { join: @join, token } }
-    :fragment(fragment) => if @set_clock(fragment.sent_at, local) is some(now) {
-      @hold(fragment, now)
-    }
+    :fragment(fragment) => return @take_in(fragment, local)
     :summary(summary) => @holdings.retain(holding => holding.group > summary.group)
     :full => {}
   }
+
+  none
+}
+
+// The fragment that brings on a fall back arrived before it, so it's held first.
+fn Screen.take_in(edit self, fragment: Fragment, local: Uptime) -> Millis? {
+  now = try @set_clock(fragment.sent_at, local)
+  @hold(fragment, now)
+  back_ms = try @lag_timer.note(now - fragment.sent_at, local)
+  @fastest = Arrival { sent_at: now - back_ms, local }
+  back_ms
 }
 
 // Returns the time on the playing clock, or none if that's past what the protocol can express.
@@ -64,17 +76,17 @@ fn Screen.set_clock(edit self, sent_at: Millis, local: Uptime) -> Millis? {
   if sent_at < fastest.server_time(local) { return Millis.of(fastest.server_time(local)) }
 
   @fastest = arrival
-  gain_ms = fastest.lag() - arrival.lag()
+  gain_ms = fastest.transit() - arrival.transit()
   if gain_ms > 0 { @correct_receipts(gain_ms, sent_at) }
   sent_at
 }
 
 // The clock was `gain_ms` behind, so each frame became whole that much later, though not after
-// `now`.
+// `now`. A time from before a fall back may be past that already, and mustn't move back.
 fn Screen.correct_receipts(edit self, gain_ms: Size, now: Millis) {
   for edit holding in @holdings {
     for edit receipt in holding.receipts {
-      if receipt is :whole(at) { receipt = :whole(min(at + gain_ms, now)) }
+      if receipt is :whole(at) and at < now { receipt = :whole(min(at + gain_ms, now)) }
     }
   }
 }

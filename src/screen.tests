@@ -11,35 +11,35 @@ fn half(index: FragmentIndex, sent_at: Millis, number: u32 = 0) -> Message {
 
 test "a frame is whole when its last fragment arrives, and a duplicate adds nothing" {
   var screen = Screen(north)
-  screen.receive(half(1, 500), 7000)
-  screen.receive(half(1, 500), 7001)
+  _ = screen.receive(half(1, 500), 7000)
+  _ = screen.receive(half(1, 500), 7001)
   expect screen.holdings[0].receipts == [:partial(0b10)]
 
-  screen.receive(half(0, 500), 7080)  // It was held up for 80 ms.
-  screen.receive(half(0, 500), 7090)
+  _ = screen.receive(half(0, 500), 7080)  // It was held up for 80 ms.
+  _ = screen.receive(half(0, 500), 7090)
   expect screen.holdings[0].receipts == [:whole(580)]
 }
 
 test "a frame that was held up is late, even if it's the first to arrive" {
   var screen = Screen(north)
-  for index in 0..2 { screen.receive(half(index, 500), 7000) }
-  screen.receive(half(0, 1500, 2), 7000)
+  for index in 0..2 { _ = screen.receive(half(index, 500), 7000) }
+  _ = screen.receive(half(0, 1500, 2), 7000)
   expect screen.report(7000)?.holdings.first() == Holding { group: 0, receipts: [:whole(1500)] }
 }
 
 test "a screen's clock that runs fast doesn't make frames look late" {
   var screen = Screen(north)
   for second in 0..3600 {
-    screen.receive(half(0, 1000 * second), 1000 * second + second / 10)
+    _ = screen.receive(half(0, 1000 * second), 1000 * second + second / 10)
   }
 
-  screen.receive(half(1, 3_600_000), 3_600_360)
+  _ = screen.receive(half(1, 3_600_000), 3_600_360)
   expect screen.holdings[0].receipts == [:whole(3_600_000)]
 }
 
 test "a report leaves time for stragglers, and a screen that hears nothing joins again" {
   var screen = Screen(north)
-  screen.receive(half(0, 500), 0)
+  _ = screen.receive(half(0, 500), 0)
   expect screen.report(5)?.through == 485
   expect screen.report(999)?.through == 499
   expect screen.next_request(1000).command == :join(north)
@@ -48,7 +48,7 @@ test "a report leaves time for stragglers, and a screen that hears nothing joins
 test "a pause partway through a frame doesn't make the rest of it lost" {
   var screen = Screen(north), sent = transfer.Transfer(2)
   sent.send(500)
-  screen.receive(half(0, 500), 0)
+  _ = screen.receive(half(0, 500), 0)
   report = screen.report(50) else panic("footage has arrived")
   sent.acknowledge(report.holdings[0].receipts[0], report.through)
   expect sent.lost_count() == 0
@@ -56,41 +56,65 @@ test "a pause partway through a frame doesn't make the rest of it lost" {
 
 test "only a new token makes a screen start afresh" {
   var screen = Screen(north)
-  screen.receive(:challenge(7), 0)
-  screen.receive(half(0, 500), 0)
-  screen.receive(:challenge(7), 0)
+  _ = screen.receive(:challenge(7), 0)
+  _ = screen.receive(half(0, 500), 0)
+  _ = screen.receive(:challenge(7), 0)
   expect screen.holdings.size == 1
 
-  screen.receive(:challenge(8), 0)
+  _ = screen.receive(:challenge(8), 0)
   expect screen.holdings == []
   expect screen.next_request(0) == Request { token: 8, command: :join(north) }
 }
 
 test "a screen keeps the newest groups that aren't settled" {
   var screen = Screen(north)
-  for number in 0..10 { screen.receive(half(0, 500, u32(number)), 0) }
-  screen.receive(half(0, 500, 1), 0)
+  for number in 0..10 { _ = screen.receive(half(0, 500, u32(number)), 0) }
+  _ = screen.receive(half(0, 500, 1), 0)
   expect screen.holdings.map(holding => holding.group) == [3, 4, 5, 6, 7, 8, 9]
 
-  screen.receive(:summary(wire.Summary { group: 7, scene: :rally, outcomes: [] }), 0)
+  _ = screen.receive(:summary(wire.Summary { group: 7, scene: :rally, outcomes: [] }), 0)
   expect screen.holdings.map(holding => holding.group) == [8, 9]
 }
 
 test "a straggler from an earlier server doesn't stop the reports for good" {
   var screen = Screen(north)
-  screen.receive(half(0, 900_000, 1800), 0)
-  screen.receive(half(0, 3500, 7), 3500)
+  _ = screen.receive(half(0, 900_000, 1800), 0)
+  _ = screen.receive(half(0, 3500, 7), 3500)
   expect screen.report(3520)
     == Report { through: 3499, holdings: [Holding { group: 7, receipts: [:partial(1)] }] }
 }
 
 test "a repeat that ends an outage doesn't make a screen forget what it holds" {
   var screen = Screen(north)
-  screen.receive(half(0, 480), 480)
-  screen.receive(half(0, 500, 1), 500)
-  screen.receive(half(0, 480), 1600)
-  screen.receive(half(1, 1620, 1), 1620)
+  _ = screen.receive(half(0, 480), 480)
+  _ = screen.receive(half(0, 500, 1), 500)
+  _ = screen.receive(half(0, 480), 1600)
+  _ = screen.receive(half(1, 1620, 1), 1620)
   expect screen.holdings.last() == Holding { group: 1, receipts: [:whole(1620)] }
+}
+
+// The link is prompt at first, and then slower. The screen falls back as the frame of group 1
+// becomes whole, at 3100 + `delay_ms`.
+fn just_fallen_back(delay_ms: Int) -> Screen {
+  var screen = Screen(north)
+  _ = screen.receive(half(0, 0), 0)
+  for sent_at in 100..3100 by 500 { _ = screen.receive(half(0, sent_at, 1), sent_at + delay_ms) }
+  expect screen.receive(half(1, 3100, 1), 3100 + delay_ms) == delay_ms - 3
+  screen
+}
+
+test "a late frame stays late through a fall back, a repeat and a slightly faster fragment" {
+  var screen = just_fallen_back(400)
+  _ = screen.receive(half(1, 3100, 1), 3505)
+  _ = screen.receive(half(0, 3120, 2), 3510)
+  expect screen.holdings[1] == Holding { group: 1, receipts: [:whole(3497)] }
+}
+
+test "a screen that has fallen back catches up with one prompt fragment" {
+  var screen = just_fallen_back(400)
+  _ = screen.receive(half(0, 3600, 2), 3600)
+  _ = screen.receive(half(1, 3600, 2), 4000)
+  expect screen.holdings[2] == Holding { group: 2, receipts: [:whole(4000)] }
 }
 
 data Landing { at: Uptime, sent_at: Millis, number: u32, index: FragmentIndex }
@@ -117,7 +141,7 @@ fn random_landings(seed: u64) -> List<Landing> {
 test "a screen knows what arrived, and when, for as long as its group may be open" (seed: u64) {
   var screen = Screen(north), arrived_at = Map<(u32, Int), Int>(), last_prompt = 0
   for landing in random_landings(seed) {
-    screen.receive(half(landing.index, landing.sent_at, landing.number), landing.at)
+    _ = screen.receive(half(landing.index, landing.sent_at, landing.number), landing.at)
     _ = arrived_at.get_or_insert((landing.number, landing.index), landing.at)
     if landing.at == landing.sent_at { last_prompt = landing.at }
     for (number, index), at in arrived_at {

@@ -11,8 +11,9 @@ import ./station { Settings }
 import ./watch
 import ./wire { Join }
 
-// What the server sends from this time on takes this long.
-data Stretch { from_ms: Int, delay_ms: Int }
+// What the server sends from this time on takes this long. If `survivors` is set, all but the first
+// so many datagrams are lost.
+data Stretch { from_ms: Int, delay_ms: Int, survivors: Int? = none }
 
 fn delayed(from_ms: Int, delay_ms: Int) -> Stretch { Stretch { from_ms, delay_ms } }
 
@@ -26,7 +27,10 @@ SlowLink is Udp {
   forward receive_now, reply_all, close
 
   fn reply(edit self, _socket: net.Socket, to: net.Peer, bytes: [u8]) -> Udp.reply {
-    stretch = @stretches.last_where(each => each.from_ms <= Sim.now()) else delayed(0, 0)
+    edit stretch = @stretches.last_where(each => each.from_ms <= Sim.now())
+      else panic("the first stretch begins at 0")
+    if stretch.survivors == 0 { return :sent }
+    stretch.survivors = stretch.survivors.map(count => count - 1)
     @queue.push_back(Queued { due_ms: Sim.now() + stretch.delay_ms, to, bytes })
     :sent
   }
@@ -45,7 +49,7 @@ fn watch_over(stretches: [Stretch], stay_ms: Int) {
   sim.set_max_delay(0ms)  // The delays are the link's alone.
   options = Settings { capacity: 200, delay: 300, screens_per_host: 16 }
   address = settings.parse_peer("127.0.0.1:8090") else panic("that's an address")
-  var network = SlowLink { stretches }
+  var network = SlowLink { stretches: [delayed(0, 0)] + stretches }
   _ = tasks.all(
     () => with Udp = edit network, Signal = FakeSignal { at_ms: stay_ms + 100 } {
       server.serve(net.listen_udp("127.0.0.1", 8090), options)
@@ -67,11 +71,79 @@ fn expect_groups(first_ms: Int, last_ms: Int, score: Str) {
   }
 }
 
+// The screen has fallen back just so many times, and each is within 20 ms of its figure.
+fn expect_fall_backs(figures: [Int]) {
+  lines = printed().filter(line => line.starts_with("fell back"))
+  expect lines.size == figures.size
+  for at, figure in figures {
+    expect any ms in figure - 20..=figure + 20 { lines[at] == "fell back {ms} ms" }
+  }
+}
+
 test "the picture comes back when a link stays 400 ms slower" with fake_net {
   watch_over([delayed(3000, 400)], 30_000)
   expect_groups(500, 2500, "25/25")
   expect_groups(3000, 5000, "0/25")
   expect_groups(7000, 28_000, "25/25")
+  expect_fall_backs([400])
+
+  // Of the whole stay's 1,461 frames, six groups were late, and seven were yet to be confirmed.
+  last_lines = printed().filter(line => line.contains("state=") and not line.contains("watching"))
+  expect last_lines == [
+    "screen=north court=1 state=left rally=575/575 break=729/886 abandoned=0 withheld=0 resent=0",
+  ]
+}
+
+test "a screen falls back three seconds after the first slow fragment arrives" with fake_net {
+  stay_ms = each(6380, 6420)
+  watch_over([delayed(3000, 400)], stay_ms)
+  expect printed().has("fell back 397 ms") == (stay_ms > 6400)
+}
+
+test "two short spells of delay don't add up to a fall back" with fake_net {
+  watch_over([delayed(3000, 400), delayed(5000, 0), delayed(6000, 400), delayed(8000, 0)], 15_000)
+  expect_fall_backs([])
+  expect_groups(3000, 4500, "0/25")
+  expect_groups(6000, 7500, "0/25")
+  expect_groups(8500, 13_500, "25/25")
+}
+
+test "a screen doesn't fall back for 40 ms" with fake_net {
+  watch_over([delayed(3000, 40)], 15_000)
+  expect_fall_backs([])
+  expect_groups(500, 13_500, "25/25")
+}
+
+test "a screen falls back for 100 ms, and loses no frame by it" with fake_net {
+  watch_over([delayed(3000, 100)], 15_000)
+  expect_fall_backs([100])
+  expect_groups(500, 13_500, "25/25")
+}
+
+test "a screen falls back again when its link slows again" with fake_net {
+  watch_over([delayed(3000, 300), delayed(10_000, 600)], 20_000)
+  expect_fall_backs([300, 300])
+  expect_groups(14_000, 18_000, "25/25")
+}
+
+test "a screen that has fallen back goes on playing when its link recovers" with fake_net {
+  watch_over([delayed(3000, 400), delayed(12_000, 0)], 20_000)
+  expect_fall_backs([400])
+  expect_groups(13_000, 18_500, "25/25")
+}
+
+test "two slow fragments in an outage don't make a screen fall back" with fake_net {
+  watch_over(
+    [
+      Stretch { from_ms: 3000, delay_ms: 0, survivors: 0 },
+      Stretch { from_ms: 3100, delay_ms: 400, survivors: 1 },
+      Stretch { from_ms: 6400, delay_ms: 400, survivors: 1 },
+      delayed(7000, 0),
+    ],
+    12_000,
+  )
+  expect_fall_backs([])
+  expect_groups(7000, 10_500, "25/25")
 }
 
 // With a rise on top, a longer one would be too slow for a group's last reports to count.

@@ -63,7 +63,10 @@ fn Watcher.receive(edit self, datagram: [u8]) {
   message = wire.decode_message(datagram) else return
   @heard_at = Clock.monotonic()
   if @screen.is_from_new_server(message) and @start_afresh() { return }
-  @screen.receive(message, link.uptime(@started))
+  if @screen.receive(message, link.uptime(@started)) is some(back_ms) {
+    Console.print("fell back {back_ms} ms")
+  }
+
   match message {
     :summary(summary) => Console.print(summary_line(summary))
     :full => fail WatchError.full
