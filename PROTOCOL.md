@@ -37,4 +37,4 @@ A fragment lags if it arrives, by the playing clock, more than 50 ms after its t
 
 The screen keeps its seat and its holdings, and doesn't tell the server. No time in a receipt moves back, so a frame that had already arrived late stays late. That includes a frame made whole by the fragment that ends the three seconds.
 
-When the link gets faster again, the clock moves forward as above.
+When the link gets faster again, the clock and the receipts move forward as above. But a time from before the fall back only moves once the clock has made that up, or its delay would count twice.

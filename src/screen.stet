@@ -17,13 +17,22 @@ const forget_ms = max_report_groups * group_ms
 // When a fragment left, by the server's clock, and when it arrived, by the screen's.
 type Arrival { sent_at: Millis, local: Uptime }
 
-// How long it took, plus the unknown difference between the two clocks.
-fn Arrival.transit(self) -> Int { @local - @sent_at }
+// How long a fragment took, plus the unknown difference between the two clocks.
+type Transit = Int where -(1 << 48) < it < 1 << 40
+
+fn Arrival.transit(self) -> Transit { @local - @sent_at }
 
 // This runs slow by one part in a thousand, so that it never drifts ahead of the server.
 fn Arrival.server_time(self, local: Uptime) -> Int {
   elapsed = local - @local
   @sent_at + elapsed - elapsed / 1000
+}
+
+// What a screen held when it last fell back, and the transit that those frames' times allow for.
+type EarlierHoldings { holdings: List<Holding> = [], transit: Transit = 0 }
+
+fn EarlierHoldings.has_whole(self, group: u32, position: Int) -> Bool {
+  @holdings.any(each => each.group == group and each.receipts.get(position) is some(:whole(_)))
 }
 
 pub type Screen {
@@ -33,6 +42,7 @@ pub type Screen {
   newest: Arrival? = none,
   lag_timer: LagTimer = LagTimer(),
   holdings: List<Holding> = [],
+  earlier: EarlierHoldings = EarlierHoldings {},
 } where holdings.size <= max_report_groups
 
 pub fn Screen.new(take join: Join) -> Screen { Screen { join } }
@@ -59,6 +69,8 @@ fn Screen.take_in(edit self, fragment: Fragment, local: Uptime) -> Millis? {
   now = try @set_clock(fragment.sent_at, local)
   @hold(fragment, now)
   back_ms = try @lag_timer.note(now - fragment.sent_at, local)
+  fastest = @fastest else panic("the clock has just been set")
+  @earlier = EarlierHoldings { holdings: @holdings, transit: fastest.transit() }
   @fastest = Arrival { sent_at: now - back_ms, local }
   back_ms
 }
@@ -77,16 +89,22 @@ fn Screen.set_clock(edit self, sent_at: Millis, local: Uptime) -> Millis? {
 
   @fastest = arrival
   gain_ms = fastest.transit() - arrival.transit()
-  if gain_ms > 0 { @correct_receipts(gain_ms, sent_at) }
+  if gain_ms > 0 { @correct_receipts(gain_ms, arrival) }
   sent_at
 }
 
 // The clock was `gain_ms` behind, so each frame became whole that much later, though not after
-// `now`. A time from before a fall back may be past that already, and mustn't move back.
-fn Screen.correct_receipts(edit self, gain_ms: Size, now: Millis) {
+// `faster` arrived. A time from before a fall back was never set back, so it only moves once the
+// clock has made that up.
+fn Screen.correct_receipts(edit self, gain_ms: Size, faster: Arrival) {
+  earlier_gain_ms = max(@earlier.transit - faster.transit(), 0)
+  @earlier.transit -= earlier_gain_ms
   for edit holding in @holdings {
-    for edit receipt in holding.receipts {
-      if receipt is :whole(at) and at < now { receipt = :whole(min(at + gain_ms, now)) }
+    for position, edit receipt in holding.receipts {
+      if receipt is :whole(at) and at < faster.sent_at {
+        by_ms = if @earlier.has_whole(holding.group, position) { earlier_gain_ms } else { gain_ms }
+        receipt = :whole(min(at + by_ms, faster.sent_at))
+      }
     }
   }
 }

@@ -164,3 +164,25 @@ test "within five seconds of any lasting rise in delay, a screen shows whole gro
   latest_start = onset_ms + 5000 - delay_ms - 800
   expect_groups(latest_start / 500 * 500, onset_ms + 7500, "25/25")
 }
+
+// Every frame is sent at least 260 ms before it has to play.
+type HarmlessDelay = Int where 0 <= it <= 260
+type SpellLength = Int where 2500 <= it <= 4500
+
+fn expect_harmless(delay_ms: HarmlessDelay, for_ms: SpellLength) {
+  watch_over([delayed(3000, delay_ms), delayed(3000 + for_ms, 0)], 10_000)
+  expect_groups(500, 8500, "25/25")
+}
+
+test "catching up just after a fall back doesn't count the delay twice" with fake_net {
+  expect_harmless(200, 3400)
+  expect_fall_backs([200])
+}
+
+test "a delay that makes no frame late costs none, whenever it ends" (
+  delay_ms: HarmlessDelay,
+  for_ms: SpellLength,
+) with fake_net {
+  set_time_limit(120s)
+  expect_harmless(delay_ms, for_ms)
+}
