@@ -18,6 +18,8 @@ pub fn LagTimer.new() -> LagTimer { LagTimer {} }
 
 // Notes that a fragment has arrived. Returns how far to fall back, if it's time to.
 pub fn LagTimer.note(edit self, lag_ms: Millis, local: Uptime) -> Millis? {
+  claim if result is some(back_ms) { back_ms <= lag_ms }
+
   earlier = @spell.take()
   if lag_ms <= tolerated_ms { return none }
   spell = if earlier is some(run) and local - run.last < gap_ms {

@@ -44,6 +44,30 @@ pub type Screen {
   holdings: List<Holding> = [],
   earlier: EarlierHoldings = EarlierHoldings {},
 } where holdings.size <= max_report_groups
+  // No group is held twice, so a frame has one receipt at most.
+  claim every at, holding in @holdings {
+    every other in 0..at { @holdings[other].group < holding.group }
+  }
+
+// Rule 9. Whether each frame that was whole is still whole, and no sooner, if its group is held.
+spec fn Screen.backdates_nothing_of(self, before: Screen) -> Bool {
+  every was in before.holdings {
+    every holding in @holdings {
+      if holding.group == was.group { is_no_sooner(holding.receipts, was.receipts) }
+    }
+  }
+}
+
+spec fn is_no_sooner(receipts: [Receipt], before: [Receipt]) -> Bool {
+  every position, was in before {
+    if was is :whole(was_at) { receipts.get(position) is some(:whole(at)) and at >= was_at }
+  }
+}
+
+// Whether only footage older than the newest has come for 3.5 seconds.
+spec fn Screen.is_stale_at(self, sent_at: Int, local: Int) -> Bool {
+  @newest is some(newest) and sent_at < newest.sent_at and local - newest.local >= 3500
+}
 
 pub fn Screen.new(take join: Join) -> Screen { Screen { join } }
 
@@ -53,6 +77,18 @@ pub fn Screen.is_from_new_server(self, message: Message) -> Bool {
 
 // Returns how far the screen fell back, if it did.
 pub fn Screen.receive(edit self, message: Message, local: Uptime) -> Millis? {
+  claim @backdates_nothing_of(old self)
+    or (message is :fragment(fragment) and (old self).is_stale_at(fragment.sent_at, local))
+
+  // The clock goes back by just that much, and never to before the fragment was sent.
+  claim if result is some(back_ms) {
+    message is :fragment(fragment)
+      and (old @fastest) is some(was)
+      and @fastest is some(fastest)
+      and fastest.server_time(local) == was.server_time(local) - back_ms
+      and fastest.server_time(local) >= fragment.sent_at
+  }
+
   match message {
     // A new token may come from a new server, with a clock and groups of its own.
     :challenge(token) => if token != @token { self = Screen { join: @join, token } }
@@ -66,6 +102,8 @@ pub fn Screen.receive(edit self, message: Message, local: Uptime) -> Millis? {
 
 // The fragment that brings on a fall back arrived before it, so it's held first.
 fn Screen.take_in(edit self, fragment: Fragment, local: Uptime) -> Millis? {
+  claim @backdates_nothing_of(old self) or (old self).is_stale_at(fragment.sent_at, local)
+
   now = try @set_clock(fragment.sent_at, local)
   @hold(fragment, now)
   back_ms = try @lag_timer.note(now - fragment.sent_at, local)
@@ -97,6 +135,10 @@ fn Screen.set_clock(edit self, sent_at: Millis, local: Uptime) -> Millis? {
 // `faster` arrived. A time from before a fall back was never set back, so it only moves once the
 // clock has made that up.
 fn Screen.correct_receipts(edit self, gain_ms: Size, faster: Arrival) {
+  claim @holdings.size == old @holdings.size and every slot, was in old @holdings {
+    @holdings[slot].group == was.group and is_no_sooner(@holdings[slot].receipts, was.receipts)
+  }
+
   earlier_gain_ms = max(@earlier.transit - faster.transit(), 0)
   @earlier.transit -= earlier_gain_ms
   for edit holding in @holdings {
@@ -110,6 +152,8 @@ fn Screen.correct_receipts(edit self, gain_ms: Size, faster: Arrival) {
 }
 
 fn Screen.hold(edit self, fragment: Fragment, now: Millis) {
+  claim @backdates_nothing_of(old self)
+
   if not @holdings.any(holding => holding.group == fragment.group) {
     all = @holdings + [Holding { group: fragment.group, receipts: [] }]
     @holdings = all.sorted_by(holding => holding.group).last_items(max_report_groups)
@@ -133,6 +177,8 @@ fn with_fragment(receipt: Receipt, fragment: Fragment, now: Millis) -> Receipt {
 }
 
 pub fn Screen.next_request(self, local: Uptime) -> Request {
+  claim if result.command is :report(report) { report.holdings == @holdings }
+
   match @report(local) {
     some(report) => Request { token: @token, command: :report(report) }
     none => Request { token: @token, command: :join(@join) }
