@@ -146,12 +146,15 @@ test "two slow fragments in an outage don't make a screen fall back" with fake_n
   expect_groups(7000, 10_500, "25/25")
 }
 
+// The start of the last group to have played out, which takes 800 ms from when it begins to arrive.
+fn last_played_by(time_ms: Int, delay_ms: Int) -> Int { (time_ms - delay_ms - 800) / 500 * 500 }
+
 // With a rise on top, a longer one would be too slow for a group's last reports to count.
 type FirstDelay = Int where 0 <= it <= 150
 type Rise = Int where 0 <= it <= 600
 type Onset = Int where 0 <= it <= 4000
 
-test "within five seconds of any lasting rise in delay, a screen shows whole groups" (
+test "within five seconds of any lasting step up in delay, a screen shows whole groups" (
   first_ms: FirstDelay,
   rise_ms: Rise,
   onset_ms: Onset,
@@ -159,10 +162,22 @@ test "within five seconds of any lasting rise in delay, a screen shows whole gro
   set_time_limit(120s)
   delay_ms = first_ms + rise_ms
   watch_over([delayed(0, first_ms), delayed(onset_ms, delay_ms)], onset_ms + 10_000)
+  expect_groups(last_played_by(onset_ms + 5000, delay_ms), onset_ms + 7500, "25/25")
+}
 
-  // A group has played to its end 800 ms after it began to arrive.
-  latest_start = onset_ms + 5000 - delay_ms - 800
-  expect_groups(latest_start / 500 * 500, onset_ms + 7500, "25/25")
+type RiseLength = Int where 0 <= it <= 6000
+
+// The smallest lag is then from early in the rise, so it can take one more fall back.
+test "within eight seconds of the end of a gradual rise, a screen shows whole groups" (
+  rise_ms: Rise,
+  over_ms: RiseLength,
+) with fake_net {
+  set_time_limit(120s)
+  delay_ms = each(rise_ms, 600)
+  end_ms = 1000 + over_ms
+  steps = List.filled_by(31, step => delayed(1000 + over_ms * step / 30, delay_ms * step / 30))
+  watch_over(steps, end_ms + 11_000)
+  expect_groups(last_played_by(end_ms + 8000, delay_ms), end_ms + 8500, "25/25")
 }
 
 // Every frame is sent at least 260 ms before it has to play.
