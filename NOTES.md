@@ -1,7 +1,10 @@
 # Notes
 
 ## Open questions
-SPEC.md is a short brief. These are the readings that the program follows until the owner says otherwise.
+- **Does rule 8 cover a delay that builds up gradually?** It's read as one step up to a steady delay, since the rule for falling back can't meet it otherwise. In a gradual rise the smallest lag is an early one, so the first fall back is too small, and the next comes three seconds later. A rise of 600 ms that's spread over just 100 ms costs six seconds of picture. Going by the smallest lag of the last second alone would mend such a quick rise, but that isn't the rule that was asked for.
+
+## Settled readings
+SPEC.md is a short brief. The owner has accepted these readings of it.
 
 - **What does the limited capacity cover?** Only repairs, counted in fragments a second and shared by all screens. A frame's first sending doesn't use it.
 - **How much are rallies favored?** A rally frame is worth three break frames. So a repair that rescues a long chain in a break can still beat one that rescues a single rally frame.
@@ -37,5 +40,7 @@ SPEC.md is a short brief. These are the readings that the program follows until 
 - A first sending that the system wouldn't send counts as sent and lost, so its frame is never marked as withheld.
 - An abandoned frame that turns up whole and in time after all is viewable, but its chain isn't taken up again.
 - Nothing is saved, so a restart begins the footage and the totals again.
+- A frame is timed when its last fragment arrives. So one that's still incomplete at a fall back is judged by the clock as it is afterward.
+- When a link recovers, the frames that arrived since the fall back are judged by the faster clock, unless they've been summed up. So recovering from a long delay can cost the last few groups.
 - `watch` notices a loss only once a later fragment has arrived. So while the rest of a group is withheld, a lost repair may go unnoticed until the next group.
 - `watch` prints no line for a group whose summary was lost. It exits with 1 if the server is full, never answers, or is silent for ten seconds.

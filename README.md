@@ -28,7 +28,12 @@ The server prints each screen's totals every ten seconds, when the screen goes, 
 | `--delay-ms` | 300 | How far behind the action the screens play, from 100 to 2,000 |
 | `--screens-per-host` | 16 | How many of the 128 seats one IP address may take |
 
-Nothing is encrypted and screens don't sign in, so run it on the venue's own network. PROTOCOL.md has what a real screen needs, and NOTES.md has the rules and the open questions.
+Nothing is encrypted and screens don't sign in, so run it on the venue's own network. PROTOCOL.md has what a real screen needs, and NOTES.md has the rules and any open questions.
+
+## Limits
+- **Screens are believed about their losses,** so a few faulty ones can take all the capacity, and leave the others with no repairs. Look for a large `resent` in the totals.
+- **When a link slows, the picture can be gone for the three seconds** before the screen falls back. If the delay builds up gradually, that can take a second fall back, and twice as long.
+- **A link can be too slow for its reports to count,** since a group is summed up half a second after it has played at the server. At the default playing delay, a steady 1,000 ms shows about 15/25, and falling back doesn't help.
 
 ## How it decides
 Each group has a key frame and 24 frames that depend on it and on each other. In a tick, every 10 ms, the server:
@@ -64,7 +69,7 @@ A few stated assumptions are checked at run time, such as that the clock never g
 
 ## What's only tested
 - **Rule 6.** That the repair which is chosen rescues the most for each fragment, against a model that plays each one out, that no other screen had a better one, and that rallies are favored. The choice is greedy, and isn't the best possible schedule.
-- **Rule 8,** for a delay that rises in one step, in src/slow_link.tests. When a screen falls back, and how far, is tested against a model.
+- **Rule 8,** for a delay that rises in one step, to at most 750 ms, in src/slow_link.tests. After a gradual rise, whole groups are back within eight seconds of its end. When a screen falls back, and how far, is tested against a model.
 - That a frame which becomes whole just as the screen falls back is timed by the old clock, and that catching up doesn't count a delay twice.
 - That no capacity is left idle while a repair is worth making, that a tick returns nothing twice, when a summary is due, and which bit of a receipt stands for which fragment. src/crowded.tests checks those, rules 1 to 5 and the totals of frames from the traffic alone, on a network that loses, delays, reorders and repeats, with a server that stalls. It also expects a frame that arrived in time, and was reported, to be marked viewable.
 - That the server hands on every request that it reads, and hears its screens before it judges them, even after a freeze.
