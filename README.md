@@ -61,7 +61,7 @@ The numbers are those of the rules in NOTES.md. The proofs follow a request from
 - **Rule 4.** Each tick abandons all the hopeless chains, and no frame that could still be on time, going by the losses reported so far.
 - **Rule 5.** Each repair is paid for, when it's chosen, from a budget that grows no faster than the capacity, and saves up at most 50 ms of it and one fragment.
 - **Rule 7.** Fragments and summaries only go to an address that has joined with its own token, and are of the court that it asked for. A challenge holds only its recipient's token. A request with a wrong token changes nothing, and no request changes another address's seat. A join with the right token is seated if there's room. That nobody can guess a token rests on SipHash, and isn't proved.
-- **Rule 9.** Once a screen has a frame whole, no datagram makes the time that it reports for it any earlier, for as long as it holds that group. That leaves out a screen which starts afresh after 3.5 seconds of only older footage. A fall back moves the clock by just the amount that it returns, and never to before the time sent of the fragment that brought it on.
+- **Rule 9.** Once a screen has a frame whole, no datagram makes the time that it reports for it any earlier, for as long as it holds that group. That leaves out a screen which starts afresh after 3.5 seconds of only older footage. A fall back never sets the clock to before the time sent of the fragment that brought it on.
 - A tick returns just those repairs, first sendings and summaries, each addressed to its own screen. The server tries to send each of them once, apart from a late repair. It counts a repair as resent exactly when the system says that it was sent.
 - No index or sum in this program's own code can fail, apart from a counter that overflows.
 
