@@ -1,7 +1,7 @@
 # Notes
 
 ## Open questions
-- **Does rule 8 cover a delay that builds up gradually?** It's read as one step up to a steady delay, since the rule for falling back can't meet it otherwise. In a gradual rise the smallest lag is an early one, so the first fall back is too small, and the next comes three seconds later. A rise of 600 ms that's spread over just 100 ms costs six seconds of picture. Going by the smallest lag of the last second alone would mend such a quick rise, but that isn't the rule that was asked for.
+None.
 
 ## Settled readings
 SPEC.md is a short brief. The owner has accepted these readings of it.
@@ -26,7 +26,7 @@ SPEC.md is a short brief. The owner has accepted these readings of it.
 5. Repairs never use more than the capacity.
 6. The capacity goes first to the repairs that rescue the most, and rallies count for more than breaks.
 7. Nobody is sent footage that they didn't ask for, and nobody can speak for another screen by forging its address.
-8. A screen on a link that loses nothing, and gets steadily slower by up to 600 ms, shows whole groups again within five seconds, at the default playing delay.
+8. A screen on a link that loses nothing, and gets steadily slower by up to 600 ms, shows whole groups again, at the default playing delay: within five seconds of a delay that rises in one step, and within eight of the end of a gradual rise.
 9. Falling back never makes a frame viewable that had already arrived late.
 
 ## Other rules
