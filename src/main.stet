@@ -7,6 +7,7 @@ import serving
 import settings
 import ./budget { Rate }
 import ./footage { Delay }
+import ./reserve { Reserves }
 import ./server
 import ./station
 import ./watch { Percent }
@@ -19,7 +20,10 @@ data Serve {
   capacity: Rate = 200,  // how many fragments a second may be resent, to all screens together
   delay_ms: Delay = 300,  // how far behind the action the screens play
   screens_per_host: ScreenCount = 16,  // how many screens may share an IP address
+  reserve: List<Text>,  // keep a seat and RATE repairs a second for the screen NAME at ADDRESS
 }
+
+Serve is cli.Cli { reserve as "--reserve NAME@ADDRESS=RATE" }
 
 data Watch {
   server: settings.Peer,  // where the server listens
@@ -36,7 +40,7 @@ type Command =
 
 Command is cli.Cli
 
-fn serve(options: Serve) {
+fn serve(options: Serve, reserves: Reserves) {
   _serving = serving.begin()
   socket = net.listen_udp(options.listen.host, options.listen.port)
   Console.line("listening on {options.listen}")
@@ -44,6 +48,7 @@ fn serve(options: Serve) {
     capacity: options.capacity,
     delay: options.delay_ms,
     screens_per_host: options.screens_per_host,
+    reserves,
   })
 }
 
@@ -51,7 +56,13 @@ fn serve(options: Serve) {
 fn main() -> u8 {
   command = cli.read<Command>("courtside") catch e { return cli.report(e) }
   match command {
-    :serve(options) => serve(options)
+    :serve(options) => {
+      reserves = reserve.parse_all(options.reserve, options.capacity) catch e {
+        return cli.report(cli.invalid("courtside", "{e}"))
+      }
+
+      serve(options, reserves)
+    }
     :watch(options) => {
       join = Join { court: options.court, name: options.name }
       watch.watch(options.server, join, options.loss, options.duration else forever)

@@ -232,3 +232,29 @@ test "a setting that's out of range is refused" {
     expect run_command("serve --listen 127.0.0.1:8090 {option}").exit_code == 2
   })
 }
+
+test "a bad reserve stops the server before it listens, and it says what's wrong" {
+  scenarios.run(main, autostart: false, () => {
+    (options, complaint) = each(
+      ("--reserve umpire=20", "NAME@ADDRESS=RATE"),
+      ("--reserve umpire@hall=20", "IPv4 or IPv6 address"),
+      ("--reserve umpire@10.0.0.7=0", "whole number from 1"),
+      ("--reserve a@10.0.0.7=5 --reserve a@::ffff:10.0.0.7=5", "same name and address"),
+      ("--reserve a@10.0.0.7=150 --reserve b@10.0.0.7=51", "add up to 201"),
+    )
+    refused = run_command("serve --listen 127.0.0.1:8090 {options}")
+    expect refused.exit_code == 2 and refused.stdout == "" and refused.stderr.contains(complaint)
+  })
+}
+
+test "reserves may share an address or a name, and add up to the whole capacity" {
+  scenarios.run(main, autostart: false, () => {
+    options = each(
+      "--reserve a@10.0.0.7=150 --reserve b@10.0.0.7=50",
+      "--reserve a@10.0.0.7=5 --reserve a@::1=5",
+    )
+    started = start_command("serve --listen 127.0.0.1:8090 {options}")
+    wait(100ms)
+    expect started.stdout() == "listening on 127.0.0.1:8090\n"
+  })
+}

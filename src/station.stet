@@ -7,13 +7,14 @@ import ./feed { Feed }
 import ./footage { Delay, Uptime, group_ms }
 import ./group { Millis }
 import ./repair { Repair }
+import ./reserve { Reserves }
 import ./tally { Tally }
 import ./wire { Join, Message, Report }
 
 pub const max_screens = 128
 const max_silence_ms = 5000
 
-pub data Settings { capacity: Rate, delay: Delay, screens_per_host: Int }
+pub data Settings { capacity: Rate, delay: Delay, screens_per_host: Int, reserves: Reserves = [] }
 
 // A repair that's held up past `useful_until` mustn't be sent.
 pub data Outgoing<Peer> { to: Peer, message: Message, useful_until: Millis? = none }
