@@ -13,33 +13,34 @@ fn with_server(options: [Str], scenario: fn()) {
   scenarios.run(main, settings: settings, scenario)
 }
 
-type Client { name: wire.Name, token: u64 }
+type Client { name: wire.Name, socket: Text, token: u64 }
 
 // Gets a token for a new address.
-fn connect(name: wire.Name) -> Client {
-  udp_connect_to(name, 8090)
-  some(:challenge(token)) = Client { name, token: 0 }.join() else panic("no challenge")
-  Client { name, token }
+fn connect(name: wire.Name, label: Str = "first") -> Client {
+  socket = "{label} {name}"
+  udp_connect_to(socket, 8090)
+  some(:challenge(token)) = Client { name, socket, token: 0 }.join() else panic("no challenge")
+  Client { name, socket, token }
 }
 
 // Returns the next message, if one arrives within a second.
 fn Client.send(self, command: wire.Command) -> Message? {
   request = Request { token: @token, command }
-  wire.decode_message(write_bytes(@name, request.encode(), 1s).bytes())
+  wire.decode_message(write_bytes(@socket, request.encode(), 1s).bytes())
 }
 
 fn Client.join(self) -> Message? { @send(:join(Join { court: 1, name: @name })) }
 
 fn Client.next_fragment(self) -> wire.Fragment {
   some(:fragment(fragment)) =
-    wire.decode_message(write_bytes(@name, [], 1s).bytes()) else panic("no fragment")
+    wire.decode_message(write_bytes(@socket, [], 1s).bytes()) else panic("no fragment")
   fragment
 }
 
 test "an address that hasn't returned its token is sent no footage" {
   with_server([], () => {
-    _ = connect("north")
-    expect write_bytes("north", [], 2s).bytes().is_empty()
+    north = connect("north")
+    expect write_bytes(north.socket, [], 2s).bytes().is_empty()
   })
 }
 
@@ -113,6 +114,38 @@ test "screens that join at once can't share the last seat, and leaving frees it"
 
     for client in clients { _ = client.send(:leave) }
     expect connect("west").join() is some(:fragment(_))
+  })
+}
+
+// A screen that's seated hears nothing until the next group, and one that's refused is told at
+// once.
+fn Client.takes_seat(self) -> Bool {
+  match @join() {
+    some(:fragment(_)) => true
+    some(:full) => false
+    else => panic("no answer")
+  }
+}
+
+test "a reserve keeps one of the 128 seats, though everyone joins at once" {
+  with_server(["--screens-per-host", "128", "--reserve", "umpire@127.0.0.1=20"], () => {
+    spectators = List.filled_by(128, n => connect("spectator-{n}"))
+    (umpire, second_umpire) = (connect("umpire"), connect("umpire", "second"))
+    expect tasks.map(spectators, each => each.takes_seat()).count(is_seated => is_seated) == 127
+    expect umpire.takes_seat()
+    expect not second_umpire.takes_seat()
+  })
+}
+
+test "a kept seat isn't counted for its host, and passes to a further screen of its reserve" {
+  with_server(["--screens-per-host", "2", "--reserve", "umpire@127.0.0.1=20"], () => {
+    (a, b, c) = (connect("a"), connect("b"), connect("c"))
+    (umpire, second_umpire) = (connect("umpire"), connect("umpire", "second"))
+    expect a.takes_seat() and b.takes_seat() and not c.takes_seat() and umpire.takes_seat()
+    _ = a.send(:leave)
+    expect second_umpire.takes_seat() and not c.takes_seat()
+    _ = umpire.send(:leave)
+    expect c.takes_seat()
   })
 }
 

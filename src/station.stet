@@ -26,7 +26,13 @@ pub fn Standing.line(self) -> Text {
   "screen={@screen.name} court={@screen.court} state={@presence.name} {@tally}"
 }
 
-type Seat<Peer: Plain + Equal> { peer: Peer, host: Addr, heard_at: Uptime, feed: Feed }
+type Seat<Peer: Plain + Equal> {
+  peer: Peer,
+  host: Addr,
+  reserve: Size?,  // which of the reserves the screen belongs to
+  heard_at: Uptime,
+  feed: Feed,
+}
 
 fn Seat.is_silent(self, now: Uptime) -> Bool { now - @heard_at >= max_silence_ms }
 
@@ -116,15 +122,17 @@ pub fn new<Peer: Plain + Equal>(settings: Settings) -> Station<Peer> {
 pub fn Station.join(edit self, peer: Peer, host: Addr, screen: Join, now: Uptime) -> Bool {
   claim @differs_only_for(peer, old self)
   claim every asked: Join { @is_watching(peer, asked) == (result and asked == screen) }
-  claim if (old self).has_room_for(host) { result }
+  claim if (old self).has_room_for(host, (old self).reserve_of(screen, host)) { result }
   claim if (old self).is_watching(peer, screen) { identical(self, old self) }
 
   if @seats.any(seat => seat.peer == peer and seat.feed.screen == screen) { return true }
   @leave(peer, now)
-  if not @has_room_for(host) { return false }
+  reserve = @reserve_of(screen, host)
+  if not @has_room_for(host, reserve) { return false }
   @seats.push(Seat {
     peer,
     host,
+    reserve,
     heard_at: now,
     feed: Feed(screen, @settings.delay, now, @next_group),
   })
@@ -132,8 +140,29 @@ pub fn Station.join(edit self, peer: Peer, host: Addr, screen: Join, now: Uptime
   true
 }
 
-fn Station.has_room_for(self, host: Addr) -> Bool {
-  @seats.size < max_screens and @seats.count(seat => seat.host == host) < @settings.screens_per_host
+fn Station.reserve_of(self, screen: Join, host: Addr) -> Size? {
+  @settings.reserves.find_where(each => each.covers(screen.name, host))
+}
+
+fn Station.has_room_for(self, host: Addr, reserve: Size?) -> Bool {
+  if reserve is not none and not @seats.any(seat => seat.reserve == reserve) { return true }
+
+  ordinary = @ordinary_hosts()
+  ordinary.size < max_screens - @settings.reserves.size
+    and ordinary.count(each => each == host) < @settings.screens_per_host
+}
+
+// The host in each ordinary seat. The first of a reserve's screens is in its kept seat, so when
+// that one goes, the next takes its place.
+fn Station.ordinary_hosts(self) -> List<Addr> {
+  var hosts = List<Addr>()
+  for at, seat in @seats {
+    if seat.reserve is none or @seats[..at].any(earlier => earlier.reserve == seat.reserve) {
+      hosts.push(seat.host)
+    }
+  }
+
+  hosts
 }
 
 pub fn Station.acknowledge(edit self, peer: Peer, report: Report, now: Uptime) {

@@ -34,6 +34,15 @@ test "a screen loses its seat after five seconds without a believable report" {
   expect station.take_departures().map(standing => standing.presence) == [:silent]
 }
 
+test "a kept seat passes on when its screen falls silent" {
+  reserves = reserve.parse_all(["north@10.0.0.1=1"], 100)
+  var station = new<Int>(Settings { capacity: 100, delay: 300, screens_per_host: 1, reserves })
+  expect station.admits(1, 1) and station.admits(2, 1) and not station.admits(3, 1)
+  station.acknowledge(2, Report { through: 100, holdings: [] }, 100)
+  _ = station.tick(5000)
+  expect station.admits(3, 1) and not station.admits(4, 1)
+}
+
 // In the first group, court 0 has a rally and court 3 a break.
 const rally_court: u8 = 0
 const break_court: u8 = 3
