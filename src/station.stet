@@ -2,6 +2,7 @@
 part proofs/station
 
 import addr { Addr }
+import ./allowance { Allowance }
 import ./budget { Budget, Rate, fragment_price }
 import ./feed { Feed }
 import ./footage { Delay, Uptime, group_ms }
@@ -75,6 +76,7 @@ fn Seat.take_owed(edit self, now: Uptime) -> List<Outgoing<Peer>> {
 pub type Station<Peer: Plain + Equal> {
   settings: Settings,
   budget: Budget,
+  allowances: List<Allowance>,  // one for each reserve
   seats: List<Seat<Peer>> = [],
   departures: List<Standing> = [],
   next_group: u32 = 0,  // the first that no tick has opened
@@ -114,7 +116,8 @@ spec fn Station.has_seat(self, peer: Peer) -> Bool {
 }
 
 pub fn new<Peer: Plain + Equal>(settings: Settings) -> Station<Peer> {
-  Station { settings, budget: Budget(settings.capacity) }
+  allowances = settings.reserves.map(each => Allowance(each.rate))
+  Station { settings, budget: Budget(settings.capacity), allowances }
 }
 
 // Returns false if there's no room. A screen repeats its join until footage arrives, so a repeat
@@ -242,6 +245,7 @@ fn Station.catch_up(edit self, now: Uptime) {
 
   if now < @budget.now { panic("the clock never goes backward") }
   @budget.advance(now)
+  for edit each in @allowances { each.advance(now) }
   @next_group = u32(now / group_ms + 1)
   @drop_silent(now)
   for edit seat in @seats { seat.feed.catch_up(now, @budget) }
@@ -316,9 +320,15 @@ pub fn Station.count_resend(edit self, peer: Peer) {
 }
 
 // The best repair in one of a seat's open groups, as it was when last valued.
-type Bid { seat: Size, slot: Size, repair: Repair }
+type Bid { seat: Size, slot: Size, repair: Repair, goes_first: Bool }
 
-fn outbids(bid: Bid, other: Bid) -> Bool { bid.repair.beats(other.repair) }
+fn outbids(bid: Bid, other: Bid) -> Bool {
+  if bid.goes_first == other.goes_first { bid.repair.beats(other.repair) } else { bid.goes_first }
+}
+
+fn Station.has_allowance(self, seat: Size) -> Bool {
+  @seats[seat].reserve is some(at) and @allowances[at].can_spend()
+}
 
 fn Station.best_repair(self, seat: Size, slot: Size) -> Repair? {
   bidder = @seats.get(seat) else panic("no seat is given up during the bidding")
@@ -326,8 +336,12 @@ fn Station.best_repair(self, seat: Size, slot: Size) -> Repair? {
   repair.best(delivery, @budget)
 }
 
+fn Station.bid(self, seat: Size, slot: Size) -> Bid? {
+  Bid { seat, slot, repair: try @best_repair(seat, slot), goes_first: @has_allowance(seat) }
+}
+
 fn Station.add_bid(self, edit bids: Heap<Bid>, seat: Size, slot: Size) {
-  if @best_repair(seat, slot) is some(best) { bids.push(Bid { seat, slot, repair: best }, outbids) }
+  if @bid(seat, slot) is some(bid) { bids.push(bid, outbids) }
 }
 
 spec fn Station.is_mending_of(self, earlier: Station<Peer>, count: Int) -> Bool {
@@ -336,7 +350,7 @@ spec fn Station.is_mending_of(self, earlier: Station<Peer>, count: Int) -> Bool 
   }
 }
 
-// Gives each fragment of the budget to the best repair on any screen.
+// Gives each fragment of the budget to the best repair on any screen, those with allowance first.
 fn Station.spend_on_repairs(edit self) -> List<Outgoing<Peer>> {
   // Every resend is paid for.
   claim result.size * fragment_price + @budget.credit == old @budget.credit
@@ -352,10 +366,12 @@ fn Station.spend_on_repairs(edit self) -> List<Outgoing<Peer>> {
   while @budget.can_spend() and bids.pop(outbids) is some(bid) {
     invariant @is_mending_of(old self, outgoing.size)
 
-    // Spending on others can only make a repair worse. So a bid that still stands is the best.
-    current = @best_repair(bid.seat, bid.slot) else continue
-    if not bid.repair.beats(current) {
+    // Spending on others can only make a repair worse, or use up its allowance. So a bid that still
+    // stands is the best.
+    current = @bid(bid.seat, bid.slot) else continue
+    if not outbids(bid, current) {
       edit seat = @seats[bid.seat]
+      if current.goes_first and seat.reserve is some(at) { @allowances[at].spend() }
       proof feed.mending_adds_no_hope(
         seat.feed,
         (old @seats)[bid.seat].feed,
@@ -363,7 +379,7 @@ fn Station.spend_on_repairs(edit self) -> List<Outgoing<Peer>> {
         old @budget,
         outgoing.size,
       )
-      (fragment, useful_until) = seat.feed.resend(bid.slot, current.first, edit @budget)
+      (fragment, useful_until) = seat.feed.resend(bid.slot, current.repair.first, edit @budget)
       outgoing.push(Outgoing { to: seat.peer, message: :fragment(fragment), useful_until })
     }
 

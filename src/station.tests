@@ -1,8 +1,9 @@
 import random
 import ./transfer
 
-fn new_station() -> Station<Int> {
-  new(Settings { capacity: 100, delay: 300, screens_per_host: 2 })
+fn new_station(reserved: [Text] = []) -> Station<Int> {
+  reserves = reserve.parse_all(reserved, 100) catch e { panic("{e}") }
+  new(Settings { capacity: 100, delay: 300, screens_per_host: 2, reserves })
 }
 
 fn Station.admits(edit self, peer: Peer, host: Int) -> Bool {
@@ -50,11 +51,19 @@ const break_court: u8 = 3
 // Screen n watches `courts[n]`, and has been sent its key frame. By default, one repair fits in
 // each tick.
 fn station_watching(courts: [u8], capacity: Rate = 100, delay: Delay = 300) -> Station<Int> {
-  var station = new<Int>(Settings { capacity, delay, screens_per_host: courts.size })
+  station_with(courts.map(court => Join { court, name: "north" }), [], capacity, delay)
+}
+
+fn station_with(
+  screens: [Join],
+  reserved: [Text],
+  capacity: Rate = 100,
+  delay: Delay = 300,
+) -> Station<Int> {
+  reserves = reserve.parse_all(reserved, capacity) catch e { panic("{e}") }
+  var station = new<Int>(Settings { capacity, delay, screens_per_host: screens.size, reserves })
   host = addr.parse("10.0.0.1") else panic("that's an address")
-  for peer, court in courts {
-    expect station.join(peer, host, Join { court, name: "north" }, 0)
-  }
+  for peer, screen in screens { expect station.join(peer, host, screen, 0) }
 
   _ = station.tick(0)
   station
@@ -85,10 +94,15 @@ test "a flood of joins doesn't become a flood of totals" {
 type Move = watch_rally | watch_break | leave | tick | wait_a_moment | wait_for_group
 
 // What a screen that keeps changing its mind has caused.
-data Aftermath { sent: List<Outgoing<Int>>, departures: List<Standing>, now: Uptime }
+data Aftermath {
+  sent: List<Outgoing<Int>>,
+  departures: List<Standing>,
+  now: Uptime,
+  allowance: Int,
+}
 
-fn make_moves(moves: [Move]) -> Aftermath {
-  var station = new_station(), sent = List<Outgoing<Int>>(), now = 0
+fn make_moves(moves: [Move], reserved: [Text] = []) -> Aftermath {
+  var station = new_station(reserved), sent = List<Outgoing<Int>>(), now = 0
   for move in moves {
     match move {
       :watch_rally => station.switch_court(0, rally_court, now)
@@ -100,7 +114,12 @@ fn make_moves(moves: [Move]) -> Aftermath {
     }
   }
 
-  Aftermath { sent, departures: station.take_departures(), now }
+  Aftermath {
+    sent,
+    departures: station.take_departures(),
+    now,
+    allowance: station.allowances.sum(each => each.credit),
+  }
 }
 
 test "however a screen comes and goes, no two first sendings share a label" (moves: List<Move>) {
@@ -119,7 +138,8 @@ test "however a screen comes and goes, it gets one last line for each group at m
 }
 
 fn Station.lose_from_key_frame(edit self, peer: Peer, lost: u32) {
-  holding = wire.Holding { group: 0, receipts: [:partial(~lost)] }
+  the_rest = List.filled(24, transfer.Receipt.whole(@budget.now))
+  holding = wire.Holding { group: 0, receipts: [transfer.Receipt.partial(~lost)] + the_rest }
   @acknowledge(peer, Report { through: @budget.now, holdings: [holding] }, @budget.now)
 }
 
@@ -151,6 +171,40 @@ test "one screen's rally comes before another's cheaper break" {
   station.lose_from_key_frame(0, 0b1)
   station.lose_from_key_frame(1, 0b11)
   expect station.repairs_until(100) == [(1, 0), (1, 1), (0, 0)]
+}
+
+const umpire_on_break = Join { court: break_court, name: "umpire" }
+const umpire_on_rally = Join { court: rally_court, name: "umpire" }
+const spectator = Join { court: rally_court, name: "north" }
+
+test "a reserve's dear break comes before another's cheap rally, until its allowance is gone" {
+  var station = station_with([umpire_on_break, spectator], ["umpire@10.0.0.1=10"])
+  _ = station.tick(200)
+  station.lose_from_key_frame(0, 0b1111)
+  station.lose_from_key_frame(1, 0b1)
+  expect station.repairs_until(210) == [(0, 0), (0, 1), (1, 0), (0, 2), (0, 3)]
+
+  // The last two took nothing, so the allowance has a whole fragment again at 300.
+  now = each(290, 300)
+  _ = station.tick(now - 10)
+  station.lose_from_key_frame(0, 0b1)
+  station.lose_from_key_frame(1, 0b1)
+  expect station.repairs_until(now) == if now == 300 { [(0, 0), (1, 0)] } else { [(1, 0), (0, 0)] }
+}
+
+test "a reserve's screens share its allowance, and the better repair gets it" {
+  var station = station_with([umpire_on_break, umpire_on_rally, spectator], ["umpire@10.0.0.1=10"])
+  _ = station.tick(200)
+  station.lose_from_key_frame(0, 0b1)
+  station.lose_from_key_frame(1, 0b11)
+  station.lose_from_key_frame(2, 0b1)
+  expect station.repairs_until(210) == [(1, 0), (1, 1), (2, 0), (0, 0)]
+}
+
+test "nothing is held back for a reserve that has no repair to make" {
+  var station = station_with([umpire_on_rally, spectator], ["umpire@10.0.0.1=100"])
+  station.lose_from_key_frame(1, 0b111)
+  expect station.repairs_until(30) == [(1, 0), (1, 1), (1, 2)]
 }
 
 test "a repair that's lost is sent again" {
@@ -241,4 +295,60 @@ test "no resend is beaten by a repair in any group on any screen" (seed: u64) {
       replay.budget = budget
     }
   }
+}
+
+type ShareOfRate = Int where 1 <= it <= 50
+
+// The same with reserves, whose allowances are worked out here from the ticks alone. Screens 0 and
+// 1 share one, screen 2 has the other, and the last two have none.
+test "no resend is beaten by a repair with allowance, or by one of its own kind" (
+  seed: u64,
+  rates: [ShareOfRate; 2],
+) {
+  screens = [
+    umpire_on_break,
+    umpire_on_rally,
+    Join { court: 1, name: "jury" },
+    spectator,
+    spectator,
+  ]
+  reserved: List<Text> = ["umpire@10.0.0.1={rates[0]}", "jury@10.0.0.1={rates[1]}"]
+  var rng = random.new(seed), station = station_with(screens, reserved)
+  for now in 20..=560 by 20 { _ = station.tick(now) }
+  for peer in 0..5 { station.acknowledge(peer, random_report(edit rng, 560), 560) }
+
+  var saved = rates.map(rate => Int(rate) * 560)
+  for now in 610..1000 by 50 {
+    for at, rate in rates { saved[at] = min(saved[at] + rate * 50, rate * 500 + 1000) }
+    var replay = station.caught_up(now)
+    for outgoing in station.tick(now) {
+      if outgoing.useful_until is none { continue }
+      :fragment(fragment) = outgoing.message else panic("only fragments are resent")
+      slot = Int(fragment.group)
+      chosen = replay.best_repair(outgoing.to, slot) else panic("nothing there is worth resending")
+      expect chosen.first == fragment.position
+
+      has_allowance = [saved[0] >= 1000, saved[0] >= 1000, saved[1] >= 1000, false, false]
+      for peer, seat in replay.seats {
+        for rival in seat.feed.open.filter_map(delivery => repair.best(delivery, replay.budget)) {
+          expect has_allowance[outgoing.to] or not has_allowance[peer]
+          if has_allowance[peer] == has_allowance[outgoing.to] { expect not rival.beats(chosen) }
+        }
+      }
+
+      if has_allowance[outgoing.to] { saved[outgoing.to / 2] -= 1000 }
+      var budget = replay.budget
+      _ = replay.seats[outgoing.to].feed.resend(slot, chosen.first, edit budget)
+      replay.budget = budget
+    }
+
+    // No capacity is left idle.
+    expect not replay.budget.can_spend() or replay.all_best_repairs().is_empty()
+    expect station.allowances.map(each => Int(each.credit)) == saved
+  }
+}
+
+test "however a screen comes and goes, its allowance is what time has earned" (moves: List<Move>) {
+  aftermath = make_moves(moves + [:tick], ["north@10.0.0.1=3"])
+  expect aftermath.allowance == min(3 * aftermath.now, 2500)
 }
