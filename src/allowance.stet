@@ -10,6 +10,7 @@ pub type Allowance {
   pub readonly rate: ReservedRate,
   pub readonly now: Millis = 0,
   pub readonly credit: Size = 0,
+  pub readonly used: Size = 0,  // the repairs that it paid for and that left the server
 }
   claim @credit <= max_credit(@rate)
 
@@ -29,3 +30,5 @@ pub fn Allowance.spend(edit self) {
 
   @credit -= fragment_price
 }
+
+pub fn Allowance.count_use(edit self) { @used += 1 }

@@ -181,6 +181,28 @@ test "the server reports on its screens, and stops cleanly, when it's told to" {
   })
 }
 
+test "the reserves' lines follow the screens', every ten seconds and at the end" {
+  scenarios.run(main, autostart: false, () => {
+    reserves = "--reserve umpire@::ffff:127.0.0.1=20 --reserve jury@0::1=5"
+    served = start_command("serve --listen 127.0.0.1:8090 {reserves}")
+    for _ in 0..2 {
+      _ = start_command("watch --server 127.0.0.1:8090 --name umpire")
+    }
+
+    wait(10_500ms)
+    served.signal(:term)
+    expect served.wait_for_exit(1s) == 0
+    totals = [
+      "screen=umpire",
+      "screen=umpire",
+      "reserve=umpire@127.0.0.1 rate=20 screens=2 used=0",
+      "reserve=jury@::1 rate=5 screens=0 used=0",
+    ]
+    output = served.stdout()
+    expect output.lines()[1..].map(line => line.cut_text(" court=").0) == totals[..] + totals
+  })
+}
+
 const watch_north = "watch --server 127.0.0.1:8090 --name north"
 
 test "on a clean link, a screen shows every frame and nothing is resent" {

@@ -39,7 +39,12 @@ pub fn serve(take socket: net.Socket, settings: Settings) {
 
   tasks.cancel_when(() => server.run(), () => { _ = Signal.wait_for_term() })
   print_standings(server.station.take_departures())
-  print_standings(server.station.standings(server.now()))
+  print_totals(server.station, server.now())
+}
+
+fn print_totals(station: Station<net.Peer>, now: Uptime) {
+  print_standings(station.standings(now))
+  for standing in station.reserve_standings() { Console.print(standing.line()) }
 }
 
 fn print_standings(standings: [Standing]) {
@@ -109,7 +114,7 @@ fn Server.run(edit self) {
 
     print_standings(@station.take_departures())
     if now >= next_standings {
-      print_standings(@station.standings(now))
+      print_totals(@station, now)
       next_standings = now + standings_interval_ms
     }
 
@@ -202,10 +207,12 @@ fn Server.send_unless_late(edit self, outgoing: Outgoing<net.Peer>) {
       and last Server.now(_) returned now
       and now > deadline)
 
-  // A repair is counted just when it has left, and for the screen that it went to.
+  // A repair is counted just when it has left, and for the screen and the allowance that it names.
   claim Station.count_resend.calls.size
     == if outgoing.useful_until is not none and Udp.reply returned :sent { 1 } else { 0 }
-  claim before Station<net.Peer>.count_resend(_, peer) { peer == outgoing.to }
+  claim before Station<net.Peer>.count_resend(_, peer, allowance) {
+    peer == outgoing.to and allowance == outgoing.allowance
+  }
 
   deadline = outgoing.useful_until else {
     _ = @send(outgoing.to, outgoing.message)
@@ -217,7 +224,7 @@ fn Server.send_unless_late(edit self, outgoing: Outgoing<net.Peer>) {
   // A send waits while the socket's buffer is full, and a repair mustn't outwait its use.
   too_late = @started + Duration.from_ms(deadline + 1)
   if tasks.limit_waits(too_late - Clock.monotonic(), () => @send(outgoing.to, outgoing.message)) {
-    @station.count_resend(outgoing.to)
+    @station.count_resend(outgoing.to, outgoing.allowance)
   }
 }
 

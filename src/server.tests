@@ -5,6 +5,7 @@ import random
 import settings
 import sim
 import server/fakes { FakeSignal }
+import ./reserve { Reserves }
 import ./samples { depends_on }
 import ./tally { Outcome }
 import ./watch
@@ -59,8 +60,13 @@ Tap is Udp {
 }
 
 // Returns what left for each screen. Screen n watches court n, and is the nth to be answered.
-fn play(trouble: Trouble, seed: u64, stop_at_ms: Int) -> List<List<Departure>> {
-  options = Settings { capacity: 400, delay: delay_ms, screens_per_host: screen_count }
+fn play(
+  trouble: Trouble,
+  seed: u64,
+  stop_at_ms: Int,
+  reserves: Reserves = [],
+) -> List<List<Departure>> {
+  options = Settings { capacity: 400, delay: delay_ms, screens_per_host: screen_count, reserves }
   address = settings.parse_peer("127.0.0.1:8090") else panic("that's an address")
   var tap = Tap { trouble, rng: random.new(seed) }
   _ = tasks.all(
@@ -128,6 +134,16 @@ test "a repair that's refused, jammed or cut off by a stop isn't counted" (seed:
   for court, departures in play(each(Trouble.all), seed, 1500) {
     expect last_line(court).ends_with(" resent={departures.count(each => each.is_repair)}")
   }
+}
+
+// A reserve that earns the whole capacity always has allowance, so every repair takes from it.
+test "a reserve's total leaves out a repair that's refused, jammed or cut off" (seed: u64)
+    with fake_net {
+  reserves = reserve.parse_all(["screen@127.0.0.1=400"], 400)
+  resent = play(each(Trouble.all), seed, 1500, reserves)
+    .sum(departures => departures.count(each => each.is_repair))
+  expect Console.print.calls.last()?.args.t
+    == "reserve=screen@127.0.0.1 rate=400 screens=3 used={resent}"
 }
 
 fn expect_no_late_repair(trouble: Trouble, seed: u64) {

@@ -8,7 +8,7 @@ import ./feed { Feed }
 import ./footage { Delay, Uptime, group_ms }
 import ./group { Millis }
 import ./repair { Repair }
-import ./reserve { Reserves }
+import ./reserve { Reserve, Reserves }
 import ./tally { Tally }
 import ./wire { Join, Message, Report }
 
@@ -17,14 +17,24 @@ const max_silence_ms = 5000
 
 pub data Settings { capacity: Rate, delay: Delay, screens_per_host: Int, reserves: Reserves = [] }
 
-// A repair that's held up past `useful_until` mustn't be sent.
-pub data Outgoing<Peer> { to: Peer, message: Message, useful_until: Millis? = none }
+pub data Outgoing<Peer> {
+  to: Peer,
+  message: Message,
+  useful_until: Millis? = none,  // A repair that's held up past this mustn't be sent.
+  allowance: Size? = none,       // the one that a repair took from, if it went first
+}
 
 pub type Presence = watching | left | silent
 pub data Standing { screen: Join, presence: Presence, tally: Tally }
 
 pub fn Standing.line(self) -> Text {
   "screen={@screen.name} court={@screen.court} state={@presence.name} {@tally}"
+}
+
+pub data ReserveStanding { reserve: Reserve, screens: Size, used: Size }
+
+pub fn ReserveStanding.line(self) -> Text {
+  "reserve={@reserve.name}@{@reserve.host} rate={@reserve.rate} screens={@screens} used={@used}"
 }
 
 type Seat<Peer: Plain + Equal> {
@@ -210,6 +220,14 @@ pub fn Station.standings(self, now: Uptime) -> List<Standing> {
   @seats.map(seat => seat.standing(:watching, now))
 }
 
+pub fn Station.reserve_standings(self) -> List<ReserveStanding> {
+  List.filled_by(@allowances.size, at => ReserveStanding {
+    reserve: @settings.reserves[at],
+    screens: @seats.count(seat => seat.reserve == at),
+    used: @allowances[at].used,
+  })
+}
+
 // Returns the final standing of each screen that has gone since the last call.
 pub fn Station.take_departures(edit self) -> List<Standing> { replace(edit @departures, []) }
 
@@ -313,10 +331,14 @@ fn Station.take_owed(edit self, now: Uptime) -> List<Outgoing<Peer>> {
 }
 
 // A repair that a tick returns may never leave, so the caller says when one has.
-pub fn Station.count_resend(edit self, peer: Peer) {
+pub fn Station.count_resend(edit self, peer: Peer, allowance: Size?) {
   edit seat = @seats.first_where(each => each.peer == peer)
     else panic("no seat is given up while a tick's datagrams are sent")
   seat.feed.count_resend()
+
+  at = allowance else return
+  edit payer = @allowances.get(at) else panic("a tick only names the station's own allowances")
+  payer.count_use()
 }
 
 // The best repair in one of a seat's open groups, as it was when last valued.
@@ -371,7 +393,8 @@ fn Station.spend_on_repairs(edit self) -> List<Outgoing<Peer>> {
     current = @bid(bid.seat, bid.slot) else continue
     if not outbids(bid, current) {
       edit seat = @seats[bid.seat]
-      if current.goes_first and seat.reserve is some(at) { @allowances[at].spend() }
+      allowance = if current.goes_first { seat.reserve } else { none }
+      if allowance is some(at) { @allowances[at].spend() }
       proof feed.mending_adds_no_hope(
         seat.feed,
         (old @seats)[bid.seat].feed,
@@ -380,7 +403,12 @@ fn Station.spend_on_repairs(edit self) -> List<Outgoing<Peer>> {
         outgoing.size,
       )
       (fragment, useful_until) = seat.feed.resend(bid.slot, current.repair.first, edit @budget)
-      outgoing.push(Outgoing { to: seat.peer, message: :fragment(fragment), useful_until })
+      outgoing.push(Outgoing {
+        to: seat.peer,
+        message: :fragment(fragment),
+        useful_until,
+        allowance,
+      })
     }
 
     @add_bid(edit bids, bid.seat, bid.slot)
