@@ -1,0 +1,159 @@
+// Screens with bad links compete for the repairs of a server with the default settings. The tests
+// go by what reaches the screens, and by what the server prints.
+import fake_net
+import net
+import random
+import settings
+import sim
+import tasks
+import server/fakes { FakeSignal }
+import ./link
+import ./reserve
+import ./screen { Screen }
+import ./server
+import ./station { Settings }
+import ./wire { Fragment, Join, Name, Summary }
+
+const join_at_ms = 100
+
+type Fault =
+  | loses_key_start  // the first sending of fragments 0 to 4 of each key frame
+  | never_satisfied  // every sending of fragment 0 of each key frame
+  | loses_percent(Int)
+
+fn Fault.loses(self, fragment: Fragment, is_repair: Bool, edit rng: random.Rng) -> Bool {
+  match self {
+    :loses_key_start => fragment.position == 0 and fragment.index < 5 and not is_repair
+    :never_satisfied => fragment.position == 0 and fragment.index == 0
+    :loses_percent(percent) => rng.below(100) < percent
+  }
+}
+
+// After each stay, it leaves and joins again from a new port.
+data Viewer { name: Name, fault: Fault, court: u8 = 1, stay_ms: Int? = none }
+
+data Viewing { summaries: List<Summary> = [], repairs: List<Fragment> = [] }
+
+fn Viewing.stay(edit self, viewer: Viewer, stay_ms: Int, edit rng: random.Rng) {
+  address = settings.parse_peer("127.0.0.1:8090") else panic("that's an address")
+  :ok(socket) = Udp.connect(address.host, address.port) else panic("no socket")
+  started = Clock.monotonic()
+  var screen = Screen(Join { court: viewer.court, name: viewer.name })
+  var seen = Set<(u32, Int, Int)>()
+  while link.uptime(started) < stay_ms {
+    _ = Udp.write(socket, screen.next_request(link.uptime(started)).encode())
+    next_report = Clock.monotonic() + 20ms
+    while link.receive_by(socket, next_report) is some(datagram) {
+      message = wire.decode_message(datagram.bytes) else panic("the server sends only messages")
+      if message is :summary(summary) { @summaries.push(summary) }
+      if message is :fragment(fragment) {
+        is_repair = not seen.add((fragment.group, fragment.position, fragment.index))
+        if is_repair { @repairs.push(fragment) }
+        if viewer.fault.loses(fragment, is_repair, edit rng) { continue }
+      }
+
+      _ = screen.receive(message, link.uptime(started))
+    }
+  }
+
+  _ = Udp.write(socket, screen.farewell().encode())
+}
+
+// The server stops when the time is up, with the screens still seated.
+fn play(viewers: [Viewer], reserved: [Text], seconds: Int) -> List<Viewing> {
+  sim.set_max_delay(0ms)
+  reserves = reserve.parse_all(reserved, 200)
+  options = Settings { capacity: 200, delay: 300, screens_per_host: 128, reserves }
+  end_ms = Sim.now() + join_at_ms + 1000 * seconds
+  (_, viewings) = tasks.all(
+    () => with Signal = FakeSignal { at_ms: end_ms } {
+      server.serve(net.listen_udp("127.0.0.1", 8090), options)
+    },
+    () => tasks.map_index(viewers.size, n => {
+      var viewing = Viewing {}, rng = random.new(u64(n))
+      _ = tasks.sleep(Duration.from_ms(join_at_ms))
+      while Sim.now() < end_ms {
+        viewing.stay(viewers[n], viewers[n].stay_ms else (1000 * seconds + 20), edit rng)
+      }
+
+      viewing
+    }),
+  )
+
+  viewings
+}
+
+fn printed() -> List<Text> { Console.print.calls.map(call => call.args.t) }
+
+fn last_line(name: Str) -> Text {
+  printed().last_where(line => line.starts_with("screen={name} ")) else panic("no line for {name}")
+}
+
+// The last line that the server printed has to begin with `start`.
+fn last_used(start: Str) -> Int {
+  line = printed().last() else panic("nothing was printed")
+  line.strip_prefix("{start} used=")?.to_int() else panic("the last line is {line}")
+}
+
+fn shown(summary: Summary) -> Int { summary.outcomes.count(outcome => outcome is :viewable) }
+
+const umpire = Viewer { name: "umpire", fault: :loses_key_start }
+
+fn umpire_among_faulty() -> List<Viewer> {
+  [umpire] + List.filled_by(15, n => Viewer { name: "faulty-{n}", fault: :never_satisfied })
+}
+
+// In nine seconds, eighteen groups begin and fifteen are summed up.
+fn expect_umpire_to_see_all(viewing: Viewing) {
+  expect viewing.summaries.map(shown) == List.filled(15, 25)
+  expect viewing.repairs.map(fragment => Int(fragment.group)) == List.filled_by(90, n => 1 + n / 5)
+  expect last_line("umpire").ends_with(" resent=90")
+}
+
+test "faulty screens can't starve a reserved one" with fake_net {
+  expect_umpire_to_see_all(play(umpire_among_faulty(), ["umpire@127.0.0.1=20"], 9)[0])
+  expect printed().last() == "reserve=umpire@127.0.0.1 rate=20 screens=1 used=90"
+}
+
+test "a reserve for another address changes nobody's repairs, and the umpire starves"
+    with fake_net {
+  unreserved = play(umpire_among_faulty(), [], 9)
+  expect unreserved[0].summaries.count(summary => shown(summary) == 0) >= 13
+  expect printed().all(line => line.starts_with("screen="))
+
+  expect play(umpire_among_faulty(), ["umpire@127.0.0.2=200"], 9) == unreserved
+  expect printed().last() == "reserve=umpire@127.0.0.2 rate=200 screens=0 used=0"
+}
+
+test "a faulty reserved screen gains nothing by joining again" with fake_net {
+  jury = Viewer { name: "jury", fault: :never_satisfied, stay_ms: 2000 }
+  viewings = play(umpire_among_faulty() + [jury], ["umpire@127.0.0.1=20", "jury@127.0.0.1=10"], 9)
+  expect_umpire_to_see_all(viewings[0])
+  expect printed().count(line => line.starts_with("screen=jury court=1 state=left")) == 4
+  expect printed().last_items(2)[0] == "reserve=umpire@127.0.0.1 rate=20 screens=1 used=90"
+  expect 0 < last_used("reserve=jury@127.0.0.1 rate=10 screens=1") <= 91
+}
+
+test "a reserved screen that outruns its allowance still gets the spare capacity" with fake_net {
+  expect_umpire_to_see_all(play([umpire], ["umpire@127.0.0.1=2"], 9)[0])
+  expect 15 <= last_used("reserve=umpire@127.0.0.1 rate=2 screens=1") <= 18
+}
+
+fn percent_of_rallies_shown(viewings: [Viewing]) -> Int {
+  rallies = viewings.flat_map(each => each.summaries.filter(summary => summary.scene is :rally))
+  100 * rallies.sum(shown) / (25 * rallies.size)
+}
+
+test "the worst link in the hall shows its rallies, and so do the rest" with fake_net {
+  set_time_limit(120s)
+  losses = [2, 2, 3, 5, 5, 5, 8, 8, 10, 10, 20, 25]
+  viewers = List.filled_by(12, n => Viewer {
+    name: if n == 11 { "far" } else { "near" },
+    fault: :loses_percent(losses[n]),
+    court: u8(n % 3),
+  })
+
+  viewings = play(viewers, ["far@127.0.0.1=100"], 25)
+  expect percent_of_rallies_shown(viewings[11..]) >= 90
+  expect percent_of_rallies_shown(viewings[..11]) >= 75
+}
