@@ -170,6 +170,10 @@ pub spec fn Delivery.is_worth_resending(self, position: Int, budget: Budget) -> 
     and @can_help(position, budget)
 }
 
+pub spec fn Delivery.has_repair_worth_making(self, budget: Budget) -> Bool {
+  any position in 0..@transfers.size { @is_worth_resending(position, budget) }
+}
+
 // Whether a frame that plays at `deadline` needs this one, and can still be on time.
 pub spec fn Delivery.is_needed_at(self, position: Int, deadline: Int, budget: Budget) -> Bool {
   any target, frame in @group.frames {

@@ -26,6 +26,7 @@ pub fn serve(take socket: net.Socket, settings: Settings) {
   claim never uses Server.send except [Server.send_unless_late, Server.handle]
   claim never uses Server.send_unless_late except [Server.tick]
   claim never uses Station.count_resend except [Server.send_unless_late]
+  claim never uses feed.Feed.resend except [Station.resend]
   claim never uses Station.join except [Server.handle]
   claim never uses Station.acknowledge except [Server.handle]
   claim never uses Station.leave except [Server.handle]

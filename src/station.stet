@@ -6,7 +6,7 @@ import ./allowance { Allowance }
 import ./budget { Budget, Rate, fragment_price }
 import ./feed { Feed }
 import ./footage { Delay, Uptime, group_ms }
-import ./group { Millis }
+import ./group { Millis, Position }
 import ./repair { Repair }
 import ./reserve { Reserve, Reserves }
 import ./tally { Tally }
@@ -16,6 +16,10 @@ pub const max_screens = 128
 const max_silence_ms = 5000
 
 pub data Settings { capacity: Rate, delay: Delay, screens_per_host: Int, reserves: Reserves = [] }
+
+fn Settings.reserve_of(self, screen: Join, host: Addr) -> Size? {
+  @reserves.find_where(each => each.covers(screen.name, host))
+}
 
 pub data Outgoing<Peer> {
   to: Peer,
@@ -58,7 +62,10 @@ fn Seat.depart(self, edit departures: List<Standing>, presence: Presence, now: U
 }
 
 spec fn Seat.is_owed(self, outgoing: Outgoing<Peer>, now: Int) -> Bool {
-  outgoing.to == @peer and outgoing.useful_until is none and @feed.owes(outgoing.message, now)
+  outgoing.to == @peer
+    and outgoing.useful_until is none
+    and outgoing.allowance is none
+    and @feed.owes(outgoing.message, now)
 }
 
 spec fn Seat.is_paid_up_from(self, earlier: Seat<Peer>, now: Int) -> Bool {
@@ -102,6 +109,26 @@ pub type Station<Peer: Plain + Equal> {
     @budget.credit <= old @budget.credit + old @settings.capacity * (@budget.now - old @budget.now)
   }
 
+  // Each reserve has its own allowance, and each screen is with the reserve that covers it.
+  claim @allowances.size == @settings.reserves.size and every at, allowance in @allowances {
+    allowance.rate == @settings.reserves[at].rate and allowance.now == @budget.now
+  }
+
+  claim every seat in @seats {
+    seat.reserve == @settings.reserve_of(seat.feed.screen, seat.host)
+  }
+
+  // An allowance grows no faster than its rate, and only in a tick.
+  claim every method {
+    identical(@settings, old @settings) and every at, was in old @allowances {
+      @allowances[at].credit <= was.credit + was.rate * (@budget.now - old @budget.now)
+    }
+  }
+
+  claim every method except [tick, catch_up, spend_on_repairs, resend] {
+    every at, was in old @allowances { @allowances[at].credit == was.credit }
+  }
+
   // Only a join seats a screen, or changes what it watches.
   claim every method except [join] {
     every seat in @seats { (old self).is_watching(seat.peer, seat.feed.screen) }
@@ -126,6 +153,8 @@ spec fn Station.has_seat(self, peer: Peer) -> Bool {
 }
 
 pub fn new<Peer: Plain + Equal>(settings: Settings) -> Station<Peer> {
+  claim result.budget.now == 0 and every allowance in result.allowances { allowance.credit == 0 }
+
   allowances = settings.reserves.map(each => Allowance(each.rate))
   Station { settings, budget: Budget(settings.capacity), allowances }
 }
@@ -135,12 +164,19 @@ pub fn new<Peer: Plain + Equal>(settings: Settings) -> Station<Peer> {
 pub fn Station.join(edit self, peer: Peer, host: Addr, screen: Join, now: Uptime) -> Bool {
   claim @differs_only_for(peer, old self)
   claim every asked: Join { @is_watching(peer, asked) == (result and asked == screen) }
-  claim if (old self).has_room_for(host, (old self).reserve_of(screen, host)) { result }
+  claim if (old self).has_room_for(host, (old @settings).reserve_of(screen, host)) { result }
   claim if (old self).is_watching(peer, screen) { identical(self, old self) }
+
+  // Rule 12.
+  claim result or every reserved in old @settings.reserves {
+    if reserved.covers(screen.name, host) {
+      any seat in @seats { reserved.covers(seat.feed.screen.name, seat.host) }
+    }
+  }
 
   if @seats.any(seat => seat.peer == peer and seat.feed.screen == screen) { return true }
   @leave(peer, now)
-  reserve = @reserve_of(screen, host)
+  reserve = @settings.reserve_of(screen, host)
   if not @has_room_for(host, reserve) { return false }
   @seats.push(Seat {
     peer,
@@ -153,10 +189,6 @@ pub fn Station.join(edit self, peer: Peer, host: Addr, screen: Join, now: Uptime
   true
 }
 
-fn Station.reserve_of(self, screen: Join, host: Addr) -> Size? {
-  @settings.reserves.find_where(each => each.covers(screen.name, host))
-}
-
 fn Station.has_room_for(self, host: Addr, reserve: Size?) -> Bool {
   if reserve is not none and not @seats.any(seat => seat.reserve == reserve) { return true }
 
@@ -165,11 +197,29 @@ fn Station.has_room_for(self, host: Addr, reserve: Size?) -> Bool {
     and ordinary.count(each => each == host) < @settings.screens_per_host
 }
 
+// How many of these seats are ordinary, in all or for one host.
+spec fn count_ordinary<Peer: Plain + Equal>(seats: [Seat<Peer>], host: Addr?) -> Int {
+  last = seats.last() else return 0
+  earlier = seats[..seats.size - 1]
+  is_kept = last.reserve is not none and every seat in earlier { seat.reserve != last.reserve }
+  count_ordinary(earlier, host) + Int(not is_kept and (host is none or host == last.host))
+}
+
 // The host in each ordinary seat. The first of a reserve's screens is in its kept seat, so when
 // that one goes, the next takes its place.
 fn Station.ordinary_hosts(self) -> List<Addr> {
+  claim result.size == count_ordinary(@seats, none)
+  claim every host: Addr {
+    result.count(each => each == host) == count_ordinary(@seats, host)
+  }
+
   var hosts = List<Addr>()
   for at, seat in @seats {
+    invariant hosts.size == count_ordinary(@seats[..at], none)
+    invariant every host: Addr {
+      hosts.count(each => each == host) == count_ordinary(@seats[..at], host)
+    }
+
     if seat.reserve is none or @seats[..at].any(earlier => earlier.reserve == seat.reserve) {
       hosts.push(seat.host)
     }
@@ -199,9 +249,17 @@ pub fn Station.acknowledge(edit self, peer: Peer, report: Report, now: Uptime) {
 
 pub fn Station.leave(edit self, peer: Peer, now: Uptime) {
   claim @differs_only_for(peer, old self) and not @has_seat(peer)
+  claim every host: Addr? {
+    count_ordinary(@seats, host) <= count_ordinary(old @seats, host)
+  }
 
   at = @seats.find_where(seat => seat.peer == peer) else return
   @seats.remove(at).depart(edit @departures, :left, now)
+  prove every host: Addr? {
+    count_ordinary(@seats, host) <= count_ordinary(old @seats, host)
+  } by {
+    leaving_takes_no_room(old @seats, @seats, at, host)
+  }
 }
 
 fn Station.drop_silent(edit self, now: Uptime) {
@@ -253,6 +311,10 @@ spec fn Station.is_paid_up_from(self, earlier: Station<Peer>, now: Int) -> Bool 
 // Drops the silent screens, opens the groups that have begun, and abandons the hopeless chains.
 fn Station.catch_up(edit self, now: Uptime) {
   claim @budget.now == now
+  claim every at, was in old @allowances {
+    @allowances[at].credit == min(was.credit + was.rate * (now - was.now), was.rate * 500 + 1000)
+  }
+
   claim every seat in @seats {
     any was in old @seats {
       was.peer == seat.peer and seat.feed.has_caught_up_from(was.feed, @budget)
@@ -302,6 +364,8 @@ pub fn Station.tick(edit self, now: Uptime) -> List<Outgoing<Peer>> {
     result.count(outgoing => outgoing.useful_until is not none),
   )
 
+  claim @has_charged(ready, result)
+
   // Sending leaves nothing due, and changes no frame's mark.
   claim @is_paid_up_from(ready, now)
 
@@ -311,6 +375,14 @@ pub fn Station.tick(edit self, now: Uptime) -> List<Outgoing<Peer>> {
   proof mending_changes_nothing_else(self, before, repairs.size, now)
   owed = @take_owed(now)
   prove owed.count(outgoing => outgoing.useful_until is not none) == 0
+  prove every at in 0..@allowances.size { owed.count(each => each.allowance == at) == 0 }
+  prove every at in 0..@allowances.size {
+    (repairs + owed).count(each => each.allowance == at)
+      == repairs.count(each => each.allowance == at)
+  }
+
+  prove identical(before.allowances, ready.allowances)
+  prove @has_charged(before, repairs)
   repairs + owed
 }
 
@@ -344,12 +416,46 @@ pub fn Station.count_resend(edit self, peer: Peer, allowance: Size?) {
 // The best repair in one of a seat's open groups, as it was when last valued.
 type Bid { seat: Size, slot: Size, repair: Repair, goes_first: Bool }
 
-fn outbids(bid: Bid, other: Bid) -> Bool {
-  if bid.goes_first == other.goes_first { bid.repair.beats(other.repair) } else { bid.goes_first }
+fn outbids(bid: Bid, other: Bid) -> Bool { bid.repair.beats(other.repair) }
+
+type Bids { first: Heap<Bid> = Heap(), rest: Heap<Bid> = Heap() }
+  claim every bid in @first.items() { bid.goes_first }
+
+spec fn Bids.puts_first(self, seat: Int, slot: Int) -> Bool {
+  any bid in @first.items() { bid.seat == seat and bid.slot == slot }
+}
+
+fn Bids.add(edit self, bid: Bid) {
+  claim if bid.goes_first { @puts_first(bid.seat, bid.slot) }
+  claim every was in old @first.items() { @puts_first(was.seat, was.slot) }
+
+  if bid.goes_first { @first.push(bid, outbids) } else { @rest.push(bid, outbids) }
+}
+
+fn Bids.take_best(edit self) -> Bid? {
+  claim if result is some(best) {
+    (best.goes_first or old @first.items().size == 0) and every was in old @first.items() {
+      identical(was, best) or @puts_first(was.seat, was.slot)
+    }
+  }
+
+  @first.pop(outbids) else @rest.pop(outbids)
 }
 
 fn Station.has_allowance(self, seat: Size) -> Bool {
+  require seat < @seats.size
+
   @seats[seat].reserve is some(at) and @allowances[at].can_spend()
+}
+
+// Whether this screen's reserve holds a whole fragment, and this group has a repair worth making.
+spec fn Station.must_go_first(self, seat: Int, slot: Int) -> Bool {
+  @seats.get(seat) is some(bidder)
+    and bidder.reserve is some(at)
+    and @allowances.get(at) is some(allowance)
+    and allowance.credit >= 1000
+    and bidder.feed.open.get(slot) is some(delivery)
+    and delivery.has_repair_worth_making(@budget)
 }
 
 fn Station.best_repair(self, seat: Size, slot: Size) -> Repair? {
@@ -358,17 +464,27 @@ fn Station.best_repair(self, seat: Size, slot: Size) -> Repair? {
   repair.best(delivery, @budget)
 }
 
-fn Station.bid(self, seat: Size, slot: Size) -> Bid? {
-  Bid { seat, slot, repair: try @best_repair(seat, slot), goes_first: @has_allowance(seat) }
-}
+fn Station.add_bid(self, edit bids: Bids, seat: Size, slot: Size) {
+  claim if @must_go_first(seat, slot) { bids.puts_first(seat, slot) }
+  claim every was in old bids.first.items() { bids.puts_first(was.seat, was.slot) }
 
-fn Station.add_bid(self, edit bids: Heap<Bid>, seat: Size, slot: Size) {
-  if @bid(seat, slot) is some(bid) { bids.push(bid, outbids) }
+  best = @best_repair(seat, slot) else return
+  bids.add(Bid { seat, slot, repair: best, goes_first: @has_allowance(seat) })
 }
 
 spec fn Station.is_mending_of(self, earlier: Station<Peer>, count: Int) -> Bool {
   @seats.size == earlier.seats.size and every at, seat in @seats {
-    seat.peer == earlier.seats[at].peer and seat.feed.is_mending_of(earlier.seats[at].feed, count)
+    seat.peer == earlier.seats[at].peer
+      and seat.reserve == earlier.seats[at].reserve
+      and seat.feed.is_mending_of(earlier.seats[at].feed, count)
+  }
+}
+
+// Whether each allowance is what remains of `earlier`'s after paying for the repairs that name it.
+spec fn Station.has_charged(self, earlier: Station<Peer>, sent: [Outgoing<Peer>]) -> Bool {
+  @allowances.size == earlier.allowances.size and every at, allowance in @allowances {
+    allowance.credit
+      == earlier.allowances[at].credit - fragment_price * sent.count(each => each.allowance == at)
   }
 }
 
@@ -377,42 +493,102 @@ fn Station.spend_on_repairs(edit self) -> List<Outgoing<Peer>> {
   // Every resend is paid for.
   claim result.size * fragment_price + @budget.credit == old @budget.credit
   claim @budget.is_left_of(old @budget, result.size)
+  claim @has_charged(old self, result)
   claim every outgoing in result { (old self).allows_repair(outgoing) }
   claim @is_mending_of(old self, result.size)
 
-  var outgoing = List<Outgoing<Peer>>(), bids = Heap<Bid>()
-  for seat in 0..@seats.size {
-    for slot in 0..@seats[seat].feed.open.size { @add_bid(edit bids, seat, slot) }
-  }
-
-  while @budget.can_spend() and bids.pop(outbids) is some(bid) {
+  var outgoing = List<Outgoing<Peer>>(), bids = @gather_bids()
+  while @budget.can_spend() and bids.take_best() is some(bid) {
     invariant @is_mending_of(old self, outgoing.size)
+    invariant @budget.is_left_of(old @budget, outgoing.size)
+    invariant @has_charged(old self, outgoing)
+    invariant every each in outgoing { (old self).allows_repair(each) }
+    invariant @has_bid_first_in(bids)
 
     // Spending on others can only make a repair worse, or use up its allowance. So a bid that still
     // stands is the best.
-    current = @bid(bid.seat, bid.slot) else continue
-    if not outbids(bid, current) {
-      edit seat = @seats[bid.seat]
-      allowance = if current.goes_first { seat.reserve } else { none }
-      if allowance is some(at) { @allowances[at].spend() }
+    current = @best_repair(bid.seat, bid.slot) else continue
+    if not bid.repair.beats(current) and bid.goes_first == @has_allowance(bid.seat) {
       proof feed.mending_adds_no_hope(
-        seat.feed,
+        @seats[bid.seat].feed,
         (old @seats)[bid.seat].feed,
         @budget,
         old @budget,
         outgoing.size,
       )
-      (fragment, useful_until) = seat.feed.resend(bid.slot, current.repair.first, edit @budget)
-      outgoing.push(Outgoing {
-        to: seat.peer,
-        message: :fragment(fragment),
-        useful_until,
-        allowance,
-      })
+      outgoing.push(@resend(bid.seat, bid.slot, current.first))
     }
 
     @add_bid(edit bids, bid.seat, bid.slot)
   }
 
   outgoing
+}
+
+spec fn Station.has_bid_first_in(self, bids: Bids) -> Bool {
+  every seat: Size {
+    every slot: Size {
+      if @must_go_first(seat, slot) { bids.puts_first(seat, slot) }
+    }
+  }
+}
+
+fn Station.gather_bids(self) -> Bids {
+  claim @has_bid_first_in(result)
+
+  var bids = Bids {}
+  for seat in 0..@seats.size {
+    invariant every done in 0..seat {
+      every slot: Size {
+        if @must_go_first(done, slot) { bids.puts_first(done, slot) }
+      }
+    }
+
+    for slot in 0..@seats[seat].feed.open.size {
+      invariant every done in 0..=seat {
+        every each: Size {
+          if (done < seat or each < slot) and @must_go_first(done, each) {
+            bids.puts_first(done, each)
+          }
+        }
+      }
+
+      @add_bid(edit bids, seat, slot)
+    }
+  }
+
+  bids
+}
+
+fn Station.resend(edit self, seat: Size, slot: Size, position: Position) -> Outgoing<Peer> {
+  require seat < @seats.size, slot < @seats[seat].feed.open.size, @budget.can_spend()
+  require position < @seats[seat].feed.open[slot].transfers.size
+  proved require @seats[seat].feed.open[slot].is_worth_resending(position, @budget)
+
+  // Rule 10.
+  proved require @must_go_first(seat, slot) or every other: Size {
+    every each: Size { not @must_go_first(other, each) }
+  }
+
+  // A repair takes from its own reserve's allowance just when it goes first.
+  claim result.allowance
+    == if (old self).must_go_first(seat, slot) { (old @seats)[seat].reserve } else { none }
+  claim @has_charged(old self, [result])
+  claim result.to == (old @seats)[seat].peer
+    and result.message is :fragment(fragment)
+    and result.useful_until is some(deadline)
+    and (old @seats)[seat].feed.may_resend(fragment, deadline, old @budget)
+  claim @is_mending_of(old self, 1) and @budget.is_left_of(old @budget, 1)
+  claim every other: Size {
+    every each: Size {
+      if @must_go_first(other, each) { (old self).must_go_first(other, each) }
+    }
+  } by {
+    resend_puts_nobody_first(self, old self, other, each)
+  }
+
+  allowance = if @has_allowance(seat) { @seats[seat].reserve } else { none }
+  if allowance is some(at) { @allowances[at].spend() }
+  (fragment, useful_until) = @seats[seat].feed.resend(slot, position, edit @budget)
+  Outgoing { to: @seats[seat].peer, message: :fragment(fragment), useful_until, allowance }
 }

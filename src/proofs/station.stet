@@ -1,4 +1,4 @@
-// Lemmas about a tick.
+// Lemmas about a tick, and about seats.
 part of station
 
 proof fn mending_changes_nothing_else<Peer: Plain + Equal>(
@@ -20,5 +20,32 @@ proof fn mending_changes_nothing_else<Peer: Plain + Equal>(
 
   claim every at, seat in station.seats { seat.feed.has_marks_of(earlier.seats[at].feed) } by {
     feed.mending_keeps_marks(seat.feed, earlier.seats[at].feed, count)
+  }
+}
+
+// So a group that has no bid among the first never needs one later in the tick.
+proof fn resend_puts_nobody_first<Peer: Plain + Equal>(
+  station: Station<Peer>,
+  earlier: Station<Peer>,
+  seat: Int,
+  slot: Int,
+) {
+  require station.is_mending_of(earlier, 1), station.budget.is_left_of(earlier.budget, 1)
+  require station.allowances.size == earlier.allowances.size
+  require every at, each in station.allowances { each.credit <= earlier.allowances[at].credit }
+  claim if station.must_go_first(seat, slot) { earlier.must_go_first(seat, slot) }
+}
+
+proof fn leaving_takes_no_room<Peer: Plain + Equal>(
+  seats: [Seat<Peer>],
+  rest: [Seat<Peer>],
+  gone: Int,
+  host: Addr?,
+) {
+  require 0 <= gone < seats.size, identical(rest, seats[..gone] + seats[gone + 1..])
+  claim count_ordinary(rest, host) <= count_ordinary(seats, host)
+
+  if gone < rest.size {
+    leaving_takes_no_room(seats[..rest.size], rest[..rest.size - 1], gone, host)
   }
 }
