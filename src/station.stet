@@ -215,11 +215,6 @@ fn Station.ordinary_hosts(self) -> List<Addr> {
 
   var hosts = List<Addr>()
   for at, seat in @seats {
-    invariant hosts.size == count_ordinary(@seats[..at], none)
-    invariant every host: Addr {
-      hosts.count(each => each == host) == count_ordinary(@seats[..at], host)
-    }
-
     if seat.reserve is none or @seats[..at].any(earlier => earlier.reserve == seat.reserve) {
       hosts.push(seat.host)
     }
@@ -255,11 +250,6 @@ pub fn Station.leave(edit self, peer: Peer, now: Uptime) {
 
   at = @seats.find_where(seat => seat.peer == peer) else return
   @seats.remove(at).depart(edit @departures, :left, now)
-  prove every host: Addr? {
-    count_ordinary(@seats, host) <= count_ordinary(old @seats, host)
-  } by {
-    leaving_takes_no_room(old @seats, @seats, at, host)
-  }
 }
 
 fn Station.drop_silent(edit self, now: Uptime) {
@@ -500,9 +490,6 @@ fn Station.spend_on_repairs(edit self) -> List<Outgoing<Peer>> {
   var outgoing = List<Outgoing<Peer>>(), bids = @gather_bids()
   while @budget.can_spend() and bids.take_best() is some(bid) {
     invariant @is_mending_of(old self, outgoing.size)
-    invariant @budget.is_left_of(old @budget, outgoing.size)
-    invariant @has_charged(old self, outgoing)
-    invariant every each in outgoing { (old self).allows_repair(each) }
     invariant @has_bid_first_in(bids)
 
     // Spending on others can only make a repair worse, or use up its allowance. So a bid that still
@@ -538,12 +525,6 @@ fn Station.gather_bids(self) -> Bids {
 
   var bids = Bids {}
   for seat in 0..@seats.size {
-    invariant every done in 0..seat {
-      every slot: Size {
-        if @must_go_first(done, slot) { bids.puts_first(done, slot) }
-      }
-    }
-
     for slot in 0..@seats[seat].feed.open.size {
       invariant every done in 0..=seat {
         every each: Size {

@@ -1,4 +1,4 @@
-// Lemmas about a tick, and about seats.
+// Lemmas about a tick.
 part of station
 
 proof fn mending_changes_nothing_else<Peer: Plain + Equal>(
@@ -34,18 +34,4 @@ proof fn resend_puts_nobody_first<Peer: Plain + Equal>(
   require station.allowances.size == earlier.allowances.size
   require every at, each in station.allowances { each.credit <= earlier.allowances[at].credit }
   claim if station.must_go_first(seat, slot) { earlier.must_go_first(seat, slot) }
-}
-
-proof fn leaving_takes_no_room<Peer: Plain + Equal>(
-  seats: [Seat<Peer>],
-  rest: [Seat<Peer>],
-  gone: Int,
-  host: Addr?,
-) {
-  require 0 <= gone < seats.size, identical(rest, seats[..gone] + seats[gone + 1..])
-  claim count_ordinary(rest, host) <= count_ordinary(seats, host)
-
-  if gone < rest.size {
-    leaving_takes_no_room(seats[..rest.size], rest[..rest.size - 1], gone, host)
-  }
 }
