@@ -6,6 +6,7 @@ import random
 import ./budget { Rate }
 import ./footage { Uptime }
 import ./group { Frame }
+import ./reserve
 import ./samples { depends_on }
 import ./screen { Screen }
 import ./station { Settings, Station }
@@ -23,6 +24,7 @@ data Conditions {
   max_stall_ms: Int = 0,
   max_pause_ms: Int = 0,
   backlog_ms: Int = 0,  // how long the first footage is queued, which takes twice that to clear
+  reserves: List<Text> = [],
 }
 
 // The last hop to a screen. It may pause after any datagram, and keeps the rest in order.
@@ -56,6 +58,7 @@ fn play(conditions: Conditions, seed: u64, seconds: Int) -> Tally {
     capacity: conditions.capacity,
     delay: delay_ms,
     screens_per_host: screen_count,
+    reserves: reserve.parse_all(conditions.reserves, conditions.capacity),
   }
 
   var arena = Arena {
@@ -67,7 +70,7 @@ fn play(conditions: Conditions, seed: u64, seconds: Int) -> Tally {
 
   host = addr.parse("10.0.0.1") else panic("that's an address")
   for peer in 0..screen_count {
-    join = Join { court: u8(peer), name: "screen" }
+    join = Join { court: u8(peer), name: "screen-{peer}" }
     expect arena.station.join(peer, host, join, 0)
     arena.screens.push(Screen(join))
     arena.hops.push(Hop {})
@@ -233,6 +236,19 @@ test "the rules hold on any such network, though the server stalls" (
     seed,
     3,
   )
+}
+
+test "the rules hold though some screens go first" (spare: SmallRate, loss: Percent, seed: u64) {
+  set_time_limit(120s)
+  conditions = Conditions {
+    capacity: 65 + spare,
+    loss: F64(loss) / 100.0,
+    max_jitter_ms: 100,
+    max_stall_ms: 200,
+    reserves: ["screen-1@10.0.0.1=60", "screen-3@10.0.0.1=5"],
+  }
+
+  _ = play(conditions, seed, 3)
 }
 
 test "nothing is resent or abandoned on a network that pauses, but loses nothing" (

@@ -1,10 +1,12 @@
 #!/bin/bash
 set -e
-# Runs the built server with every seat taken, at the longest delay, while screens lose far more
-# than its capacity can repair and a stranger sends it junk.
+# Runs the built server with every seat taken and every reserve given, at the longest delay, while
+# screens lose far more than its capacity can repair and a stranger sends it junk.
 
 screens=128
 capacity=2000
+reserves=32
+rate=30
 address="127.0.0.1:$PORT"
 
 trap 'kill $(jobs -p) 2>/dev/null || true' EXIT
@@ -24,9 +26,12 @@ wait_until() {
 
 all_screens_have_output() { [ "$(grep -l /25 screen-*.txt | wc -l)" -eq "$screens" ]; }
 
+reserve_options=()
+for n in $(seq "$reserves"); do reserve_options+=(--reserve "screen-$n@127.0.0.1=$rate"); done
+
 SECONDS=0
 "$PROGRAM" serve --listen "$address" --capacity "$capacity" --delay-ms 2000 \
-  --screens-per-host "$screens" > server.txt &
+  --screens-per-host "$screens" "${reserve_options[@]}" > server.txt &
 server=$!
 wait_until grep -qs listening server.txt
 
@@ -64,3 +69,11 @@ read -r reported rally_frames break_frames resent < <(awk -F '[ =/]' '
 [ "$rally_frames" -gt "$break_frames" ] || fail "$rally_frames rally frames, $break_frames break frames"
 [ "$resent" -gt 0 ] || fail "nothing was resent"
 [ "$resent" -le $((capacity * (SECONDS + 1))) ] || fail "$resent resends in $SECONDS s"
+
+n=0
+while read -r line; do
+  n=$((n + 1))
+  used=${line##*used=}
+  [[ "$line" == "reserve=screen-$n@127.0.0.1 rate=$rate screens="* ]] || fail "reserve $n: $line"
+  [ "$used" -gt 0 ] && [ "$used" -le $((rate * (SECONDS + 1))) ] || fail "in $SECONDS s: $line"
+done < <(tail -n "$reserves" server.txt)
