@@ -27,11 +27,26 @@ The server prints each screen's totals every ten seconds, when the screen goes, 
 | `--capacity` | 200 | Fragments a second that may be resent, to all screens together, from 0 to 1,000,000 |
 | `--delay-ms` | 300 | How far behind the action the screens play, from 100 to 2,000 |
 | `--screens-per-host` | 16 | How many of the 128 seats one IP address may take |
+| `--reserve` | none | `NAME@ADDRESS=RATE`, up to 32 times: a screen that comes first |
 
 Nothing is encrypted and screens don't sign in, so run it on the venue's own network. PROTOCOL.md has what a real screen needs, and NOTES.md has the rules and any open questions.
 
+## Reserves
+`--reserve umpire@10.0.0.7=80` puts first any screen that's named exactly `umpire` and writes from that IPv4 or IPv6 address, on any port and for any court. The server exits with 2 if a reserve is malformed or repeated, or the rates add up to more than `--capacity`.
+
+- **Repairs.** The reserve has an allowance, which starts empty, earns 80 fragments a second, and saves up at most half a second's worth and one fragment. While it holds a whole fragment, its screens' repairs go first, even a break before another screen's rally, and each takes one. After that they compete with the rest.
+- **A seat.** One of the 128 is kept for the reserve, even while it's empty, and doesn't count toward `--screens-per-host`. A further screen of the same reserve shares the allowance and needs an ordinary seat, until the kept one is free.
+- **Totals.** Each reserve has a line after the screens', every ten seconds and when the server stops. `screens` counts those that are seated, so a mistyped name shows as 0. `used` counts the repairs that took from the allowance and left the server.
+
+      reserve=umpire@10.0.0.7 rate=80 screens=1 used=312
+
+**To choose a rate,** go by the link's loss. A rally is about 290 fragments a second, and repairs get lost too, so a screen needs about 35 at 10% loss, 75 at 20% and 100 at 25%. If its `resent` keeps pulling ahead of `used`, the allowance is running out.
+
+**The other screens pay for it.** Every repair comes out of the one capacity, so they lose up to RATE fragments a second, and a bad link's repairs rescue fewer frames than theirs would have. Nothing is held back while a reserve has no repair to make. Keep the rates' sum well under `--capacity`, or raise that by as much: reserves compete with each other too, and one that has saved up can take the whole capacity until that's spent.
+
 ## Limits
-- **Screens are believed about their losses,** so a few faulty ones can take all the capacity, and leave the others with no repairs. Look for a large `resent` in the totals.
+- **Screens are believed about their losses,** so a few faulty ones can take all the capacity, and leave the others with no repairs beyond their reserves. Look for a large `resent` in the totals.
+- **A reserve goes by name and address alone,** so give its screen a fixed address that no spectator shares. A screen that dies holds the kept seat for five seconds, so in a full hall it can be turned away if it restarts sooner.
 - **When a link slows, the picture can be gone for the three seconds** before the screen falls back. If the delay builds up gradually, that can take a second fall back, and twice as long.
 - **A link can be too slow for its reports to count,** since a group is summed up half a second after it has played at the server. At the default playing delay, a steady 1,000 ms shows about 15/25, and falling back doesn't help.
 
@@ -39,7 +54,7 @@ Nothing is encrypted and screens don't sign in, so run it on the venue's own net
 Each group has a key frame and 24 frames that depend on it and on each other. In a tick, every 10 ms, the server:
 
 1. Abandons each incomplete frame that can no longer help any frame, along with all that depends on it. A frame can still be on time if the whole capacity could resend what it's waiting for in the ticks up to its deadline.
-2. Values each repair: all that one frame is waiting for, against all the frames which that rescues. Each resend goes to the best value per fragment on any screen.
+2. Values each repair: all that one frame is waiting for, against all the frames which that rescues. Each resend goes to the best value per fragment on any screen that has allowance, or else on any screen.
 3. Sends the new frames that haven't been abandoned.
 
 | In src/ | Job |
@@ -47,6 +62,7 @@ Each group has a key frame and 24 frames that depend on it and on each other. In
 | group, footage | Frames, their dependencies, and making them up |
 | transfer, delivery, feed | One frame, one group and all the footage, on the way to one screen |
 | budget, repair, station | The capacity, the value of a repair, and sharing among screens |
+| reserve, allowance | The screens that come first, and how often they may |
 | tally | What a screen could show |
 | wire, link, server | Datagrams and the server's loop |
 | screen, lag, watch | A screen, and when it falls back |
@@ -62,13 +78,16 @@ The numbers are those of the rules in NOTES.md. The proofs follow a request from
 - **Rule 5.** Each repair is paid for, when it's chosen, from a budget that grows no faster than the capacity, and saves up at most 50 ms of it and one fragment.
 - **Rule 7.** Fragments and summaries only go to an address that has joined with its own token, and are of the court that it asked for. A challenge holds only its recipient's token. A request with a wrong token changes nothing, and no request changes another address's seat. A join with the right token is seated if there's room. That nobody can guess a token rests on SipHash, and isn't proved.
 - **Rule 9.** Once a screen has a frame whole, no datagram makes the time that it reports for it any earlier, for as long as it holds that group. That leaves out a screen which starts afresh after 3.5 seconds of only older footage. A fall back never sets the clock to before the time sent of the fragment that brought it on.
+- **Rule 10.** Whenever a repair is chosen, either its screen's reserve holds a whole fragment, or no screen whose reserve does has a repair worth making.
+- **Rule 11.** An allowance starts empty, and each tick adds what its rate has earned, up to half a second's worth and one fragment. A repair takes one fragment from its screen's reserve exactly when that holds one, and nothing else changes an allowance. That a screen gets no preference once its allowance is spent is only tested.
+- **Rule 12.** A join is refused to a reserve's screen only if another screen of that reserve is seated. That the kept seats leave the hall at no more than 128 is only tested.
 - A tick returns just those repairs, first sendings and summaries, each addressed to its own screen. The server tries to send each of them once, apart from a late repair. It counts a repair as resent exactly when the system says that it was sent.
 - No index or sum in this program's own code can fail, apart from a counter that overflows.
 
 A few stated assumptions are checked at run time, such as that the clock never goes backward, and that no seat is given up in the middle of a tick.
 
 ## What's only tested
-- **Rule 6.** That the repair which is chosen rescues the most for each fragment, against a model that plays each one out, that no other screen had a better one, and that rallies are favored. The choice is greedy, and isn't the best possible schedule.
+- **Rule 6.** That the repair which is chosen rescues the most for each fragment, against a model that plays each one out, that no other screen had a better one, among those with allowance or among the rest, and that rallies are favored. The choice is greedy, and isn't the best possible schedule.
 - **Rule 8,** for a delay that rises in one step, to at most 750 ms, in src/slow_link.tests. After a gradual rise, whole groups are back within eight seconds of its end. When a screen falls back, and how far, is tested against a model.
 - That a frame which becomes whole just as the screen falls back is timed by the old clock, and that catching up doesn't count a delay twice.
 - That no capacity is left idle while a repair is worth making, that a tick returns nothing twice, when a summary is due, and which bit of a receipt stands for which fragment. src/crowded.tests checks those, rules 1 to 5 and the totals of frames from the traffic alone, on a network that loses, delays, reorders and repeats, with a server that stalls. It also expects a frame that arrived in time, and was reported, to be marked viewable.
@@ -76,7 +95,9 @@ A few stated assumptions are checked at run time, such as that the clock never g
 - That the forecast behind "can still be on time" matches what the ticks can then send, if they're punctual.
 - That a screen which leaves or switches courts is never sent a group twice, and can't flood the totals.
 - That `watch` tells the truth about its losses and times through pauses, backlogs, outages and restarts. Rules 3 and 4 are only as good as those reports.
-- Adding up and printing the totals. src/server.tests compares them with the datagrams that left a server that stalls, and `resent` also where the socket jams or refuses, or the server is stopped. It checks that no repair left late.
+- Adding up and printing the totals. src/server.tests compares them with the datagrams that left a server that stalls, and `resent` and `used` also where the socket jams or refuses, or the server is stopped. It checks that no repair left late.
 - That tokens differ between addresses and between runs. No test has a link-local address.
-- The datagrams' layout, the limits on seats, and restarts.
-- The built server under overload with all 128 seats taken, in test/full-house.sh.
+- Reading `--reserve`, and which names and addresses a reserve covers. src/priority.tests has reserved screens compete with faulty and lossy ones.
+- The limits on seats, and handing on a kept seat, against a model in src/seating.tests.
+- The datagrams' layout, and restarts.
+- The built server under overload with all 128 seats taken and 32 reserves, in test/full-house.sh.
