@@ -34,3 +34,19 @@ test "nothing can be sent by a deadline that has passed" {
   budget.advance(100)
   expect budget.can_send(1, 100) and not budget.can_send(0, 99)
 }
+
+fn quota_after_resting(rate: QuotaRate, rest_ms: Millis) -> Int {
+  var quota = Budget.quota(rate, 7003)
+  quota.advance(7003 + rest_ms)
+  quota.spend_all()
+}
+
+test quota_after_resting {
+  80, 0                => 0
+  80, 100              => 8
+  80, 3_600_000        => 41
+  1, 999               => 0
+  1, 1000              => 1
+  1, 3_600_000         => 1
+  1_000_000, 3_600_000 => 500_001
+}

@@ -103,8 +103,9 @@ pub type Station<Peer: Plain + Equal> {
     every earlier in 0..at { @seats[earlier].peer != seat.peer }
   }
 
-  // The budget grows no faster than the capacity that was set.
+  // The budget grows no faster than the capacity that was set, and saves up only a short burst.
   claim @budget.rate == @settings.capacity
+  claim @budget.max_credit == @settings.capacity * 50 + 1000
   claim every method {
     @budget.credit <= old @budget.credit + old @settings.capacity * (@budget.now - old @budget.now)
   }
