@@ -5,7 +5,7 @@ import cli
 import net
 import serving
 import settings
-import ./budget { Rate }
+import ./budget { QuotaRate, Rate }
 import ./footage { Delay }
 import ./reserve { Reserves }
 import ./server
@@ -21,9 +21,13 @@ data Serve {
   delay_ms: Delay = 300,  // how far behind the action the screens play
   screens_per_host: ScreenCount = 16,  // how many screens may share an IP address
   reserve: List<Text>,  // keep a seat and RATE repairs a second for the screen NAME at ADDRESS
+  repairs_per_screen: QuotaRate?,  // limit each screen without a reserve to RATE repairs a second
 }
 
-Serve is cli.Cli { reserve as "--reserve NAME@ADDRESS=RATE" }
+Serve is cli.Cli {
+  reserve as "--reserve NAME@ADDRESS=RATE"
+  repairs_per_screen as "--repairs-per-screen RATE"
+}
 
 data Watch {
   server: settings.Peer,  // where the server listens
@@ -49,6 +53,7 @@ fn serve(options: Serve, reserves: Reserves) {
     delay: options.delay_ms,
     screens_per_host: options.screens_per_host,
     reserves,
+    repairs_per_screen: options.repairs_per_screen,
   })
 }
 

@@ -313,3 +313,31 @@ test "reserves may share an address or a name, and add up to the whole capacity"
     expect started.stdout() == "listening on 127.0.0.1:8090\n"
   })
 }
+
+test "a bad rate for the quotas stops the server before it listens, and it says what's wrong" {
+  scenarios.run(main, autostart: false, () => {
+    rate = each("0", "-1", "1.5", "1000001", "many")
+    refused = run_command("serve --listen 127.0.0.1:8090 --repairs-per-screen {rate}")
+    expect refused.exit_code == 2 and refused.stdout == ""
+    expect refused.stderr.contains("--repairs-per-screen")
+  })
+}
+
+test "the quotas' rate may be above the capacity" {
+  scenarios.run(main, autostart: false, () => {
+    options = "--capacity 0 --repairs-per-screen {each(1, 1_000_000)}"
+    started = start_command("serve --listen 127.0.0.1:8090 {options}")
+    wait(100ms)
+    expect started.stdout() == "listening on 127.0.0.1:8090\n"
+  })
+}
+
+test "a lossy screen gets no more repairs than the option allows" {
+  with_server(["--repairs-per-screen", "10"], () => {
+    since = checkpoint()
+    expect run_command("{watch_north} --loss 15 --duration 4s").exit_code == 0
+    send_sigterm()
+    expect since.output().trim().cut_text("resent=").1?.to_int() is some(resent)
+      and 0 < resent <= 40
+  })
+}

@@ -3,7 +3,7 @@ part proofs/station
 
 import addr { Addr }
 import ./allowance { Allowance }
-import ./budget { Budget, Rate, fragment_price }
+import ./budget { Budget, QuotaRate, Rate, fragment_price }
 import ./feed { Feed }
 import ./footage { Delay, Uptime, group_ms }
 import ./group { Millis, Position }
@@ -15,10 +15,20 @@ import ./wire { Join, Message, Report }
 pub const max_screens = 128
 const max_silence_ms = 5000
 
-pub data Settings { capacity: Rate, delay: Delay, screens_per_host: Int, reserves: Reserves = [] }
+pub data Settings {
+  capacity: Rate,
+  delay: Delay,
+  screens_per_host: Int,
+  reserves: Reserves = [],
+  repairs_per_screen: QuotaRate? = none,
+}
 
 fn Settings.reserve_of(self, screen: Join, host: Addr) -> Size? {
   @reserves.find_where(each => each.covers(screen.name, host))
+}
+
+fn Settings.new_quota(self, reserve: Size?, now: Uptime) -> Budget? {
+  if reserve is none { Budget.quota(try @repairs_per_screen, now) } else { none }
 }
 
 pub data Outgoing<Peer> {
@@ -45,11 +55,20 @@ type Seat<Peer: Plain + Equal> {
   peer: Peer,
   host: Addr,
   reserve: Size?,  // which of the reserves the screen belongs to
+  quota: Budget?,
   heard_at: Uptime,
   feed: Feed,
 }
 
 fn Seat.is_silent(self, now: Uptime) -> Bool { now - @heard_at >= max_silence_ms }
+
+fn Seat.is_waiting_for_quota(self) -> Bool { @quota is some(quota) and not quota.can_spend() }
+
+fn Seat.earn_quota(edit self, now: Uptime) {
+  edit quota = @quota else return
+  if now < quota.now { panic("the clock never goes backward") }
+  quota.advance(now)
+}
 
 fn Seat.standing(self, presence: Presence, now: Uptime) -> Standing {
   Standing { screen: @feed.screen, presence, tally: @feed.tally(now) }
@@ -183,6 +202,7 @@ pub fn Station.join(edit self, peer: Peer, host: Addr, screen: Join, now: Uptime
     peer,
     host,
     reserve,
+    quota: @settings.new_quota(reserve, now),
     heard_at: now,
     feed: Feed(screen, @settings.delay, now, @next_group),
   })
@@ -319,7 +339,10 @@ fn Station.catch_up(edit self, now: Uptime) {
   for edit each in @allowances { each.advance(now) }
   @next_group = u32(now / group_ms + 1)
   @drop_silent(now)
-  for edit seat in @seats { seat.feed.catch_up(now, @budget) }
+  for edit seat in @seats {
+    seat.earn_quota(now)
+    seat.feed.catch_up(now, @budget)
+  }
 }
 
 // The station as it is when a tick decides what to send. Only claims and tests call this.
@@ -452,6 +475,7 @@ spec fn Station.must_go_first(self, seat: Int, slot: Int) -> Bool {
 fn Station.best_repair(self, seat: Size, slot: Size) -> Repair? {
   bidder = @seats.get(seat) else panic("no seat is given up during the bidding")
   delivery = bidder.feed.open.get(slot) else panic("no group is settled during the bidding")
+  if bidder.is_waiting_for_quota() { return none }
   repair.best(delivery, @budget)
 }
 
@@ -493,8 +517,8 @@ fn Station.spend_on_repairs(edit self) -> List<Outgoing<Peer>> {
     invariant @is_mending_of(old self, outgoing.size)
     invariant @has_bid_first_in(bids)
 
-    // Spending on others can only make a repair worse, or use up its allowance. So a bid that still
-    // stands is the best.
+    // Spending on others can only make a repair worse, or use up its allowance or quota. So a bid
+    // that still stands is the best.
     current = @best_repair(bid.seat, bid.slot) else continue
     if not bid.repair.beats(current) and bid.goes_first == @has_allowance(bid.seat) {
       proof feed.mending_adds_no_hope(
@@ -546,6 +570,7 @@ fn Station.resend(edit self, seat: Size, slot: Size, position: Position) -> Outg
   require seat < @seats.size, slot < @seats[seat].feed.open.size, @budget.can_spend()
   require position < @seats[seat].feed.open[slot].transfers.size
   proved require @seats[seat].feed.open[slot].is_worth_resending(position, @budget)
+  proved require not @seats[seat].is_waiting_for_quota()
 
   // Rule 10.
   proved require @must_go_first(seat, slot) or every other: Size {
@@ -571,6 +596,7 @@ fn Station.resend(edit self, seat: Size, slot: Size, position: Position) -> Outg
 
   allowance = if @has_allowance(seat) { @seats[seat].reserve } else { none }
   if allowance is some(at) { @allowances[at].spend() }
+  if edit @seats[seat].quota is some(quota) { quota.spend() }
   (fragment, useful_until) = @seats[seat].feed.resend(slot, position, edit @budget)
   Outgoing { to: @seats[seat].peer, message: :fragment(fragment), useful_until, allowance }
 }

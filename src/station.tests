@@ -59,9 +59,17 @@ fn station_with(
   reserved: [Text],
   capacity: Rate = 100,
   delay: Delay = 300,
+  repairs_per_screen: QuotaRate? = none,
 ) -> Station<Int> {
   reserves = reserve.parse_all(reserved, capacity) catch e { panic("{e}") }
-  var station = new<Int>(Settings { capacity, delay, screens_per_host: screens.size, reserves })
+  var station = new<Int>(Settings {
+    capacity,
+    delay,
+    screens_per_host: screens.size,
+    reserves,
+    repairs_per_screen,
+  })
+
   host = addr.parse("10.0.0.1") else panic("that's an address")
   for peer, screen in screens { expect station.join(peer, host, screen, 0) }
 
@@ -351,4 +359,56 @@ test "no resend is beaten by a repair with allowance, or by one of its own kind"
 test "however a screen comes and goes, its allowance is what time has earned" (moves: List<Move>) {
   aftermath = make_moves(moves + [:tick], ["north@10.0.0.1=3"])
   expect aftermath.allowance == min(3 * aftermath.now, 2500)
+}
+
+test "a screen waits for its quota, though nobody else wants the capacity" {
+  var station = station_with([spectator], [], repairs_per_screen: 10)
+  station.lose_from_key_frame(0, 0b11)
+  expect station.repairs_until(90) == []
+  expect station.repairs_until(100) == [(0, 0)]
+  expect station.repairs_until(190) == []
+  expect station.repairs_until(200) == [(0, 1)]
+}
+
+test "when the best repair runs out of quota, a worse one goes in the same tick" {
+  var station = station_with([spectator, umpire_on_break], [], repairs_per_screen: 10)
+  _ = station.tick(200)
+  station.lose_from_key_frame(0, 0b111)
+  station.lose_from_key_frame(1, 0b11)
+  expect station.repairs_until(210) == [(0, 0), (0, 1), (1, 0), (1, 1)]
+}
+
+test "a quota adds nothing to the capacity" {
+  var station = station_with([spectator], [], repairs_per_screen: 1000)
+  station.lose_from_key_frame(0, 0b1111)
+  expect station.repairs_until(20) == [(0, 0), (0, 1)]
+}
+
+test "a repeated join leaves the quota alone" {
+  var station = station_with([spectator], [], repairs_per_screen: 10)
+  _ = station.tick(190)
+  station.switch_court(0, rally_court, 195)
+  station.lose_from_key_frame(0, 0b111)
+  expect station.repairs_until(200) == [(0, 0), (0, 1)]
+}
+
+test "a screen that returns, or changes its name or court, earns its quota afresh" {
+  var station = station_with([spectator], [], repairs_per_screen: 10)
+  _ = station.tick(490)
+  host = addr.parse("10.0.0.1") else panic("that's an address")
+  screen = each(spectator, umpire_on_rally, Join { ..spectator, court: 1 })
+  if screen == spectator { station.leave(0, 495) }
+  expect station.join(0, host, screen, 495)
+  _ = station.tick(500)
+  holding = wire.Holding { group: 1, receipts: [:partial(~u32(1))] }
+  station.acknowledge(0, Report { through: 500, holdings: [holding] }, 500)
+  expect station.repairs_until(590) == []
+  expect station.repairs_until(600) == [(0, 0)]
+}
+
+test "none of a reserve's screens has a quota, even when its allowance is empty" {
+  screens = [umpire_on_rally, umpire_on_break, spectator]
+  var station = station_with(screens, ["umpire@10.0.0.1=1"], repairs_per_screen: 10)
+  for peer in 0..3 { station.lose_from_key_frame(peer, 0b11) }
+  expect station.repairs_until(90) == [(0, 0), (0, 1), (1, 0), (1, 1)]
 }
