@@ -7,6 +7,7 @@ import settings
 import sim
 import tasks
 import server/fakes { FakeSignal }
+import ./budget { QuotaRate }
 import ./link
 import ./reserve
 import ./screen { Screen }
@@ -29,10 +30,24 @@ fn Fault.loses(self, fragment: Fragment, is_repair: Bool, edit rng: random.Rng) 
   }
 }
 
-// After each stay, it leaves and joins again from a new port.
-data Viewer { name: Name, fault: Fault, court: u8 = 1, stay_ms: Int? = none }
+data Viewer {
+  name: Name,
+  fault: Fault,
+  court: u8 = 1,
+  stay_ms: Int? = none,        // after each stay, it leaves and joins again from a new port
+  switch_ms: Int? = none,      // how often it switches between courts 1 and 2, on the same port
+  repeats_join: Bool = false,  // along with each report
+}
 
 data Viewing { summaries: List<Summary> = [], repairs: List<Fragment> = [] }
+
+// It keeps its token.
+fn on_court(screen: Screen, court: u8) -> Screen {
+  if screen.join.court == court { return screen }
+  var switched = Screen(Join { ..screen.join, court })
+  _ = switched.receive(:challenge(screen.farewell().token), 0)
+  switched
+}
 
 fn Viewing.stay(edit self, viewer: Viewer, stay_ms: Int, edit rng: random.Rng) {
   address = settings.parse_peer("127.0.0.1:8090") else panic("that's an address")
@@ -41,7 +56,16 @@ fn Viewing.stay(edit self, viewer: Viewer, stay_ms: Int, edit rng: random.Rng) {
   var screen = Screen(Join { court: viewer.court, name: viewer.name })
   var seen = Set<(u32, Int, Int)>()
   while link.uptime(started) < stay_ms {
-    _ = Udp.write(socket, screen.next_request(link.uptime(started)).encode())
+    if viewer.switch_ms is some(every_ms) {
+      screen = on_court(screen, u8(1 + link.uptime(started) / every_ms % 2))
+    }
+
+    request = screen.next_request(link.uptime(started))
+    _ = Udp.write(socket, request.encode())
+    if viewer.repeats_join {
+      _ = Udp.write(socket, wire.Request { ..request, command: :join(screen.join) }.encode())
+    }
+
     next_report = Clock.monotonic() + 20ms
     while link.receive_by(socket, next_report) is some(datagram) {
       message = wire.decode_message(datagram.bytes) else panic("the server sends only messages")
@@ -60,10 +84,22 @@ fn Viewing.stay(edit self, viewer: Viewer, stay_ms: Int, edit rng: random.Rng) {
 }
 
 // The server stops when the time is up, with the screens still seated.
-fn play(viewers: [Viewer], reserved: [Text], seconds: Int) -> List<Viewing> {
+fn play(
+  viewers: [Viewer],
+  reserved: [Text],
+  seconds: Int,
+  repairs_per_screen: QuotaRate? = none,
+) -> List<Viewing> {
   sim.set_max_delay(0ms)
   reserves = reserve.parse_all(reserved, 200)
-  options = Settings { capacity: 200, delay: 300, screens_per_host: 128, reserves }
+  options = Settings {
+    capacity: 200,
+    delay: 300,
+    screens_per_host: 128,
+    reserves,
+    repairs_per_screen,
+  }
+
   end_ms = Sim.now() + join_at_ms + 1000 * seconds
   (_, viewings) = tasks.all(
     () => with Signal = FakeSignal { at_ms: end_ms } {
@@ -156,4 +192,53 @@ test "the worst link in the hall shows its rallies, and so do the rest" with fak
   viewings = play(viewers, ["far@127.0.0.1=100"], 25)
   expect percent_of_rallies_shown(viewings[11..]) >= 90
   expect percent_of_rallies_shown(viewings[..11]) >= 75
+}
+
+const north = Viewer { name: "north", fault: :loses_key_start }
+const faulty = Viewer { name: "faulty", fault: :never_satisfied }
+
+fn north_among_faulty() -> List<Viewer> { [north] + List.filled(10, faulty) }
+
+test "with quotas, ten faulty screens can't starve an honest one" with fake_net {
+  viewings = play(north_among_faulty(), [], 9, repairs_per_screen: 15)
+  expect viewings[0].summaries.filter(each => each.group >= 3).map(shown) == List.filled(13, 25)
+  expect viewings.all(each => each.repairs.size <= 135)
+}
+
+test "a lone faulty screen gets its quota, and not the spare capacity" with fake_net {
+  count = play([faulty], [], 9, repairs_per_screen: 10)[0].repairs.size
+  expect 85 <= count <= 90 and last_line("faulty").ends_with(" resent={count}")
+}
+
+test "screens with one name have a quota each, however often they repeat a join" with fake_net {
+  viewers = [faulty, Viewer { ..faulty, repeats_join: true }]
+  expect play(viewers, [], 9, repairs_per_screen: 10).all(each => 85 <= each.repairs.size <= 90)
+}
+
+test "a quota that covers a screen's losses costs it nothing" with fake_net {
+  viewing = play([north], [], 9, repairs_per_screen: 20)[0]
+  expect viewing.summaries.map(shown) == List.filled(15, 25)
+  expect viewing.repairs.map(fragment => Int(fragment.group)) == List.filled_by(90, n => 1 + n / 5)
+}
+
+test "a screen that switches courts gets what each stay has earned" with fake_net {
+  viewing = play([Viewer { ..faulty, switch_ms: 3000 }], [], 9, repairs_per_screen: 10)[0]
+  for start in [100, 3100, 6100] {
+    expect 20 <= viewing.repairs.count(each => start < each.sent_at <= start + 3000) <= 30
+  }
+
+  expect printed().count(line => line.starts_with("screen=faulty court=2 state=left")) == 1
+}
+
+test "a reserved screen gets the same repairs with quotas as without" with fake_net {
+  jury = Viewer { ..faulty, name: "jury" }
+  unlimited = play([jury], ["jury@127.0.0.1=5"], 9)
+  expect unlimited[0].repairs.size > 200
+  expect play([jury], ["jury@127.0.0.1=5"], 9, repairs_per_screen: 10) == unlimited
+}
+
+test "the largest quota changes nobody's repairs, and the honest screen starves" with fake_net {
+  unlimited = play(north_among_faulty(), [], 9)
+  expect unlimited[0].summaries.filter(each => each.group >= 3).map(shown) == List.filled(13, 0)
+  expect play(north_among_faulty(), [], 9, repairs_per_screen: 1_000_000) == unlimited
 }
