@@ -174,6 +174,40 @@ pub spec fn Delivery.has_repair_worth_making(self, budget: Budget) -> Bool {
   any position in 0..@transfers.size { @is_worth_resending(position, budget) }
 }
 
+// Rule 1, for a screen that may have a quota. That has to be enough to mend the same frame in time.
+pub spec fn Delivery.is_worth_resending_within(
+  self,
+  position: Int,
+  budget: Budget,
+  quota: Budget?,
+) -> Bool {
+  @is_worth_resending(position, budget)
+    and (quota is not some(own) or any target in 0..@transfers.size {
+      relies_on(@group.frames, target, position)
+        and @can_be_on_time(target, budget)
+        and @can_be_on_time(target, own)
+    })
+}
+
+// For each frame, whether it's needed by one that both the budget and the quota can mend in time.
+pub fn Delivery.find_helpful(
+  self,
+  losses: [LossCount],
+  budget: Budget,
+  quota: Budget,
+) -> List<Bool> {
+  require losses.size == @transfers.size
+  proved require every position, lost in losses { lost == @transfers[position].lost_count() }
+
+  has_hope = List.filled_by(losses.size, target => {
+    @has_hope(target, losses, quota) and @has_hope(target, losses, budget)
+  })
+
+  List.filled_by(losses.size, position => {
+    any target in 0..losses.size { @group.chains[target][position] and has_hope[target] }
+  })
+}
+
 // Whether a frame that plays at `deadline` needs this one, and can still be on time.
 pub spec fn Delivery.is_needed_at(self, position: Int, deadline: Int, budget: Budget) -> Bool {
   any target, frame in @group.frames {

@@ -242,3 +242,17 @@ test "the largest quota changes nobody's repairs, and the honest screen starves"
   expect unlimited[0].summaries.filter(each => each.group >= 3).map(shown) == List.filled(13, 0)
   expect play(north_among_faulty(), [], 9, repairs_per_screen: 1_000_000) == unlimited
 }
+
+// It can save two fragments, and earn one more by a group's last deadline, but it lacks five.
+test "nothing is resent to a screen whose quota could never mend a frame in time" with fake_net {
+  expect play([north], [], 9, repairs_per_screen: 2)[0].repairs == []
+}
+
+test "a quota that can't mend every group is saved up to mend some" with fake_net {
+  viewing = play([north], [], 9, repairs_per_screen: 5)[0]
+  expect viewing.summaries.count(summary => shown(summary) > 0) >= 7
+  for summary in viewing.summaries {
+    count = viewing.repairs.count(fragment => fragment.group == summary.group)
+    expect count == if shown(summary) > 0 { 5 } else { 0 }
+  }
+}

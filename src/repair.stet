@@ -28,33 +28,43 @@ pub fn Repair.beats(self, other: Repair) -> Bool {
   ours > theirs or (ours == theirs and @due_at < other.due_at)
 }
 
-pub fn best(delivery: Delivery, budget: Budget) -> Repair? {
-  claim if result is some(repair) { delivery.is_worth_resending(repair.first, budget) }
+// A quota rules out the fragments that it would leave useless. It doesn't change any repair's
+// value.
+pub fn best(delivery: Delivery, budget: Budget, quota: Budget? = none) -> Repair? {
+  claim if result is some(repair) {
+    delivery.is_worth_resending_within(repair.first, budget, quota)
+  }
 
   // Nothing that's worth resending is overlooked.
   claim if result is none {
     every position in 0..delivery.transfers.size {
-      not delivery.is_worth_resending(position, budget)
+      not delivery.is_worth_resending_within(position, budget, quota)
     }
   }
 
   losses = delivery.losses()
   if losses.all(lost => lost == 0) { return none }
 
+  is_helpful = quota.map(own => delivery.find_helpful(losses, budget, own))
   var leader: Repair? = none
   for target in 0..losses.size {
-    invariant if leader is some(repair) { delivery.is_worth_resending(repair.first, budget) }
+    invariant if leader is some(repair) {
+      delivery.is_worth_resending_within(repair.first, budget, quota)
+    }
+
     invariant if leader is none {
       every done in 0..target {
         every position, lost in losses {
           if lost > 0 and relies_on(delivery.group.frames, done, position) {
             not delivery.can_be_on_time(done, budget)
+              or (quota is some(own) and not delivery.can_be_on_time(done, own))
           }
         }
       }
     }
 
     first = first_damaged(delivery.group.chains[target], losses) else continue
+    if is_helpful is some(helps) and not helps[first] { continue }
     if not delivery.has_hope(target, losses, budget) { continue }
     (cost, worth) = appraise(delivery, target, losses, budget)
     repair = Repair { first, cost, worth, due_at: delivery.group.frames[target].due_at }

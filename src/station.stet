@@ -476,7 +476,7 @@ fn Station.best_repair(self, seat: Size, slot: Size) -> Repair? {
   bidder = @seats.get(seat) else panic("no seat is given up during the bidding")
   delivery = bidder.feed.open.get(slot) else panic("no group is settled during the bidding")
   if bidder.is_waiting_for_quota() { return none }
-  repair.best(delivery, @budget)
+  repair.best(delivery, @budget, bidder.quota)
 }
 
 fn Station.add_bid(self, edit bids: Bids, seat: Size, slot: Size) {

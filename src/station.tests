@@ -412,3 +412,26 @@ test "none of a reserve's screens has a quota, even when its allowance is empty"
   for peer in 0..3 { station.lose_from_key_frame(peer, 0b11) }
   expect station.repairs_until(90) == [(0, 0), (0, 1), (1, 0), (1, 1)]
 }
+
+type SmallQuota = Int where 1 <= it <= 60
+
+test "a lone repair is sent in full if the quota and the capacity allow it, and else not at all" (
+  capacity: SmallRate,
+  rate: SmallQuota,
+  delay: Delay,
+  ticks_left: TicksLeft,
+) {
+  var station = station_with([spectator], [], capacity, delay, rate)
+  lost = each(1..=20)
+  station.lose_from_key_frame(0, u32((1 << lost) - 1))
+  last_tick = (480 + delay) / 10 * 10
+  first_tick = last_tick - 10 * ticks_left
+  var resent = 0
+  for now in first_tick..=last_tick + 10 by 10 {
+    resent += station.tick(now).count(outgoing => outgoing.useful_until is not none)
+  }
+
+  room = min(capacity * first_tick, capacity * 50 + 1000) + capacity * 10 * ticks_left
+  earned = min(rate * first_tick, rate * 500 + 1000) + rate * 10 * ticks_left
+  expect resent == if 1000 * lost <= min(room, earned) { lost } else { 0 }
+}
