@@ -3,7 +3,7 @@
 // judges each decision, and the checks here go by what really reached the screens.
 import addr
 import random
-import ./budget { Rate }
+import ./budget { QuotaRate, Rate }
 import ./footage { Uptime }
 import ./group { Frame }
 import ./reserve
@@ -25,6 +25,7 @@ data Conditions {
   max_pause_ms: Int = 0,
   backlog_ms: Int = 0,  // how long the first footage is queued, which takes twice that to clear
   reserves: List<Text> = [],
+  repairs_per_screen: QuotaRate? = none,
 }
 
 // The last hop to a screen. It may pause after any datagram, and keeps the rest in order.
@@ -59,6 +60,7 @@ fn play(conditions: Conditions, seed: u64, seconds: Int) -> Tally {
     delay: delay_ms,
     screens_per_host: screen_count,
     reserves: reserve.parse_all(conditions.reserves, conditions.capacity),
+    repairs_per_screen: conditions.repairs_per_screen,
   }
 
   var arena = Arena {
@@ -246,6 +248,27 @@ test "the rules hold though some screens go first" (spare: SmallRate, loss: Perc
     max_jitter_ms: 100,
     max_stall_ms: 200,
     reserves: ["screen-1@10.0.0.1=60", "screen-3@10.0.0.1=5"],
+  }
+
+  _ = play(conditions, seed, 3)
+}
+
+type SmallQuota = Int where 1 <= it <= 100
+
+test "the rules hold though some screens wait for their quotas" (
+  spare: SmallRate,
+  rate: SmallQuota,
+  loss: Percent,
+  seed: u64,
+) {
+  set_time_limit(120s)
+  conditions = Conditions {
+    capacity: 5 + spare,
+    loss: F64(loss) / 100.0,
+    max_jitter_ms: 100,
+    max_stall_ms: 200,
+    reserves: ["screen-1@10.0.0.1=5"],
+    repairs_per_screen: rate,
   }
 
   _ = play(conditions, seed, 3)

@@ -435,3 +435,44 @@ test "a lone repair is sent in full if the quota and the capacity allow it, and 
   earned = min(rate * first_tick, rate * 500 + 1000) + rate * 10 * ticks_left
   expect resent == if 1000 * lost <= min(room, earned) { lost } else { 0 }
 }
+
+// The quotas are worked out here from the ticks alone. Each screen has two groups that draw on one.
+test "no resend is beaten by a repair on a screen whose quota holds a fragment" (
+  seed: u64,
+  rate: SmallQuota,
+) {
+  screens = [rally_court, break_court, 1, 2].map(court => Join { court, name: "north" })
+  var rng = random.new(seed), station = station_with(screens, [], repairs_per_screen: rate)
+  for now in 20..=560 by 20 { _ = station.tick(now) }
+  for peer in 0..4 { station.acknowledge(peer, random_report(edit rng, 560), 560) }
+
+  var saved = List.filled(4, Int(rate) * 560)
+  for now in 610..1000 by 50 {
+    saved = saved.map(credit => min(credit + rate * 50, rate * 500 + 1000))
+    var replay = station.caught_up(now)
+    for outgoing in station.tick(now) {
+      if outgoing.useful_until is none { continue }
+      :fragment(fragment) = outgoing.message else panic("only fragments are resent")
+      slot = Int(fragment.group)
+      chosen = replay.best_repair(outgoing.to, slot) else panic("nothing there is worth resending")
+      expect chosen.first == fragment.position and saved[outgoing.to] >= 1000
+      expect not replay.affordable_repairs(saved).any(rival => rival.beats(chosen))
+      saved[outgoing.to] -= 1000
+      _ = replay.resend(outgoing.to, slot, chosen.first)
+    }
+
+    // No capacity is kept for a screen that's waiting.
+    expect not replay.budget.can_spend() or replay.affordable_repairs(saved).is_empty()
+    for peer, seat in station.seats { expect seat.quota?.credit == saved[peer] }
+  }
+}
+
+fn Station.affordable_repairs(self, saved: [Int]) -> List<Repair> {
+  var repairs = List<Repair>()
+  for at, seat in @seats {
+    if saved[at] < 1000 { continue }
+    repairs.append(seat.feed.open.filter_map(each => repair.best(each, @budget, seat.quota)))
+  }
+
+  repairs
+}

@@ -52,19 +52,27 @@ fn GroupLog.outcome(self, log: FrameLog) -> Outcome {
 
 data Played { peer: Int, scene: Scene, outcome: Outcome }
 
-// Screen n has watched court n since time 0.
+data Quota { rate: Int, saved: Int = 0 }
+
+// Screen n is named screen-n, and has watched court n since time 0.
 pub type Witness {
   settings: Settings,
   screen_count: Int,
   now: Int = 0,
   spare: Int = 0,  // the capacity that's saved up, in thousandths of a fragment
+  quotas: List<Quota?>,
   next_group: u32 = 0,
   open: List<GroupLog> = [],
   summed_up: List<Played> = [],
 }
 
 pub fn Witness.new(settings: Settings, screen_count: Int) -> Witness {
-  Witness { settings, screen_count }
+  quotas = List.filled_by(screen_count, peer => {
+    is_reserved = settings.reserves.any(each => each.name == "screen-{peer}")
+    if is_reserved { none } else { settings.repairs_per_screen.map(rate => Quota { rate }) }
+  })
+
+  Witness { settings, screen_count, quotas }
 }
 
 pub fn Witness.see_report(edit self, peer: Int, report: Report) {
@@ -88,6 +96,11 @@ pub fn Witness.see_report(edit self, peer: Int, report: Report) {
 
 pub fn Witness.see_tick(edit self, now: Int, sent: [Outgoing<Int>]) {
   @spare = min(@spare + @settings.capacity * (now - @now), @settings.capacity * 50 + 1000)
+  for edit each in @quotas {
+    edit quota = each else continue
+    quota.saved = min(quota.saved + quota.rate * (now - @now), quota.rate * 500 + 1000)
+  }
+
   @now = now
   while Int(@next_group) * 500 <= now {
     for peer in 0..@screen_count { @open.push(GroupLog(peer, @next_group, @settings.delay)) }
@@ -111,6 +124,13 @@ fn Witness.could_be_shown(self, group: GroupLog, log: FrameLog) -> Bool {
   not log.is_abandoned
     and time_left >= 0
     and 1000 * group.missing_for(log) <= @spare + @settings.capacity * time_left
+}
+
+// Whether any quota holds a fragment, and will earn the rest of this frame's repair in time.
+fn Witness.quota_allows(self, group: GroupLog, log: FrameLog) -> Bool {
+  quota = @quotas[group.peer] else return true
+  quota.saved >= 1000
+    and 1000 * group.missing_for(log) <= quota.saved + quota.rate * (log.frame.due_at - @now)
 }
 
 fn Witness.abandon_hopeless(edit self) {
@@ -152,6 +172,10 @@ fn Witness.see_fragment(edit self, peer: Int, fragment: Fragment, useful_until: 
     expect log.fates[fragment.index] is :missing and not helped.is_empty() and @spare >= 1000
     expect useful_until == helped.map(each => Int(each.frame.due_at)).max()
     @spare -= 1000
+
+    // Rules 1 and 13.
+    expect helped.any(each => @quota_allows(group, each))
+    if edit @quotas[peer] is some(quota) { quota.saved -= 1000 }
   }
 
   @open[slot].logs[fragment.position].fates[fragment.index] = :on_its_way(@now)
@@ -178,7 +202,11 @@ fn Witness.expect_nothing_neglected(self) {
     expect @now < @summary_due_at(group)
     for log in group.logs {
       if log.frame.ready_at <= @now { expect log.is_abandoned or not log.fates.has(:unsent) }
-      if @spare >= 1000 and @could_be_shown(group, log) { expect group.missing_for(log) == 0 }
+
+      // This is rule 14 too.
+      if @spare >= 1000 and @could_be_shown(group, log) and @quota_allows(group, log) {
+        expect group.missing_for(log) == 0
+      }
     }
   }
 }
