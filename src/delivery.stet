@@ -174,7 +174,16 @@ pub spec fn Delivery.has_repair_worth_making(self, budget: Budget) -> Bool {
   any position in 0..@transfers.size { @is_worth_resending(position, budget) }
 }
 
-// Rule 1, for a screen that may have a quota. That has to be enough to mend the same frame in time.
+// Whether this frame is needed by one that both the budget and the quota could mend in time.
+pub spec fn Delivery.can_help_within(self, position: Int, budget: Budget, quota: Budget) -> Bool {
+  any target in 0..@transfers.size {
+    relies_on(@group.frames, target, position)
+      and @can_be_on_time(target, budget)
+      and @can_be_on_time(target, quota)
+  }
+}
+
+// Rule 1, for a screen that may have a quota.
 pub spec fn Delivery.is_worth_resending_within(
   self,
   position: Int,
@@ -182,14 +191,9 @@ pub spec fn Delivery.is_worth_resending_within(
   quota: Budget?,
 ) -> Bool {
   @is_worth_resending(position, budget)
-    and (quota is not some(own) or any target in 0..@transfers.size {
-      relies_on(@group.frames, target, position)
-        and @can_be_on_time(target, budget)
-        and @can_be_on_time(target, own)
-    })
+    and (quota is not some(own) or @can_help_within(position, budget, own))
 }
 
-// For each frame, whether it's needed by one that both the budget and the quota can mend in time.
 pub fn Delivery.find_helpful(
   self,
   losses: [LossCount],
@@ -198,6 +202,9 @@ pub fn Delivery.find_helpful(
 ) -> List<Bool> {
   require losses.size == @transfers.size
   proved require every position, lost in losses { lost == @transfers[position].lost_count() }
+  claim result.size == losses.size and every position, is_helpful in result {
+    is_helpful == @can_help_within(position, budget, quota)
+  }
 
   has_hope = List.filled_by(losses.size, target => {
     @has_hope(target, losses, quota) and @has_hope(target, losses, budget)

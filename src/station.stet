@@ -149,6 +149,16 @@ pub type Station<Peer: Plain + Equal> {
     every at, was in old @allowances { @allowances[at].credit == was.credit }
   }
 
+  // With the option, each screen that has no reserve has a quota, and no other screen does.
+  claim every seat in @seats {
+    match seat.quota {
+      some(quota) => seat.reserve is none
+        and @settings.repairs_per_screen == quota.rate
+        and quota.max_credit == quota.rate * 500 + 1000
+      none => seat.reserve is not none or @settings.repairs_per_screen is none
+    }
+  }
+
   // Only a join seats a screen, or changes what it watches.
   claim every method except [join] {
     every seat in @seats { (old self).is_watching(seat.peer, seat.feed.screen) }
