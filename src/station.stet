@@ -64,6 +64,20 @@ fn Seat.is_silent(self, now: Uptime) -> Bool { now - @heard_at >= max_silence_ms
 
 fn Seat.is_waiting_for_quota(self) -> Bool { @quota is some(quota) and not quota.can_spend() }
 
+// Whether any quota is `earlier`'s, plus what it has earned by `now` and has room for.
+spec fn Seat.has_earned_from(self, earlier: Seat<Peer>, now: Int) -> Bool {
+  was = earlier.quota else return @quota is none
+  @quota is some(quota)
+    and quota.now == now
+    and quota.credit == min(was.credit + was.rate * (now - was.now), was.max_credit)
+}
+
+// Whether any quota is what remains of `earlier`'s after paying for `count` repairs.
+spec fn Seat.has_paid_from(self, earlier: Seat<Peer>, count: Int) -> Bool {
+  was = earlier.quota else return @quota is none
+  @quota is some(quota) and quota.is_left_of(was, count)
+}
+
 fn Seat.earn_quota(edit self, now: Uptime) {
   edit quota = @quota else return
   if now < quota.now { panic("the clock never goes backward") }
@@ -159,6 +173,13 @@ pub type Station<Peer: Plain + Equal> {
     }
   }
 
+  // Only a tick changes the quota of a screen that stays.
+  claim every method except [join, tick, catch_up, spend_on_repairs, resend] {
+    every seat in @seats {
+      any was in old @seats { was.peer == seat.peer and identical(was.quota, seat.quota) }
+    }
+  }
+
   // Only a join seats a screen, or changes what it watches.
   claim every method except [join] {
     every seat in @seats { (old self).is_watching(seat.peer, seat.feed.screen) }
@@ -196,6 +217,11 @@ pub fn Station.join(edit self, peer: Peer, host: Addr, screen: Join, now: Uptime
   claim every asked: Join { @is_watching(peer, asked) == (result and asked == screen) }
   claim if (old self).has_room_for(host, (old @settings).reserve_of(screen, host)) { result }
   claim if (old self).is_watching(peer, screen) { identical(self, old self) }
+
+  // A new stay begins with an empty quota.
+  claim (old self).is_watching(peer, screen) or every seat in @seats {
+    if seat.peer == peer and seat.quota is some(quota) { quota.credit == 0 and quota.now == now }
+  }
 
   // Rule 12.
   claim result or every reserved in old @settings.reserves {
@@ -338,7 +364,9 @@ fn Station.catch_up(edit self, now: Uptime) {
 
   claim every seat in @seats {
     any was in old @seats {
-      was.peer == seat.peer and seat.feed.has_caught_up_from(was.feed, @budget)
+      was.peer == seat.peer
+        and seat.feed.has_caught_up_from(was.feed, @budget)
+        and seat.has_earned_from(was, now)
     }
   }
 
@@ -389,6 +417,19 @@ pub fn Station.tick(edit self, now: Uptime) -> List<Outgoing<Peer>> {
   )
 
   claim @has_charged(ready, result)
+  claim @has_charged_quotas(ready, result)
+
+  // Rule 13. What a screen gets, and what it has left, come from what it had and has since earned.
+  claim every was in old @seats {
+    every seat in @seats {
+      if seat.peer == was.peer and was.quota is some(had) {
+        seat.quota is some(left)
+          and left.now == now
+          and 1000 * count_repairs(result, seat.peer) + left.credit
+            <= had.credit + had.rate * (now - had.now)
+      }
+    }
+  }
 
   // Sending leaves nothing due, and changes no frame's mark.
   claim @is_paid_up_from(ready, now)
@@ -407,12 +448,20 @@ pub fn Station.tick(edit self, now: Uptime) -> List<Outgoing<Peer>> {
 
   prove identical(before.allowances, ready.allowances)
   prove @has_charged(before, repairs)
+  prove every seat in @seats { count_repairs(owed, seat.peer) == 0 }
+  prove every seat in @seats {
+    count_repairs(repairs + owed, seat.peer) == count_repairs(repairs, seat.peer)
+  }
+
+  prove identical(before.seats, ready.seats)
+  prove @has_charged_quotas(before, repairs)
   repairs + owed
 }
 
 fn Station.take_owed(edit self, now: Uptime) -> List<Outgoing<Peer>> {
   claim every outgoing: Outgoing<Peer> { result.has(outgoing) == (old self).owes(outgoing, now) }
   claim @is_paid_up_from(old self, now)
+  claim every at, was in old @seats { identical(@seats[at].quota, was.quota) }
 
   var owed = List<Outgoing<Peer>>()
   for at in 0..@seats.size {
@@ -513,12 +562,24 @@ spec fn Station.has_charged(self, earlier: Station<Peer>, sent: [Outgoing<Peer>]
   }
 }
 
+spec fn count_repairs<Peer: Plain + Equal>(sent: [Outgoing<Peer>], peer: Peer) -> Int {
+  sent.count(each => each.to == peer and each.useful_until is not none)
+}
+
+// Whether each quota is what remains of `earlier`'s after paying for its own screen's repairs.
+spec fn Station.has_charged_quotas(self, earlier: Station<Peer>, sent: [Outgoing<Peer>]) -> Bool {
+  @seats.size == earlier.seats.size and every at, seat in @seats {
+    seat.has_paid_from(earlier.seats[at], count_repairs(sent, seat.peer))
+  }
+}
+
 // Gives each fragment of the budget to the best repair on any screen, those with allowance first.
 fn Station.spend_on_repairs(edit self) -> List<Outgoing<Peer>> {
   // Every resend is paid for.
   claim result.size * fragment_price + @budget.credit == old @budget.credit
   claim @budget.is_left_of(old @budget, result.size)
   claim @has_charged(old self, result)
+  claim @has_charged_quotas(old self, result)
   claim every outgoing in result { (old self).allows_repair(outgoing) }
   claim @is_mending_of(old self, result.size)
 
@@ -526,6 +587,7 @@ fn Station.spend_on_repairs(edit self) -> List<Outgoing<Peer>> {
   while @budget.can_spend() and bids.take_best() is some(bid) {
     invariant @is_mending_of(old self, outgoing.size)
     invariant @has_bid_first_in(bids)
+    invariant @has_charged_quotas(old self, outgoing)
 
     // Spending on others can only make a repair worse, or use up its allowance or quota. So a bid
     // that still stands is the best.
@@ -591,6 +653,7 @@ fn Station.resend(edit self, seat: Size, slot: Size, position: Position) -> Outg
   claim result.allowance
     == if (old self).must_go_first(seat, slot) { (old @seats)[seat].reserve } else { none }
   claim @has_charged(old self, [result])
+  claim every at, was in old @seats { @seats[at].has_paid_from(was, Int(at == seat)) }
   claim result.to == (old @seats)[seat].peer
     and result.message is :fragment(fragment)
     and result.useful_until is some(deadline)
