@@ -498,9 +498,14 @@ spec fn Bids.puts_first(self, seat: Int, slot: Int) -> Bool {
   any bid in @first.items() { bid.seat == seat and bid.slot == slot }
 }
 
+spec fn Bids.has(self, seat: Int, slot: Int) -> Bool {
+  @puts_first(seat, slot) or any bid in @rest.items() { bid.seat == seat and bid.slot == slot }
+}
+
 fn Bids.add(edit self, bid: Bid) {
   claim if bid.goes_first { @puts_first(bid.seat, bid.slot) }
   claim every was in old @first.items() { @puts_first(was.seat, was.slot) }
+  claim @has(bid.seat, bid.slot) and every was in old @rest.items() { @has(was.seat, was.slot) }
 
   if bid.goes_first { @first.push(bid, outbids) } else { @rest.push(bid, outbids) }
 }
@@ -510,6 +515,11 @@ fn Bids.take_best(edit self) -> Bid? {
     (best.goes_first or old @first.items().size == 0) and every was in old @first.items() {
       identical(was, best) or @puts_first(was.seat, was.slot)
     }
+  }
+
+  claim if result is none { old @first.items().size == 0 and old @rest.items().size == 0 }
+  claim if result is some(best) {
+    every was in old @rest.items() { identical(was, best) or @has(was.seat, was.slot) }
   }
 
   @first.pop(outbids) else @rest.pop(outbids)
@@ -531,7 +541,19 @@ spec fn Station.must_go_first(self, seat: Int, slot: Int) -> Bool {
     and delivery.has_repair_worth_making(@budget)
 }
 
+// Whether this group has a repair worth making, which any quota of its screen's allows just now.
+spec fn Station.needs_only_capacity(self, seat: Int, slot: Int) -> Bool {
+  @seats.get(seat) is some(bidder)
+    and (bidder.quota is not some(quota) or quota.credit >= 1000)
+    and bidder.feed.open.get(slot) is some(delivery)
+    and any position in 0..delivery.transfers.size {
+      delivery.is_worth_resending_within(position, @budget, bidder.quota)
+    }
+}
+
 fn Station.best_repair(self, seat: Size, slot: Size) -> Repair? {
+  claim if @needs_only_capacity(seat, slot) { result is not none }
+
   bidder = @seats.get(seat) else panic("no seat is given up during the bidding")
   delivery = bidder.feed.open.get(slot) else panic("no group is settled during the bidding")
   if bidder.is_waiting_for_quota() { return none }
@@ -541,6 +563,8 @@ fn Station.best_repair(self, seat: Size, slot: Size) -> Repair? {
 fn Station.add_bid(self, edit bids: Bids, seat: Size, slot: Size) {
   claim if @must_go_first(seat, slot) { bids.puts_first(seat, slot) }
   claim every was in old bids.first.items() { bids.puts_first(was.seat, was.slot) }
+  claim if @needs_only_capacity(seat, slot) { bids.has(seat, slot) }
+  claim every was in old bids.rest.items() { bids.has(was.seat, was.slot) }
 
   best = @best_repair(seat, slot) else return
   bids.add(Bid { seat, slot, repair: best, goes_first: @has_allowance(seat) })
@@ -583,10 +607,16 @@ fn Station.spend_on_repairs(edit self) -> List<Outgoing<Peer>> {
   claim every outgoing in result { (old self).allows_repair(outgoing) }
   claim @is_mending_of(old self, result.size)
 
+  // Rule 14. Whoever is waiting, no capacity is left over that another screen could use.
+  claim @budget.credit < 1000 or every seat: Size {
+    every slot: Size { not @needs_only_capacity(seat, slot) }
+  }
+
   var outgoing = List<Outgoing<Peer>>(), bids = @gather_bids()
   while @budget.can_spend() and bids.take_best() is some(bid) {
     invariant @is_mending_of(old self, outgoing.size)
     invariant @has_bid_first_in(bids)
+    invariant @has_bid_in(bids)
     invariant @has_charged_quotas(old self, outgoing)
 
     // Spending on others can only make a repair worse, or use up its allowance or quota. So a bid
@@ -617,8 +647,17 @@ spec fn Station.has_bid_first_in(self, bids: Bids) -> Bool {
   }
 }
 
+spec fn Station.has_bid_in(self, bids: Bids) -> Bool {
+  every seat: Size {
+    every slot: Size {
+      if @needs_only_capacity(seat, slot) { bids.has(seat, slot) }
+    }
+  }
+}
+
 fn Station.gather_bids(self) -> Bids {
   claim @has_bid_first_in(result)
+  claim @has_bid_in(result)
 
   var bids = Bids {}
   for seat in 0..@seats.size {
@@ -627,6 +666,14 @@ fn Station.gather_bids(self) -> Bids {
         every each: Size {
           if (done < seat or each < slot) and @must_go_first(done, each) {
             bids.puts_first(done, each)
+          }
+        }
+      }
+
+      invariant every done in 0..=seat {
+        every each: Size {
+          if (done < seat or each < slot) and @needs_only_capacity(done, each) {
+            bids.has(done, each)
           }
         }
       }
@@ -641,7 +688,11 @@ fn Station.gather_bids(self) -> Bids {
 fn Station.resend(edit self, seat: Size, slot: Size, position: Position) -> Outgoing<Peer> {
   require seat < @seats.size, slot < @seats[seat].feed.open.size, @budget.can_spend()
   require position < @seats[seat].feed.open[slot].transfers.size
-  proved require @seats[seat].feed.open[slot].is_worth_resending(position, @budget)
+  proved require @seats[seat].feed.open[slot].is_worth_resending_within(
+    position,
+    @budget,
+    @seats[seat].quota,
+  )
   proved require not @seats[seat].is_waiting_for_quota()
 
   // Rule 10.
@@ -665,6 +716,14 @@ fn Station.resend(edit self, seat: Size, slot: Size, position: Position) -> Outg
     }
   } by {
     resend_puts_nobody_first(self, old self, other, each)
+  }
+
+  claim every other: Size {
+    every each: Size {
+      if @needs_only_capacity(other, each) { (old self).needs_only_capacity(other, each) }
+    }
+  } by {
+    resend_adds_no_bidder(self, old self, seat, other, each)
   }
 
   allowance = if @has_allowance(seat) { @seats[seat].reserve } else { none }

@@ -35,3 +35,23 @@ proof fn resend_puts_nobody_first<Peer: Plain + Equal>(
   require every at, each in station.allowances { each.credit <= earlier.allowances[at].credit }
   claim if station.must_go_first(seat, slot) { earlier.must_go_first(seat, slot) }
 }
+
+// So a group that has no bid at all never needs one later in the tick.
+proof fn resend_adds_no_bidder<Peer: Plain + Equal>(
+  station: Station<Peer>,
+  earlier: Station<Peer>,
+  payer: Int,
+  seat: Int,
+  slot: Int,
+) {
+  require station.is_mending_of(earlier, 1), station.budget.is_left_of(earlier.budget, 1)
+  require every at, was in earlier.seats {
+    if at == payer {
+      station.seats[at].has_paid_from(was, 1)
+    } else {
+      identical(station.seats[at], was)
+    }
+  }
+
+  claim if station.needs_only_capacity(seat, slot) { earlier.needs_only_capacity(seat, slot) }
+}
