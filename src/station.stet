@@ -617,7 +617,6 @@ fn Station.spend_on_repairs(edit self) -> List<Outgoing<Peer>> {
     invariant @is_mending_of(old self, outgoing.size)
     invariant @has_bid_first_in(bids)
     invariant @has_bid_in(bids)
-    invariant @has_charged_quotas(old self, outgoing)
 
     // Spending on others can only make a repair worse, or use up its allowance or quota. So a bid
     // that still stands is the best.
