@@ -1,8 +1,10 @@
 #!/bin/bash
 set -e
 # Runs the built server with every seat taken and every reserve given, at the longest delay, while
-# screens lose far more than its capacity can repair and a stranger sends it junk.
+# screens lose far more than its capacity can repair and a stranger sends it junk. Then it does
+# so again, with quotas.
 
+quota=$1
 screens=128
 capacity=2000
 reserves=32
@@ -31,7 +33,8 @@ for n in $(seq "$reserves"); do reserve_options+=(--reserve "screen-$n@127.0.0.1
 
 SECONDS=0
 "$PROGRAM" serve --listen "$address" --capacity "$capacity" --delay-ms 2000 \
-  --screens-per-host "$screens" "${reserve_options[@]}" > server.txt &
+  --screens-per-host "$screens" "${reserve_options[@]}" \
+  ${quota:+--repairs-per-screen "$quota"} > server.txt &
 server=$!
 wait_until grep -qs listening server.txt
 
@@ -77,3 +80,13 @@ while read -r line; do
   [[ "$line" == "reserve=screen-$n@127.0.0.1 rate=$rate screens="* ]] || fail "reserve $n: $line"
   [ "$used" -gt 0 ] && [ "$used" -le $((rate * (SECONDS + 1))) ] || fail "in $SECONDS s: $line"
 done < <(tail -n "$reserves" server.txt)
+
+if [ -z "$quota" ]; then
+  rm server.txt screen-*.txt
+  exec bash "$0" 15
+fi
+
+for n in $(seq $((reserves + 1)) "$screens"); do
+  line=$(grep "^screen=screen-$n " server.txt | tail -n 1)
+  [ "${line##*resent=}" -le $((quota * (SECONDS + 1))) ] || fail "in $SECONDS s: $line"
+done
