@@ -28,6 +28,7 @@ The server prints each screen's totals every ten seconds, when the screen goes, 
 | `--delay-ms` | 300 | How far behind the action the screens play, from 100 to 2,000 |
 | `--screens-per-host` | 16 | How many of the 128 seats one IP address may take |
 | `--reserve` | none | `NAME@ADDRESS=RATE`, up to 32 times: a screen that comes first |
+| `--repairs-per-screen` | no limit | Fragments a second that may be resent to each screen without a reserve, from 1 to 1,000,000 |
 
 Nothing is encrypted and screens don't sign in, so run it on the venue's own network. PROTOCOL.md has what a real screen needs, and NOTES.md has the rules and any open questions.
 
@@ -44,8 +45,19 @@ Nothing is encrypted and screens don't sign in, so run it on the venue's own net
 
 **The other screens pay for it.** Every repair comes out of the one capacity, so they lose up to RATE fragments a second, and a bad link's repairs rescue fewer frames than theirs would have. Nothing is held back while a reserve has no repair to make. Keep the rates' sum well under `--capacity`, or raise that by as much: reserves compete with each other too, and one that has saved up can take the whole capacity until that's spent.
 
+## Quotas
+`--repairs-per-screen 15` gives each screen its own quota, which is empty when it's seated, earns 15 fragments a second, and saves up at most half a second's worth and one fragment. The rate may be above `--capacity`.
+
+- Each repair takes one fragment from its screen's quota, and is still paid for from the capacity. First sendings take nothing.
+- A screen whose quota holds less than a fragment is passed over, even if nobody else wants the capacity. Nor is it resent a fragment if its quota couldn't mend, in time, any frame that needs it.
+- A repeated join leaves the quota alone. A screen that comes back after leaving, or changes its name or court, starts with an empty one.
+- A screen that belongs to a reserve has no quota, even once its allowance is spent.
+
+**To choose a rate,** go by the worst link that should still have a full picture: about 10 at 2% loss, 20 at 5%, 35 at 10% and 75 at 20%. A screen with 10% loss shows only half of its rally frames at 15. But each faulty screen can take the whole rate, so keep the rate times the number that you expect under `--capacity`, with room left for the honest screens' repairs. If no rate does both, raise the capacity, or choose the lower rate and give the bad links reserves. A screen whose `resent` grows by the whole rate every second is faulty, or needs more.
+
 ## Limits
 - **Screens are believed about their losses,** so a few faulty ones can take all the capacity, and leave the others with no repairs beyond their reserves. Look for a large `resent` in the totals.
+- **Even with quotas, enough faulty screens together can still take all the capacity.** At a rate of 15 and the default capacity, an honest screen keeps its picture among ten of them, and loses it among fifteen. They may all be on one host. A faulty screen that has a reserve isn't limited at all.
 - **A reserve goes by name and address alone,** so give its screen a fixed address that no spectator shares. A screen that dies holds the kept seat for five seconds, so in a full hall it can be turned away if it restarts sooner.
 - **When a link slows, the picture can be gone for the three seconds** before the screen falls back. If the delay builds up gradually, that can take a second fall back, and twice as long.
 - **A link can be too slow for its reports to count,** since a group is summed up half a second after it has played at the server. At the default playing delay, a steady 1,000 ms shows about 15/25, and falling back doesn't help.
@@ -54,14 +66,16 @@ Nothing is encrypted and screens don't sign in, so run it on the venue's own net
 Each group has a key frame and 24 frames that depend on it and on each other. In a tick, every 10 ms, the server:
 
 1. Abandons each incomplete frame that can no longer help any frame, along with all that depends on it. A frame can still be on time if the whole capacity could resend what it's waiting for in the ticks up to its deadline.
-2. Values each repair: all that one frame is waiting for, against all the frames which that rescues. Each resend goes to the best value per fragment on any screen that has allowance, or else on any screen.
+2. Values each repair: all that one frame is waiting for, against all the frames which that rescues. Each resend goes to the best value per fragment on any screen that has allowance, or else on any screen whose quota, if it has one, allows it.
 3. Sends the new frames that haven't been abandoned.
+
+Abandoning and valuing go by the whole capacity, whatever a screen's quota.
 
 | In src/ | Job |
 |-|-|
 | group, footage | Frames, their dependencies, and making them up |
 | transfer, delivery, feed | One frame, one group and all the footage, on the way to one screen |
-| budget, repair, station | The capacity, the value of a repair, and sharing among screens |
+| budget, repair, station | The capacity and the quotas, the value of a repair, and sharing among screens |
 | reserve, allowance | The screens that come first, and how often they may |
 | tally | What a screen could show |
 | wire, link, server | Datagrams and the server's loop |
@@ -71,7 +85,7 @@ Each group has a key frame and 24 frames that depend on it and on each other. In
 ## What's proved
 The numbers are those of the rules in NOTES.md. The proofs follow a request from the socket to its screen's record, and each decision from that record back to the socket. They believe what a screen reports, and don't cover how a datagram's bytes are laid out.
 
-- **Rule 1.** Each repair is a fragment that its own screen lost, and carries the deadline of a frame that needs it and can still be on time. The clock is read again before it's sent, and it's dropped if that has passed. Giving up a wait for room in the socket is only tested.
+- **Rule 1.** Each repair is a fragment that its own screen lost, and carries the deadline of a frame that needs it and can still be on time. The clock is read again before it's sent, and it's dropped if that has passed. If its screen has a quota, that earns enough to mend some frame that needs it in time. Giving up a wait for room in the socket is only tested.
 - **Rule 2.** No fragment is sent or resent if its frame is abandoned, or depends on one that is. An abandoned frame stays abandoned while its screen keeps its seat, and a repeated join changes nothing. Every other frame is handed to the socket whole, in the first tick when it's ready.
 - **Rule 3.** A summary marks a frame viewable exactly when it and everything it depends on are recorded as whole by its deadline. Only that screen's receipt for that frame records it, and such a receipt always does, if the frame has been sent, its group hasn't been summed up and the report isn't from the future. If receipts give different times, the latest stands.
 - **Rule 4.** Each tick abandons all the hopeless chains, and no frame that could still be on time, going by the losses reported so far.
@@ -81,16 +95,18 @@ The numbers are those of the rules in NOTES.md. The proofs follow a request from
 - **Rule 10.** Whenever a repair is chosen, either its screen's reserve holds a whole fragment, or no screen whose reserve does has a repair worth making.
 - **Rule 11.** An allowance starts empty, and each tick adds what its rate has earned, up to half a second's worth and one fragment. A repair takes one fragment from its screen's reserve exactly when that holds one, and nothing else changes an allowance. That a screen gets no preference once its allowance is spent is only tested.
 - **Rule 12.** A join is refused to a reserve's screen only if another screen of that reserve is seated. That the kept seats leave the hall at no more than 128 is only tested.
+- **Rule 13.** With the option, exactly the screens that have no reserve have a quota. It's empty when a stay begins, and each tick adds what the rate has earned, up to half a second's worth and one fragment. Each repair that a tick returns takes a whole fragment from its own screen's quota, and nothing else changes that.
+- **Rule 14.** A tick stops choosing repairs only when the capacity is spent, or no screen has a repair worth making that its own quota, if any, allows. That the other screens keep their order while one waits is only tested.
 - A tick returns just those repairs, first sendings and summaries, each addressed to its own screen. The server tries to send each of them once, apart from a late repair. It counts a repair as resent exactly when the system says that it was sent.
 - No index or sum in this program's own code can fail, apart from a counter that overflows.
 
 A few stated assumptions are checked at run time, such as that the clock never goes backward, and that no seat is given up in the middle of a tick.
 
 ## What's only tested
-- **Rule 6.** That the repair which is chosen rescues the most for each fragment, against a model that plays each one out, that no other screen had a better one, among those with allowance or among the rest, and that rallies are favored. The choice is greedy, and isn't the best possible schedule.
+- **Rule 6.** That the repair which is chosen rescues the most for each fragment, against a model that plays each one out, that no other screen had a better one, among those with allowance or among the rest that aren't waiting for their quota, and that rallies are favored. The choice is greedy, and isn't the best possible schedule.
 - **Rule 8,** for a delay that rises in one step, to at most 750 ms, in src/slow_link.tests. After a gradual rise, whole groups are back within eight seconds of its end. When a screen falls back, and how far, is tested against a model.
 - That a frame which becomes whole just as the screen falls back is timed by the old clock, and that catching up doesn't count a delay twice.
-- That no capacity is left idle while a repair is worth making, that a tick returns nothing twice, when a summary is due, and which bit of a receipt stands for which fragment. src/crowded.tests checks those, rules 1 to 5 and the totals of frames from the traffic alone, on a network that loses, delays, reorders and repeats, with a server that stalls. It also expects a frame that arrived in time, and was reported, to be marked viewable.
+- That a tick returns nothing twice, when a summary is due, and which bit of a receipt stands for which fragment. src/crowded.tests checks those, rules 1 to 5, 13 and 14, and the totals of frames from the traffic alone, on a network that loses, delays, reorders and repeats, with a server that stalls. It also expects a frame that arrived in time, and was reported, to be marked viewable.
 - That the server hands on every request that it reads, and hears its screens before it judges them, even after a freeze.
 - That the forecast behind "can still be on time" matches what the ticks can then send, if they're punctual.
 - That a screen which leaves or switches courts is never sent a group twice, and can't flood the totals.
@@ -98,6 +114,7 @@ A few stated assumptions are checked at run time, such as that the clock never g
 - Adding up and printing the totals. src/server.tests compares them with the datagrams that left a server that stalls, and `resent` and `used` also where the socket jams or refuses, or the server is stopped. It checks that no repair left late.
 - That tokens differ between addresses and between runs. No test has a link-local address.
 - Reading `--reserve`, and which names and addresses a reserve covers. src/priority.tests has reserved screens compete with faulty and lossy ones.
+- Reading `--repairs-per-screen`, and what screens can show with quotas, in src/priority.tests.
 - The limits on seats, and handing on a kept seat, against a model in src/seating.tests.
 - The datagrams' layout, and restarts.
-- The built server under overload with all 128 seats taken and 32 reserves, in test/full-house.sh.
+- The built server under overload with all 128 seats taken and 32 reserves, with quotas and without, in test/full-house.sh.

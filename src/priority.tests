@@ -256,3 +256,9 @@ test "a quota that can't mend every group is saved up to mend some" with fake_ne
     expect count == if shown(summary) > 0 { 5 } else { 0 }
   }
 }
+
+test "enough faulty screens together still take all the capacity" with fake_net {
+  viewings = play([north] + List.filled(15, faulty), [], 9, repairs_per_screen: 15)
+  expect viewings[0].summaries.filter(each => each.group >= 3).map(shown) == List.filled(13, 0)
+  expect viewings.all(each => each.repairs.size <= 135)
+}
