@@ -83,30 +83,32 @@ Abandoning and valuing go by the whole capacity, whatever a screen's quota.
 | proofs/ | Lemmas for the modules of the same names |
 
 ## What's proved
-The numbers are those of the rules in NOTES.md. The proofs follow a request from the socket to its screen's record, and each decision from that record back to the socket. They believe what a screen reports, and don't cover how a datagram's bytes are laid out.
+The numbers are those of the rules in NOTES.md. The proofs follow a request from the socket to its screen's record, and each decision from that record back to the socket. They believe what a screen reports, even if a "lost" fragment was only delayed. They don't cover how a datagram's bytes are laid out, how often the server ticks, or that it notes the right time and IP address for a request, which quotas and reserves go by.
 
-- **Rule 1.** Each repair is a fragment that its own screen lost, and carries the deadline of a frame that needs it and can still be on time. The clock is read again before it's sent, and it's dropped if that has passed. If its screen has a quota, that earns enough to mend some frame that needs it in time. Giving up a wait for room in the socket is only tested.
+Below, a frame "can still be on time" if the whole capacity could resend all that it's waiting for by its deadline. A repair is "worth making" if such a frame needs it.
+
+- **Rule 1.** Each repair is a fragment that its own screen lost, and is worth making when it's chosen. If the screen has a quota, that too could pay in time for a frame that needs the fragment. The clock is read again just before the repair is sent, and it's dropped if it has become too late. Giving up a wait for room in the socket is only tested. A repair can still be wasted, since a better one may take over before the frame is whole.
 - **Rule 2.** No fragment is sent or resent if its frame is abandoned, or depends on one that is. An abandoned frame stays abandoned while its screen keeps its seat, and a repeated join changes nothing. Every other frame is handed to the socket whole, in the first tick when it's ready.
-- **Rule 3.** A summary marks a frame viewable exactly when it and everything it depends on are recorded as whole by its deadline. Only that screen's receipt for that frame records it, and such a receipt always does, if the frame has been sent, its group hasn't been summed up and the report isn't from the future. If receipts give different times, the latest stands.
-- **Rule 4.** Each tick abandons all the hopeless chains, and no frame that could still be on time, going by the losses reported so far.
+- **Rule 3.** A summary marks a frame viewable exactly when it and everything it depends on are recorded as whole by its deadline. A frame is recorded as whole only when its own screen reports that. Such a report always counts, unless the frame was never sent, its group has been summed up, or the report is dated in the future. If reports give different times, the latest stands.
+- **Rule 4.** Each tick abandons every chain that the whole capacity couldn't mend in time, and no frame that can still be on time. A chain that's hopeless only because of a quota isn't abandoned.
 - **Rule 5.** Each repair is paid for, when it's chosen, from a budget that grows no faster than the capacity, and saves up at most 50 ms of it and one fragment.
 - **Rule 7.** Fragments and summaries only go to an address that has joined with its own token, and are of the court that it asked for. A challenge holds only its recipient's token. A request with a wrong token changes nothing, and no request changes another address's seat. A join with the right token is seated if there's room. That nobody can guess a token rests on SipHash, and isn't proved.
-- **Rule 9.** Once a screen has a frame whole, no datagram makes the time that it reports for it any earlier, for as long as it holds that group. That leaves out a screen which starts afresh after 3.5 seconds of only older footage. A fall back never sets the clock to before the time sent of the fragment that brought it on.
+- **Rule 9.** Once `watch` has a frame whole, it never moves that frame's time of arrival earlier, for as long as it holds the group. The exception is when only older footage has come for 3.5 seconds, and it starts afresh. A fall back never sets the clock back by more than the latest fragment lagged.
 - **Rule 10.** Whenever a repair is chosen, either its screen's reserve holds a whole fragment, or no screen whose reserve does has a repair worth making.
 - **Rule 11.** An allowance starts empty, and each tick adds what its rate has earned, up to half a second's worth and one fragment. A repair takes one fragment from its screen's reserve exactly when that holds one, and nothing else changes an allowance. That a screen gets no preference once its allowance is spent is only tested.
-- **Rule 12.** A join is refused to a reserve's screen only if another screen of that reserve is seated. That the kept seats leave the hall at no more than 128 is only tested.
-- **Rule 13.** With the option, exactly the screens that have no reserve have a quota. It's empty when a stay begins, and each tick adds what the rate has earned, up to half a second's worth and one fragment. Each repair that a tick returns takes a whole fragment from its own screen's quota, and nothing else changes that.
-- **Rule 14.** A tick stops choosing repairs only when the capacity is spent, or no screen has a repair worth making that its own quota, if any, allows. That the other screens keep their order while one waits is only tested.
-- A tick returns just those repairs, first sendings and summaries, each addressed to its own screen. The server tries to send each of them once, apart from a late repair. It counts a repair as resent exactly when the system says that it was sent.
+- **Rule 12.** A reserve's screen gets a seat when it joins, unless another screen of that reserve is seated. It's only tested that the hall stays within 128 seats, and that only a screen without a seat is told that the server is full.
+- **Rule 13.** With the option, exactly the screens that have no reserve have a quota. It's empty when a stay begins, and each tick adds what the rate has earned, up to half a second's worth and one fragment. Each repair takes a whole fragment from its own screen's quota, and nothing else changes a quota.
+- **Rule 14.** Once the server starts choosing a tick's repairs, it goes on until the capacity is spent, or no screen has a repair worth making that its own quota, if any, allows. It's only tested that every tick starts choosing, and that the other screens keep their order while one waits.
+- A tick produces only repairs, first sendings and summaries, each addressed to its own screen. The server tries to send each of them once, apart from a late repair. It counts a repair as resent exactly when the system says that it was sent.
 - No index or sum in this program's own code can fail, apart from a counter that overflows.
 
-A few stated assumptions are checked at run time, such as that the clock never goes backward, and that no seat is given up in the middle of a tick.
+A few stated assumptions are checked at run time, such as that the clock never goes backward, and that no seat is given up in the middle of a tick. If one fails, the program stops.
 
 ## What's only tested
 - **Rule 6.** That the repair which is chosen rescues the most for each fragment, against a model that plays each one out, that no other screen had a better one, among those with allowance or among the rest that aren't waiting for their quota, and that rallies are favored. The choice is greedy, and isn't the best possible schedule.
-- **Rule 8,** for a delay that rises in one step, to at most 750 ms, in src/slow_link.tests. After a gradual rise, whole groups are back within eight seconds of its end. When a screen falls back, and how far, is tested against a model.
+- **Rule 8,** for a delay on the way to the screen that rises in one step, to at most 750 ms, in src/slow_link.tests. After a gradual rise, whole groups are back within eight seconds of its end. They don't come back if the round trip stays above about 800 ms. When a screen falls back, and how far, is tested against a model.
 - That a frame which becomes whole just as the screen falls back is timed by the old clock, and that catching up doesn't count a delay twice.
-- That a tick returns nothing twice, when a summary is due, and which bit of a receipt stands for which fragment. src/crowded.tests checks those, rules 1 to 5, 13 and 14, and the totals of frames from the traffic alone, on a network that loses, delays, reorders and repeats, with a server that stalls. It also expects a frame that arrived in time, and was reported, to be marked viewable.
+- That a tick produces nothing twice, when a summary is due, and which bit of a receipt stands for which fragment. src/crowded.tests checks those, rules 1 to 5, 13 and 14, and the totals of frames from the traffic alone, on a network that loses, delays, reorders and repeats, with a server that stalls. It also expects a frame that arrived in time, and was reported, to be marked viewable.
 - That the server hands on every request that it reads, and hears its screens before it judges them, even after a freeze.
 - That the forecast behind "can still be on time" matches what the ticks can then send, if they're punctual.
 - That a screen which leaves or switches courts is never sent a group twice, and can't flood the totals.
