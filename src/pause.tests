@@ -1,0 +1,97 @@
+// The real main is suspended and resumed, on a simulated network and clock.
+import settings
+import tasks
+import server/scenarios { HostProcess, start_command, wait }
+import ./link
+import ./main
+import ./screen { Screen }
+import ./wire { Join }
+
+with scenarios
+
+const serve = "serve --listen 127.0.0.1:8090"
+const watch = "watch --server 127.0.0.1:8090"
+
+fn suspend(process: HostProcess, length: Duration) {
+  process.signal(:stop)
+  wait(length)
+  process.signal(:cont)
+}
+
+// A stay's last line, and how many frames it counts.
+data Stay { state: Text, frames: Int }
+
+fn ended_stays(server: HostProcess, name: Str) -> List<Stay> {
+  var stays = List<Stay>()
+  output = server.stdout()
+  for line in output.lines() {
+    if not line.starts_with("screen={name} ") or line.contains("state=watching") { continue }
+    words = line.words().list()
+    frames = words[3..5].sum(score => score.cut('/').1?.to_int() else panic("no score in {line}"))
+    stays.push(Stay { state: words[2].trim_prefix("state="), frames })
+  }
+
+  stays
+}
+
+// A group is summed up 1.3 seconds after it begins, so this one has to begin within a second.
+fn expect_newcomer_to_be_served() {
+  newcomer = scenarios.run_command("{watch} --name newcomer --duration 2300ms")
+  lines = newcomer.stdout.lines()
+  expect newcomer.exit_code == 0 and not lines.is_empty()
+  expect lines.all(line => line.ends_with(" 25/25"))
+}
+
+test "an hour's pause ends 120 stays where it began, and a new screen is served at once" {
+  set_time_limit(120s)
+  scenarios.run(main.main, autostart: false, () => {
+    server = start_command("{serve} --screens-per-host 128")
+    screens = List.filled_by(120, _ => start_command("{watch} --name north"))
+    wait(4s)
+    suspend(server, 1h)
+    expect screens.all(each => each.exit_code() == 1)
+    expect_newcomer_to_be_served()
+    stays = ended_stays(server, "north")
+    expect stays.size == 120 and stays.all(stay => stay.state == "silent" and stay.frames < 200)
+  })
+}
+
+// A screen that never gives up. Returns the times when its fragments arrived.
+fn watch_patiently(stay_ms: Int) -> List<Int> {
+  address = settings.parse_peer("127.0.0.1:8090") else panic("that's an address")
+  :ok(socket) = Udp.connect(address.host, address.port) else panic("no socket")
+  started = Clock.monotonic()
+  var screen = Screen(Join { court: 1, name: "north" }), arrivals = List<Int>()
+  while link.uptime(started) < stay_ms {
+    _ = Udp.write(socket, screen.next_request(link.uptime(started)).encode())
+    next_report = Clock.monotonic() + 20ms
+    while link.receive_by(socket, next_report) is some(datagram) {
+      message = wire.decode_message(datagram.bytes) else panic("the server sends only messages")
+      if message is :fragment(_) { arrivals.push(link.uptime(started)) }
+      _ = screen.receive(message, link.uptime(started))
+    }
+  }
+
+  _ = Udp.write(socket, screen.farewell().encode())
+  arrivals
+}
+
+test "a screen that waits out a pause has a new stay after 15 seconds, and the same one after 8" {
+  scenarios.run(main.main, autostart: false, () => {
+    pause_ms = each(15_000, 8000)
+    resumed_ms = 4000 + pause_ms
+    server = start_command(serve)
+    (arrivals, _) = tasks.all(
+      () => watch_patiently(resumed_ms + 2000),
+      () => {
+        wait(4s)
+        suspend(server, Duration.from_ms(pause_ms))
+      },
+    )
+
+    wait(100ms)
+    expect arrivals.any(at => resumed_ms < at <= resumed_ms + 1000)
+    expect ended_stays(server, "north").map(stay => stay.state).join(" ")
+      == if pause_ms == 8000 { "left" } else { "silent left" }
+  })
+}
