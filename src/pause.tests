@@ -95,3 +95,47 @@ test "a screen that waits out a pause has a new stay after 15 seconds, and the s
       == if pause_ms == 8000 { "left" } else { "silent left" }
   })
 }
+
+type PauseStart = Int where 1000 <= it <= 2000
+type LongPause = Int where 10_000 < it <= 60_000
+
+// What happens as the pause begins, which decides what the server finds when it resumes.
+type Meanwhile = screen_goes_on | screen_leaves | screen_dies | server_is_told_to_stop
+
+test "any long pause ends a stay where it began, and frees its seat, whatever happens meanwhile" (
+  at_ms: PauseStart,
+  for_ms: LongPause,
+  meanwhile: Meanwhile,
+) {
+  set_time_limit(120s)
+  scenarios.run(main.main, autostart: false, () => {
+    server = start_command("{serve} --screens-per-host 2")
+    north = start_command("{watch} --name north")
+    south = start_command("{watch} --name south")
+    wait(Duration.from_ms(at_ms))
+    server.signal(:stop)
+    south.signal(:kill)
+    match meanwhile {
+      :screen_goes_on => {}
+      :screen_leaves => north.signal(:term)
+      :screen_dies => north.signal(:kill)
+      :server_is_told_to_stop => server.signal(:term)
+    }
+
+    wait(Duration.from_ms(for_ms))
+    server.signal(:cont)
+    if meanwhile is :server_is_told_to_stop {
+      expect server.wait_for_exit(1s) == 0
+    } else {
+      expect_newcomer_to_be_served()
+    }
+
+    // The first frame plays at 800, and the server knows when the pause began to within a tick.
+    played = (at_ms - 800) / 20 + 1
+    for name in ["north", "south"] {
+      expect ended_stays(server, name).first() is some(stay)
+        and stay.state == "silent"
+        and played - 1 <= stay.frames <= played
+    }
+  })
+}
