@@ -33,11 +33,14 @@ SPEC.md is a short brief. The owner has accepted these readings of it.
 12. A reserved screen is never turned away, unless another screen of its reserve is seated.
 13. A screen with a quota never gets more repairs than that has earned.
 14. A screen that's waiting for its quota never holds up another screen's repair.
+15. However long the server was paused, a screen that joins afterward, and finds a seat, gets footage within a second, and the memory needed doesn't grow with the pause.
 
 ## Other rules
 - Courts are numbered 0 to 255. Each plays 50 frames a second, and a point every 12 seconds: a rally of 3 to 8 seconds, and then a break.
 - A screen's footage starts with the next group after it joins.
 - A screen that sends no report for five seconds loses its seat, and its last line says `state=silent`.
+- The server measures a pause from its last tick, whatever held it up.
+- A join that waited in the socket through a long pause begins a new stay, even if its screen has since given up.
 - A join with another name or court, from the same address and port, replaces that screen. Names needn't be unique.
 - The totals count each frame once it has had to play. A frame that no report confirms isn't viewable.
 - A screen that goes before any of its frames has had to play gets no last line.

@@ -24,7 +24,7 @@ A holding is a group's number (4), a count (1), and up to 25 receipts, one for e
 2. It repeats its join, with that token, until fragments arrive or the server says that it's full.
 3. It reports all that it holds, about every 20 ms. Whatever was sent up to the time `through` and isn't listed counts as lost. So reports may be lost, repeated or reordered, and a repair that's on its way isn't asked for again. A report whose `through` is in the future is ignored. Fragments go out in batches that share one time sent, and a batch may be held up partway. So `through` has to be earlier than the latest time sent that the screen has seen.
 4. Half a second after a group has played, the server sends its summary, once. The screen can then forget that group and the earlier ones.
-5. After a second with no footage, the screen joins again, which also finds a server that has restarted.
+5. After a second with no footage, the screen joins again, which also finds a server that has restarted, or that has ended every stay after a pause of more than ten seconds.
 6. A challenge with a new token means a new server. The screen starts again from another port, so that it can't take a late datagram of the old server's for one of the new one's.
 
 ## The playing clock

@@ -22,6 +22,8 @@ The server prints each screen's totals every ten seconds, when the screen goes, 
 
     screen=north court=1 state=left rally=41/125 break=164/236 abandoned=111 withheld=28 resent=150
 
+If the server is paused for more than ten seconds, every screen's stay ends with `state=silent`, and totals that stop where the pause began. A screen that's still there joins again.
+
 | Option of `serve` | Default | Meaning |
 |-|-|-|
 | `--capacity` | 200 | Fragments a second that may be resent, to all screens together, from 0 to 1,000,000 |
@@ -99,6 +101,7 @@ Below, a frame "can still be on time" if the whole capacity could resend all tha
 - **Rule 12.** A reserve's screen gets a seat when it joins, unless another screen of that reserve is seated. It's only tested that the hall stays within 128 seats, and that only a screen without a seat is told that the server is full.
 - **Rule 13.** With the option, exactly the screens that have no reserve have a quota. It's empty when a stay begins, and each tick adds what the rate has earned, up to half a second's worth and one fragment. Each repair takes a whole fragment from its own screen's quota, and nothing else changes a quota.
 - **Rule 14.** Once the server starts choosing a tick's repairs, it goes on until the capacity is spent, or no screen has a repair worth making that its own quota, if any, allows. It's only tested that every tick starts choosing, and that the other screens keep their order while one waits.
+- **Rule 15.** When more than ten seconds have passed without a tick, every seat is emptied before the next tick, join, leave or totals. No tick opens more than 21 groups for a screen. The last lines of those stays, and how soon a new screen gets footage, are only tested, in src/pause.tests.
 - A tick produces only repairs, first sendings and summaries, each addressed to its own screen. The server tries to send each of them once, apart from a late repair. It counts a repair as resent exactly when the system says that it was sent.
 - No index or sum in this program's own code can fail, apart from a counter that overflows.
 

@@ -43,12 +43,12 @@ pub fn Feed.new(take screen: Join, delay: Delay, now: Uptime, earliest: u32) -> 
   Feed { screen, delay, next_group: max(u32(now.ceil_div(group_ms)), earliest) }
 }
 
-// Whether ten seconds of footage, at most, have begun and not been opened.
-pub spec fn Feed.is_current_at(self, now: Int) -> Bool { now <= @next_group * group_ms + 10_000 }
+// Whether no group that began before `time` is still to be opened.
+pub spec fn Feed.has_reached(self, time: Int) -> Bool { time <= @next_group * group_ms }
 
 // Opens the groups that have begun. Each takes memory and time, so there mustn't be many.
 fn Feed.advance(edit self, now: Uptime) {
-  proved require @is_current_at(now)
+  proved require @has_reached(now - 10_000)
   claim @open.size <= old @open.size + 21
   claim @next_group > now / group_ms and @open.size >= old @open.size
   claim every slot, delivery in @open {
@@ -80,7 +80,7 @@ pub spec fn Feed.has_caught_up_from(self, earlier: Feed, budget: Budget) -> Bool
 }
 
 pub fn Feed.catch_up(edit self, now: Uptime, budget: Budget) {
-  proved require budget.now == now, @is_current_at(now)
+  proved require budget.now == now, @has_reached(now - 10_000)
   claim @has_caught_up_from(old self, budget)
 
   @advance(now)

@@ -39,11 +39,14 @@ pub fn serve(take socket: net.Socket, settings: Settings) {
   }
 
   tasks.cancel_when(() => server.run(), () => { _ = Signal.wait_for_term() })
+  now = server.wake()
   print_standings(server.station.take_departures())
-  print_totals(server.station, server.now())
+  print_totals(server.station, now)
 }
 
 fn print_totals(station: Station<net.Peer>, now: Uptime) {
+  proved require station.is_awake_at(now)
+
   print_standings(station.standings(now))
   for standing in station.reserve_standings() { Console.print(standing.line()) }
 }
@@ -60,6 +63,13 @@ fn new_token_key() -> [u8; 16] {
 
 fn Server.now(self) -> Uptime { link.uptime(@started) }
 
+// Returns the time to give the station, which has to learn of any pause first.
+fn Server.wake(edit self) -> Uptime {
+  now = @now()
+  @station.wake(now)
+  now
+}
+
 // Two links can each have a sender at one link-local address, which only the zone tells apart.
 fn token_for(key: [u8; 16], peer: net.Peer) -> u64? {
   endpoint = try peer.endpoint()
@@ -68,7 +78,7 @@ fn token_for(key: [u8; 16], peer: net.Peer) -> u64? {
 
 // Whether this join has come from `peer`, with that address's token.
 spec fn has_asked(key: [u8; 16], peer: net.Peer, screen: Join) -> Bool {
-  any Server.handle(_, sender, request) returned _ {
+  any Server.handle(_, sender, request, _) returned _ {
     sender == peer and token_for(key, peer) == request.token and request.command == :join(screen)
   }
 }
@@ -97,7 +107,7 @@ fn Server.run(edit self) {
     }
   }
 
-  claim before Server.handle(_, peer, request) {
+  claim before Server.handle(_, peer, request, _) {
     last link.receive_by returned some(datagram)
       and datagram.sender == peer
       and wire.decode_request(datagram.bytes) == request
@@ -110,7 +120,7 @@ fn Server.run(edit self) {
   while not tasks.is_canceled() {
     invariant @seats_only_those_who_asked()
 
-    now = @now()
+    now = @wake()
     @tick(now)
 
     print_standings(@station.take_departures())
@@ -127,7 +137,8 @@ fn Server.run(edit self) {
       deadline = max(next_tick, Clock.monotonic() + 2ms)
       while link.receive_by(@socket, deadline) is some(datagram) {
         if wire.decode_request(datagram.bytes) is some(request) {
-          @handle(datagram.sender, request)
+          heard_at = @wake()
+          @handle(datagram.sender, request, heard_at)
         }
       }
 
@@ -137,6 +148,8 @@ fn Server.run(edit self) {
 }
 
 fn Server.tick(edit self, now: Uptime) {
+  proved require @station.is_awake_at(now)
+
   // All that the station chose is passed on as it is, and nothing else.
   claim before Server.send_unless_late(_, outgoing) {
     last Station<net.Peer>.tick returned chosen
@@ -149,7 +162,8 @@ fn Server.tick(edit self, now: Uptime) {
   for outgoing in @station.tick(now) { @send_unless_late(outgoing) }
 }
 
-fn Server.handle(edit self, peer: net.Peer, request: Request) {
+fn Server.handle(edit self, peer: net.Peer, request: Request, now: Uptime) {
+  proved require @station.is_awake_at(now)
   spec is_genuine = token_for(old @token_key, peer) == request.token
 
   // A request without its address's token changes nothing, and none touches another's seat.
@@ -185,11 +199,11 @@ fn Server.handle(edit self, peer: net.Peer, request: Request) {
   }
 
   match request.command {
-    :join(screen) => if not @station.join(peer, endpoint.address, screen, @now()) {
+    :join(screen) => if not @station.join(peer, endpoint.address, screen, now) {
       _ = @send(peer, :full)
     }
-    :report(report) => @station.acknowledge(peer, report, @now())
-    :leave => @station.leave(peer, @now())
+    :report(report) => @station.acknowledge(peer, report, now)
+    :leave => @station.leave(peer, now)
   }
 }
 

@@ -14,6 +14,7 @@ import ./wire { Join, Message, Report }
 
 pub const max_screens = 128
 const max_silence_ms = 5000
+const max_pause_ms = 10_000
 
 pub data Settings {
   capacity: Rate,
@@ -129,12 +130,17 @@ pub type Station<Peer: Plain + Equal> {
   allowances: List<Allowance>,  // one for each reserve
   seats: List<Seat<Peer>> = [],
   departures: List<Standing> = [],
-  next_group: u32 = 0,  // the first that no tick has opened
+  next_group: u32 = 0,   // the first that no tick has opened
+  awake_at: Uptime = 0,  // the time of the last tick, or the end of a long pause since
 }
   // An address has one seat at most, so it says whose feed a datagram belongs to.
   claim every at, seat in @seats {
     every earlier in 0..at { @seats[earlier].peer != seat.peer }
   }
+
+  // A tick only has to catch up on what has begun since the station was last awake.
+  claim every seat in @seats { seat.feed.has_reached(@awake_at) }
+  claim every method except [wake, tick, catch_up] { @awake_at == old @awake_at }
 
   // The budget grows no faster than the capacity that was set, and saves up only a short burst.
   claim @budget.rate == @settings.capacity
@@ -210,9 +216,24 @@ pub fn new<Peer: Plain + Equal>(settings: Settings) -> Station<Peer> {
   Station { settings, budget: Budget(settings.capacity), allowances }
 }
 
+// Whether no long pause has gone unnoticed.
+pub spec fn Station.is_awake_at(self, now: Int) -> Bool { @awake_at <= now <= @awake_at + 10_000 }
+
+// A long pause ends every stay, as of when it began. Call this before using a new time.
+pub fn Station.wake(edit self, now: Uptime) {
+  claim @is_awake_at(now)
+  claim if (old self).is_awake_at(now) { identical(self, old self) } else { @seats.is_empty() }
+
+  if now < @awake_at { panic("the clock never goes backward") }
+  if now - @awake_at <= max_pause_ms { return }
+  for seat in replace(edit @seats, []) { seat.depart(edit @departures, :silent, @awake_at) }
+  @awake_at = now
+}
+
 // Returns false if there's no room. A screen repeats its join until footage arrives, so a repeat
 // changes nothing.
 pub fn Station.join(edit self, peer: Peer, host: Addr, screen: Join, now: Uptime) -> Bool {
+  proved require @is_awake_at(now)
   claim @differs_only_for(peer, old self)
   claim every asked: Join { @is_watching(peer, asked) == (result and asked == screen) }
   claim if (old self).has_room_for(host, (old @settings).reserve_of(screen, host)) { result }
@@ -300,6 +321,7 @@ pub fn Station.acknowledge(edit self, peer: Peer, report: Report, now: Uptime) {
 }
 
 pub fn Station.leave(edit self, peer: Peer, now: Uptime) {
+  proved require @is_awake_at(now)
   claim @differs_only_for(peer, old self) and not @has_seat(peer)
   claim every host: Addr? {
     count_ordinary(@seats, host) <= count_ordinary(old @seats, host)
@@ -322,6 +344,8 @@ fn Station.drop_silent(edit self, now: Uptime) {
 }
 
 pub fn Station.standings(self, now: Uptime) -> List<Standing> {
+  proved require @is_awake_at(now)
+
   @seats.map(seat => seat.standing(:watching, now))
 }
 
@@ -357,7 +381,8 @@ spec fn Station.is_paid_up_from(self, earlier: Station<Peer>, now: Int) -> Bool 
 
 // Drops the silent screens, opens the groups that have begun, and abandons the hopeless chains.
 fn Station.catch_up(edit self, now: Uptime) {
-  claim @budget.now == now
+  proved require @is_awake_at(now)
+  claim @budget.now == now and @awake_at == now
   claim every at, was in old @allowances {
     @allowances[at].credit == min(was.credit + was.rate * (now - was.now), was.rate * 500 + 1000)
   }
@@ -381,10 +406,14 @@ fn Station.catch_up(edit self, now: Uptime) {
     seat.earn_quota(now)
     seat.feed.catch_up(now, @budget)
   }
+
+  @awake_at = now
 }
 
 // The station as it is when a tick decides what to send. Only claims and tests call this.
 fn Station.caught_up(self, now: Uptime) -> Station<Peer> {
+  proved require @is_awake_at(now)
+
   var station = self
   station.catch_up(now)
   station
@@ -392,6 +421,9 @@ fn Station.caught_up(self, now: Uptime) -> Station<Peer> {
 
 // Moves on to `now`, and returns what to send. Repairs come first, as they're the most urgent.
 pub fn Station.tick(edit self, now: Uptime) -> List<Outgoing<Peer>> {
+  proved require @is_awake_at(now)
+  claim @awake_at == now
+
   spec ready = (old self).caught_up(now)
   claim every outgoing in result {
     if outgoing.useful_until is not none { ready.allows_repair(outgoing) }
