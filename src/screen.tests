@@ -45,6 +45,15 @@ test "a report leaves time for stragglers, and a screen that hears nothing joins
   expect screen.next_request(1000).command == :join(north)
 }
 
+test "one fragment that's overtaken by 300 ms makes a screen allow 100 ms, for five seconds" {
+  var screen = Screen(north)
+  for now in 1000..8000 by 20 {
+    _ = screen.receive(half(0, now), now)
+    if now == 2000 { _ = screen.receive(half(1, 1700), now) }
+    expect screen.report(now)?.through == now - if 2000 <= now < 7000 { 100 } else { 20 }
+  }
+}
+
 test "a pause partway through a frame doesn't make the rest of it lost" {
   var screen = Screen(north), sent = transfer.Transfer(2)
   sent.send(500)

@@ -1,0 +1,72 @@
+// A real screen watches over a link that loses nothing, but whose datagrams overtake each other.
+import fake_net
+import net
+import random
+import settings
+import sim
+import tasks
+import server/fakes { FakeSignal }
+import ./budget { Rate }
+import ./server
+import ./station { Settings }
+import ./watch
+import ./wire { Join }
+
+data Delayed { due_ms: Int, sender: net.Peer, bytes: List<u8> }
+
+// It delays each datagram on its way to the screen by 0 to `max_delay_ms`.
+type UnevenLink { max_delay_ms: Int, rng: random.Rng, in_the_air: List<Delayed> = [] }
+
+UnevenLink is Udp {
+  forward listen, connect, connect_public, write, write_all, send, send_public
+  forward receive_now, reply, reply_all, close
+
+  fn receive(edit self, socket: net.Socket, edit into: List<u8>, max_bytes: Int) -> Udp.receive {
+    loop {
+      next = @in_the_air.find_min_by(each => each.due_ms)
+      due_ms = next.map(at => @in_the_air[at].due_ms) else Int.max_value()
+      if next is some(at) and due_ms <= Sim.now() {
+        landed = @in_the_air.remove(at)
+        into.extend(landed.bytes)
+        return :ok(landed.bytes.size, landed.sender)
+      }
+
+      var bytes = List<u8>()
+      wait = Duration.from_ms(due_ms - Sim.now())
+      received = tasks.limit_waits(wait, () => Udp.receive(socket, edit bytes, max_bytes))
+      if received is :ok(_, sender) {
+        delay_ms = @rng.between(0, @max_delay_ms)
+        @in_the_air.push(Delayed { due_ms: Sim.now() + delay_ms, sender, bytes })
+      } else if Sim.now() < due_ms {
+        return received
+      }
+    }
+  }
+}
+
+fn expect_whole_picture(capacity: Rate, max_delay_ms: Int, seed: u64, stay_ms: Int) {
+  sim.set_max_delay(0ms)  // The delays are the link's alone.
+  options = Settings { capacity, delay: 300, screens_per_host: 16 }
+  address = settings.parse_peer("127.0.0.1:8090") else panic("that's an address")
+  var network = UnevenLink { max_delay_ms, rng: random.new(seed) }
+  _ = tasks.all(
+    () => with Udp = edit network, Signal = FakeSignal {} {
+      watch.watch(address, Join { court: 1, name: "north" }, 0, Duration.from_ms(stay_ms))
+    },
+    () => with Signal = FakeSignal { at_ms: stay_ms + 100 } {
+      server.serve(net.listen_udp("127.0.0.1", 8090), options)
+    },
+  )
+
+  lines = Console.print.calls.map(call => call.args.t)
+  groups = lines.filter(line => not line.starts_with("screen="))
+  first = groups.find_where(line => line.starts_with("    3.0s")) else panic("no line for 3.0s")
+  expect groups[first..].map(line => line.last_bytes(6))
+    == List.filled((stay_ms - 4000) / 500, " 25/25")
+  expect lines.last()?.cut_text("resent=").1?.to_int() is some(resent) and resent < 50
+}
+
+test "a link that delays each datagram by 0 to 60 ms shows every frame, and needs few repairs"
+    with fake_net {
+  expect_whole_picture(each(20, 0, 200), 60, 1, 22_000)
+}
