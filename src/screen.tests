@@ -167,3 +167,29 @@ test "a screen knows what arrived, and when, for as long as its group may be ope
     }
   }
 }
+
+// The rule in PROTOCOL.md's words, which looks back over every fragment that has arrived.
+fn time_allowed(arrivals: [Arrival], local: Int) -> Int {
+  var latest = 0, largest = 0
+  for arrival in arrivals {
+    latest = max(latest, arrival.sent_at)
+    if local - arrival.local < 5000 { largest = max(largest, latest - arrival.sent_at) }
+  }
+
+  min(20 + largest, 100)
+}
+
+test "a report allows for just the overtaking that a model has seen" (seed: u64) {
+  var rng = random.new(seed), screen = Screen(north), arrivals = List<Arrival>()
+  for now in 1000..20_000 by 250 {
+    by_ms = if rng.chance(0.2) { rng.below(100) } else { 0 }
+    for sent_at in [now, now - by_ms] {
+      _ = screen.receive(half(0, sent_at), now)
+      arrivals.push(Arrival { sent_at, local: now })
+    }
+
+    // The time runs on while the link is quiet, but the newest batch is never reported lost.
+    local = now + rng.below(120)
+    expect screen.report(local)?.through == min(local - time_allowed(arrivals, local), now - 1)
+  }
+}

@@ -70,3 +70,13 @@ test "a link that delays each datagram by 0 to 60 ms shows every frame, and need
     with fake_net {
   expect_whole_picture(each(20, 0, 200), 60, 1, 22_000)
 }
+
+type MaxDelay = Int where 0 <= it <= 60
+
+test "a link that only reorders costs no frame, once the screen has seen how much" (
+  max_delay_ms: MaxDelay,
+  seed: u64,
+) with fake_net {
+  set_time_limit(120s)
+  expect_whole_picture(0, each(max_delay_ms, 60), seed, 10_000)
+}
