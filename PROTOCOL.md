@@ -28,7 +28,7 @@ A holding is a group's number (4), a count (1), and up to 25 receipts, one for e
 6. A challenge with a new token means a new server. The screen starts again from another port, so that it can't take a late datagram of the old server's for one of the new one's.
 
 ## Late or lost
-A fragment is overtaken by the amount that its time sent is earlier than the latest seen. Before reporting a loss, a screen allows 20 ms more than the largest overtaking of the last five seconds, and at most 100 ms in all. So `through` is that much earlier than the latest time sent. The time since a fragment of that time last arrived counts toward it, until `through` is only 1 ms earlier.
+A fragment is overtaken by the amount that its time sent is earlier than the latest seen. Before reporting a loss, a screen allows 20 ms more than the largest overtaking of the last five seconds, and at most 100 ms in all. So `through` is that much earlier than the latest time sent. The time since a fragment of that time last arrived counts toward it, until `through` is only 1 ms earlier. While it allows for any overtaking, `watch` leaves the current millisecond out of that count, since a straggler may yet arrive in it.
 
 ## The playing clock
 A screen sets its clock by the fragments that reach it fastest, so that those arrive at the time that they say they were sent. A steady network delay then doesn't count against a deadline, but extra delay does. A fragment that's sent after a deadline is sure to miss it.

@@ -62,6 +62,7 @@ Nothing is encrypted and screens don't sign in, so run it on the venue's own net
 - **Even with quotas, enough faulty screens together can still take all the capacity.** At a rate of 15 and the default capacity, an honest screen keeps its picture among ten of them, and loses it among fifteen. They may all be on one host. A faulty screen that has a reserve isn't limited at all.
 - **A reserve goes by name and address alone,** so give its screen a fixed address that no spectator shares. A screen that dies holds the kept seat for five seconds, so in a full hall it can be turned away if it restarts sooner.
 - **When a link slows, the picture can be gone for the three seconds** before the screen falls back. If the delay builds up gradually, that can take a second fall back, and twice as long.
+- **A fragment that's overtaken by 100 ms or more is taken for lost,** since a screen can't tell late from lost. It's overtaken by the amount that its time sent is earlier than the latest seen. Before reporting a loss, `watch` allows 20 ms more than the largest overtaking of the last five seconds, and at most 100 ms in all. So a link can also cost needless repairs, or frames, when it first begins to reorder, and its real losses are reported that much later.
 - **A link can be too slow for its reports to count,** since a group is summed up half a second after it has played at the server. At the default playing delay, a steady 1,000 ms shows about 15/25, and falling back doesn't help.
 
 ## How it decides
@@ -81,7 +82,7 @@ Abandoning and valuing go by the whole capacity, whatever a screen's quota.
 | reserve, allowance | The screens that come first, and how often they may |
 | tally | What a screen could show |
 | wire, link, server | Datagrams and the server's loop |
-| screen, lag, watch | A screen, and when it falls back |
+| screen, lag, overtaking, watch | A screen, when it falls back, and when it reports a loss |
 | proofs/ | Lemmas for the modules of the same names |
 
 ## What's proved
@@ -110,6 +111,7 @@ A few stated assumptions are checked at run time, such as that the clock never g
 ## What's only tested
 - **Rule 6.** That the repair which is chosen rescues the most for each fragment, against a model that plays each one out, that no other screen had a better one, among those with allowance or among the rest that aren't waiting for their quota, and that rallies are favored. The choice is greedy, and isn't the best possible schedule.
 - **Rule 8,** for a delay on the way to the screen that rises in one step, to at most 750 ms, in src/slow_link.tests. After a gradual rise, whole groups are back within eight seconds of its end. They don't come back if the round trip stays above about 800 ms. When a screen falls back, and how far, is tested against a model.
+- How long a screen waits before it reports a loss, against a model, and that a link which delays each datagram by up to 60 ms then costs no frame, in src/uneven_link.tests.
 - That a frame which becomes whole just as the screen falls back is timed by the old clock, and that catching up doesn't count a delay twice.
 - That a tick produces nothing twice, when a summary is due, and which bit of a receipt stands for which fragment. src/crowded.tests checks those, rules 1 to 5, 13 and 14, and the totals of frames from the traffic alone, on a network that loses, delays, reorders and repeats, with a server that stalls. It also expects a frame that arrived in time, and was reported, to be marked viewable.
 - That the server hands on every request that it reads, and hears its screens before it judges them, even after a freeze.

@@ -2,11 +2,9 @@
 import ./footage { Uptime, group_ms }
 import ./group { Millis }
 import ./lag { LagTimer }
+import ./overtaking { Overtakings }
 import ./transfer { Receipt }
 import ./wire { Fragment, Holding, Join, Message, Report, Request, max_report_groups }
-
-// A fragment may be overtaken by this much before it's reported lost.
-const reorder_ms = 20
 
 // After this long without footage, the screen may have lost its seat.
 const rejoin_ms = 1000
@@ -41,6 +39,7 @@ pub type Screen {
   fastest: Arrival? = none,  // sets the clock that frames play by
   newest: Arrival? = none,
   lag_timer: LagTimer = LagTimer(),
+  overtakings: Overtakings = Overtakings(),
   holdings: List<Holding> = [],
   earlier: EarlierHoldings = EarlierHoldings {},
 } where holdings.size <= max_report_groups
@@ -121,7 +120,8 @@ fn Screen.set_clock(edit self, sent_at: Millis, local: Uptime) -> Millis? {
   }
 
   arrival = Arrival { sent_at, local }
-  if sent_at >= (@newest else arrival).sent_at { @newest = arrival }
+  overtaken_ms = (@newest else arrival).sent_at - sent_at
+  if overtaken_ms > 0 { @overtakings.note(overtaken_ms, local) } else { @newest = arrival }
   fastest = @fastest else arrival
   if sent_at < fastest.server_time(local) { return Millis.of(fastest.server_time(local)) }
 
@@ -190,9 +190,9 @@ pub fn Screen.next_request(self, local: Uptime) -> Request {
 // link that's paused or dead.
 fn Screen.report(self, local: Uptime) -> Report? {
   newest = try @newest
-  quiet_ms = local - newest.local
+  quiet_ms = Uptime.of(local - newest.local) else panic("the clock never goes backward")
   if quiet_ms >= rejoin_ms { return none }
-  unsettled_ms = max(reorder_ms - quiet_ms, 1)
+  unsettled_ms = max(@overtakings.wait_left_ms(quiet_ms, local), 1)
   Report { through: try Millis.of(newest.sent_at - unsettled_ms), holdings: @holdings }
 }
 

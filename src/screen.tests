@@ -190,6 +190,8 @@ test "a report allows for just the overtaking that a model has seen" (seed: u64)
 
     // The time runs on while the link is quiet, but the newest batch is never reported lost.
     local = now + rng.below(120)
-    expect screen.report(local)?.through == min(local - time_allowed(arrivals, local), now - 1)
+    allowed = time_allowed(arrivals, local)
+    counted_to = if allowed > 20 and local > now { local - 1 } else { local }
+    expect screen.report(local)?.through == min(counted_to - allowed, now - 1)
   }
 }

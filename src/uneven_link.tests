@@ -71,6 +71,11 @@ test "a link that delays each datagram by 0 to 60 ms shows every frame, and need
   expect_whole_picture(each(20, 0, 200), 60, 1, 22_000)
 }
 
+test "a fragment that arrives in the last millisecond of the wait isn't reported lost"
+    with fake_net {
+  expect_whole_picture(0, 60, each(3, 1001, 2000), 22_000)
+}
+
 type MaxDelay = Int where 0 <= it <= 60
 
 test "a link that only reorders costs no frame, once the screen has seen how much" (
