@@ -257,6 +257,29 @@ test "a quota that can't mend every group is saved up to mend some" with fake_ne
   }
 }
 
+fn withheld(summary: Summary) -> Int { summary.outcomes.count(outcome => outcome is :withheld) }
+
+test "a chain that its screen's quota can never mend is withheld" with fake_net {
+  summaries = play([north], [], 9, repairs_per_screen: 2)[0].summaries
+  expect summaries.map(shown) == List.filled(15, 0) and last_line("north").ends_with(" resent=0")
+  expect summaries.all(summary => withheld(summary) >= 20)
+}
+
+test "a small quota costs a reserved screen nothing" with fake_net {
+  viewing = play([north], ["north@127.0.0.1=2"], 9, repairs_per_screen: 2)[0]
+  expect viewing.summaries.map(shown) == List.filled(15, 25)
+}
+
+test "a screen that's merely waiting for its quota abandons nothing" with fake_net {
+  expect play([north], [], 9, repairs_per_screen: 10)[0].summaries.map(shown) == List.filled(15, 25)
+}
+
+test "a quota that can mend every other group has the rest withheld" with fake_net {
+  summaries = play([north], [], 9, repairs_per_screen: 5)[0].summaries
+  expect summaries.map(shown) == [9, 0, 9, 0, 9, 0, 9, 0, 9, 0, 9, 0, 9, 0, 9]
+  expect summaries.all(summary => shown(summary) > 0 or withheld(summary) >= 20)
+}
+
 test "enough faulty screens together still take all the capacity" with fake_net {
   viewings = play([north] + List.filled(15, faulty), [], 9, repairs_per_screen: 15)
   expect viewings[0].summaries.filter(each => each.group >= 3).map(shown) == List.filled(13, 0)
