@@ -121,16 +121,15 @@ pub fn Witness.see_tick(edit self, now: Int, sent: [Outgoing<Int>]) {
 
 fn Witness.could_be_shown(self, group: GroupLog, log: FrameLog) -> Bool {
   time_left = log.frame.due_at - @now
+  price = 1000 * group.missing_for(log)
   not log.is_abandoned
     and time_left >= 0
-    and 1000 * group.missing_for(log) <= @spare + @settings.capacity * time_left
+    and price <= @spare + @settings.capacity * time_left
+    and (@quotas[group.peer] is not some(quota) or price <= quota.saved + quota.rate * time_left)
 }
 
-// Whether any quota holds a fragment, and will earn the rest of this frame's repair in time.
-fn Witness.quota_allows(self, group: GroupLog, log: FrameLog) -> Bool {
-  quota = @quotas[group.peer] else return true
-  quota.saved >= 1000
-    and 1000 * group.missing_for(log) <= quota.saved + quota.rate * (log.frame.due_at - @now)
+fn Witness.is_waiting_for_quota(self, peer: Int) -> Bool {
+  @quotas[peer] is some(quota) and quota.saved < 1000
 }
 
 fn Witness.abandon_hopeless(edit self) {
@@ -173,8 +172,8 @@ fn Witness.see_fragment(edit self, peer: Int, fragment: Fragment, useful_until: 
     expect useful_until == helped.map(each => Int(each.frame.due_at)).max()
     @spare -= 1000
 
-    // Rules 1 and 13.
-    expect helped.any(each => @quota_allows(group, each))
+    // Rule 13.
+    expect not @is_waiting_for_quota(peer)
     if edit @quotas[peer] is some(quota) { quota.saved -= 1000 }
   }
 
@@ -204,7 +203,7 @@ fn Witness.expect_nothing_neglected(self) {
       if log.frame.ready_at <= @now { expect log.is_abandoned or not log.fates.has(:unsent) }
 
       // This is rule 14 too.
-      if @spare >= 1000 and @could_be_shown(group, log) and @quota_allows(group, log) {
+      if @spare >= 1000 and @could_be_shown(group, log) and not @is_waiting_for_quota(group.peer) {
         expect group.missing_for(log) == 0
       }
     }
