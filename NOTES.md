@@ -10,7 +10,7 @@ SPEC.md is a short brief. The owner has accepted these readings of it.
 - **How much are rallies favored?** A rally frame is worth three break frames. So a repair that rescues a long chain in a break can still beat one that rescues a single rally frame.
 - **Does "the most viewable frames" ask for the best possible schedule?** No, since later losses aren't known. Each resend goes to the repair that rescues the most worth for each fragment at that moment, among those that rules 10 and 13 allow.
 - **May a frame be repaired after its own deadline?** Yes, while a frame that depends on it can still be on time. The late frame itself doesn't count as viewable.
-- **When is a chain hopeless?** Only when the whole capacity couldn't mend it in time. So where many screens compete, a chain that keeps being outbid is abandoned near its deadline, after its frames have been sent once. Giving up sooner would save airtime, but would break rule 4. This also hopes that each tick is punctual, so a late one can waste a repair that had no time to spare.
+- **When is a chain hopeless?** Only when the whole capacity couldn't mend it in time, or its screen's quota couldn't, with all that it holds and will earn. So where many screens compete, a chain that keeps being outbid is abandoned near its deadline, after its frames have been sent once. Giving up sooner would save airtime, but would break rule 4. This also hopes that each tick is punctual, so a late one can waste a repair that had no time to spare.
 - **Who may watch?** Anyone who can receive at the address that they write from. There are no accounts.
 - **May one host take all the capacity?** Yes. A screen is believed about what it lost, so a few that keep claiming one fragment of a key frame outbid every honest screen that has no allowance. With quotas it takes more of them, since each screen has its own. A share for each host would stop that, but would break rule 6.
 - **Is a late copy of a join or a leave obeyed?** Yes, since requests aren't numbered. So a join that's repeated after its leave holds a seat for five seconds, and is reported as a screen that showed nothing.
@@ -47,6 +47,7 @@ SPEC.md is a short brief. The owner has accepted these readings of it.
 - `resent` counts the repairs that left the server. One that was dropped as too late, or that the system wouldn't send, uses capacity but isn't counted.
 - A repair that goes first and never leaves uses its reserve's allowance too, but isn't counted in `used`.
 - A repair that's chosen and never leaves still uses its screen's quota.
+- A frame that's abandoned for want of quota adds nothing to a repair's value, like any other that's abandoned.
 - A reserve's line gives its address in the standard spelling, and an IPv4-mapped one as IPv4.
 - A reserve's address has no zone, so a link-local one matches on every link.
 - A first sending that the system wouldn't send counts as sent and lost, so its frame is never marked as withheld.

@@ -52,6 +52,7 @@ Nothing is encrypted and screens don't sign in, so run it on the venue's own net
 
 - Each repair takes one fragment from its screen's quota, and is still paid for from the capacity. First sendings take nothing.
 - A screen whose quota holds less than a fragment is passed over, even if nobody else wants the capacity. Nor is it resent a fragment if its quota couldn't mend, in time, any frame that needs it.
+- A chain that the quota couldn't mend in time, with all that it holds and will earn, is abandoned like any other. A screen that's merely waiting for its quota abandons nothing.
 - A repeated join leaves the quota alone. A screen that comes back after leaving, or changes its name or court, starts with an empty one.
 - A screen that belongs to a reserve has no quota, even once its allowance is spent.
 
@@ -68,11 +69,11 @@ Nothing is encrypted and screens don't sign in, so run it on the venue's own net
 ## How it decides
 Each group has a key frame and 24 frames that depend on it and on each other. In a tick, every 10 ms, the server:
 
-1. Abandons each incomplete frame that can no longer help any frame, along with all that depends on it. A frame can still be on time if the whole capacity could resend what it's waiting for in the ticks up to its deadline.
+1. Abandons each incomplete frame that can no longer help any frame, along with all that depends on it. A frame can still be on time if the whole capacity could resend what it's waiting for in the ticks up to its deadline, and so could any quota of its screen's.
 2. Values each repair: all that one frame is waiting for, against all the frames which that rescues. Each resend goes to the best value per fragment on any screen that has allowance, or else on any screen whose quota, if it has one, allows it.
 3. Sends the new frames that haven't been abandoned.
 
-Abandoning and valuing go by the whole capacity, whatever a screen's quota.
+Valuing goes by the whole capacity, whatever a screen's quota.
 
 | In src/ | Job |
 |-|-|
@@ -93,7 +94,7 @@ Below, a frame "can still be on time" if the whole capacity could resend all tha
 - **Rule 1.** Each repair is a fragment that its own screen lost, and is worth making when it's chosen. If the screen has a quota, that too could pay in time for a frame that needs the fragment. The clock is read again just before the repair is sent, and it's dropped if it has become too late. Giving up a wait for room in the socket is only tested. A repair can still be wasted, since a better one may take over before the frame is whole.
 - **Rule 2.** No fragment is sent or resent if its frame is abandoned, or depends on one that is. An abandoned frame stays abandoned while its screen keeps its seat, and a repeated join changes nothing. Every other frame is handed to the socket whole, in the first tick when it's ready.
 - **Rule 3.** A summary marks a frame viewable exactly when it and everything it depends on are recorded as whole by its deadline. A frame is recorded as whole only when its own screen reports that. Such a report always counts, unless the frame was never sent, its group has been summed up, or the report is dated in the future. If reports give different times, the latest stands.
-- **Rule 4.** Each tick abandons every chain that the whole capacity couldn't mend in time, and no frame that can still be on time. A chain that's hopeless only because of a quota isn't abandoned.
+- **Rule 4.** Each tick abandons every chain that the whole capacity, or its screen's quota, couldn't mend in time. It abandons no frame that both could.
 - **Rule 5.** Each repair is paid for, when it's chosen, from a budget that grows no faster than the capacity, and saves up at most 50 ms of it and one fragment.
 - **Rule 7.** Fragments and summaries only go to an address that has joined with its own token, and are of the court that it asked for. A challenge holds only its recipient's token. A request with a wrong token changes nothing, and no request changes another address's seat. A join with the right token is seated if there's room. That nobody can guess a token rests on SipHash, and isn't proved.
 - **Rule 9.** Once `watch` has a frame whole, it never moves that frame's time of arrival earlier, for as long as it holds the group. The exception is when only older footage has come for 3.5 seconds, and it starts afresh. A fall back never sets the clock back by more than the latest fragment lagged.

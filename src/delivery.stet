@@ -174,12 +174,14 @@ pub spec fn Delivery.has_repair_worth_making(self, budget: Budget) -> Bool {
   any position in 0..@transfers.size { @is_worth_resending(position, budget) }
 }
 
-// Whether this frame is needed by one that both the budget and the quota could mend in time.
-pub spec fn Delivery.can_help_within(self, position: Int, budget: Budget, quota: Budget) -> Bool {
+// Whether the budget could mend this frame in time, and so could any quota of its screen's.
+spec fn Delivery.can_be_shown(self, target: Int, budget: Budget, quota: Budget?) -> Bool {
+  @can_be_on_time(target, budget) and (quota is not some(own) or @can_be_on_time(target, own))
+}
+
+pub spec fn Delivery.can_help_within(self, position: Int, budget: Budget, quota: Budget?) -> Bool {
   any target in 0..@transfers.size {
-    relies_on(@group.frames, target, position)
-      and @can_be_on_time(target, budget)
-      and @can_be_on_time(target, quota)
+    relies_on(@group.frames, target, position) and @can_be_shown(target, budget, quota)
   }
 }
 
@@ -190,15 +192,14 @@ pub spec fn Delivery.is_worth_resending_within(
   budget: Budget,
   quota: Budget?,
 ) -> Bool {
-  @is_worth_resending(position, budget)
-    and (quota is not some(own) or @can_help_within(position, budget, own))
+  @is_worth_resending(position, budget) and @can_help_within(position, budget, quota)
 }
 
 pub fn Delivery.find_helpful(
   self,
   losses: [LossCount],
   budget: Budget,
-  quota: Budget,
+  quota: Budget?,
 ) -> List<Bool> {
   require losses.size == @transfers.size
   proved require every position, lost in losses { lost == @transfers[position].lost_count() }
@@ -207,7 +208,7 @@ pub fn Delivery.find_helpful(
   }
 
   has_hope = List.filled_by(losses.size, target => {
-    @has_hope(target, losses, quota) and @has_hope(target, losses, budget)
+    @has_hope(target, losses, budget) and (quota is not some(own) or @has_hope(target, losses, own))
   })
 
   List.filled_by(losses.size, position => {
@@ -298,33 +299,36 @@ fn Delivery.last_deadline_helped(self, position: Position, budget: Budget) -> Mi
   latest
 }
 
-spec fn Delivery.is_hopeless(self, position: Int, budget: Budget) -> Bool {
+spec fn Delivery.is_hopeless(self, position: Int, budget: Budget, quota: Budget?) -> Bool {
   @transfers.get(position) is some(transfer)
     and transfer.needs_sending()
-    and not @can_help(position, budget)
+    and not @can_help_within(position, budget, quota)
 }
 
-fn Delivery.find_hopeless(self, budget: Budget) -> List<Bool> {
+fn Delivery.find_hopeless(self, budget: Budget, quota: Budget?) -> List<Bool> {
   claim result.size == @transfers.size
-  claim every position, is_found in result { is_found == @is_hopeless(position, budget) }
+  claim every position, is_found in result { is_found == @is_hopeless(position, budget, quota) }
 
-  losses = @losses()
-  has_hope = List.filled_by(losses.size, target => @has_hope(target, losses, budget))
-  List.filled_by(losses.size, position => {
-    @transfers[position].needs_sending()
-      and not any target in 0..losses.size { @group.chains[target][position] and has_hope[target] }
+  is_helpful = @find_helpful(@losses(), budget, quota)
+  List.filled_by(is_helpful.size, position => {
+    @transfers[position].needs_sending() and not is_helpful[position]
   })
 }
 
 // Rule 4. Whether this is `earlier` with its hopeless frames abandoned, and none that had hope.
-pub spec fn Delivery.is_pruning_of(self, earlier: Delivery, budget: Budget) -> Bool {
+pub spec fn Delivery.is_pruning_of(
+  self,
+  earlier: Delivery,
+  budget: Budget,
+  quota: Budget?,
+) -> Bool {
   identical(@group, earlier.group)
     and identical(@transfers, earlier.transfers)
     and every position in 0..@transfers.size {
       if @is_abandoned[position] {
-        not earlier.can_be_on_time(position, budget)
+        not earlier.can_be_shown(position, budget, quota)
       } else {
-        not earlier.is_abandoned[position] and not earlier.is_hopeless(position, budget)
+        not earlier.is_abandoned[position] and not earlier.is_hopeless(position, budget, quota)
       }
     }
 }
@@ -338,21 +342,21 @@ pub spec fn Delivery.is_fresh(self, now: Int) -> Bool {
 }
 
 // Gives up on each incomplete frame that can no longer help, and on all that depends on it.
-pub fn Delivery.abandon_hopeless(edit self, budget: Budget) {
+pub fn Delivery.abandon_hopeless(edit self, budget: Budget, quota: Budget? = none) {
   claim every position in 0..@transfers.size {
-    if old @is_abandoned[position] or (old self).is_hopeless(position, budget) {
+    if old @is_abandoned[position] or (old self).is_hopeless(position, budget, quota) {
       @is_abandoned[position]
     }
   }
 
   // A frame that could still be shown is never given up.
   claim every target in 0..@transfers.size {
-    if (old self).can_be_on_time(target, budget) { not @is_abandoned[target] }
+    if (old self).can_be_shown(target, budget, quota) { not @is_abandoned[target] }
   }
 
-  claim @is_pruning_of(old self, budget)
+  claim @is_pruning_of(old self, budget, quota)
 
-  is_hopeless = @find_hopeless(budget)
+  is_hopeless = @find_hopeless(budget, quota)
   spec before = self
   for position in 0..is_hopeless.size {
     invariant every target in 0..@transfers.size {

@@ -66,28 +66,29 @@ fn Feed.advance(edit self, now: Uptime) {
 }
 
 // Whether this is `earlier` with every group that has begun, and its hopeless chains abandoned.
-pub spec fn Feed.has_caught_up_from(self, earlier: Feed, budget: Budget) -> Bool {
+pub spec fn Feed.has_caught_up_from(self, earlier: Feed, budget: Budget, quota: Budget?) -> Bool {
   @screen == earlier.screen
     and @next_group > budget.now / group_ms
     and @open.size >= earlier.open.size
     and every slot, delivery in @open {
       if earlier.open.get(slot) is some(was) {
-        delivery.is_pruning_of(was, budget)
+        delivery.is_pruning_of(was, budget, quota)
       } else {
         delivery.is_fresh(budget.now)
       }
     }
 }
 
-pub fn Feed.catch_up(edit self, now: Uptime, budget: Budget) {
+pub fn Feed.catch_up(edit self, now: Uptime, budget: Budget, quota: Budget?) {
   proved require budget.now == now, @has_reached(now - 10_000)
-  claim @has_caught_up_from(old self, budget)
+  proved require quota is not some(own) or own.now == now
+  claim @has_caught_up_from(old self, budget, quota)
 
   @advance(now)
   spec opened = @open
-  for edit each in @open { each.abandon_hopeless(budget) }
+  for edit each in @open { each.abandon_hopeless(budget, quota) }
   prove every slot in old @open.size..@open.size { @open[slot].is_fresh(now) } by {
-    delivery.pruning_leaves_it_fresh(@open[slot], opened[slot], budget)
+    delivery.pruning_leaves_it_fresh(@open[slot], opened[slot], budget, quota)
   }
 }
 

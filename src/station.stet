@@ -390,7 +390,7 @@ fn Station.catch_up(edit self, now: Uptime) {
   claim every seat in @seats {
     any was in old @seats {
       was.peer == seat.peer
-        and seat.feed.has_caught_up_from(was.feed, @budget)
+        and seat.feed.has_caught_up_from(was.feed, @budget, seat.quota)
         and seat.has_earned_from(was, now)
     }
   }
@@ -404,7 +404,7 @@ fn Station.catch_up(edit self, now: Uptime) {
   @drop_silent(now)
   for edit seat in @seats {
     seat.earn_quota(now)
-    seat.feed.catch_up(now, @budget)
+    seat.feed.catch_up(now, @budget, seat.quota)
   }
 
   @awake_at = now

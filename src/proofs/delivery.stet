@@ -23,7 +23,13 @@ proof fn one_resend_mends_one_loss(
   }
 }
 
-pub proof fn pruning_leaves_it_fresh(delivery: Delivery, earlier: Delivery, budget: Budget) {
-  require delivery.is_pruning_of(earlier, budget), earlier.is_fresh(0)
+pub proof fn pruning_leaves_it_fresh(
+  delivery: Delivery,
+  earlier: Delivery,
+  budget: Budget,
+  quota: Budget?,
+) {
+  require delivery.is_pruning_of(earlier, budget, quota), earlier.is_fresh(0)
+  require quota is not some(own) or own.now == budget.now
   claim delivery.is_fresh(budget.now)
 }
