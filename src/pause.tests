@@ -1,5 +1,6 @@
-// The real main is suspended and resumed, on a simulated network and clock.
+// The real main is held up, as a server or as a screen, on a simulated network and clock.
 import settings
+import sim
 import tasks
 import server/scenarios { HostProcess, start_command, wait }
 import ./link
@@ -137,5 +138,50 @@ test "any long pause ends a stay where it began, and frees its seat, whatever ha
         and stay.state == "silent"
         and played - 1 <= stay.frames <= played
     }
+  })
+}
+
+// A print waits for as long as the terminal is held, as it is between Ctrl-S and Ctrl-Q.
+data HeldTerminal { from_ms: Int, until_ms: Int }
+
+HeldTerminal is Console {
+  forward line
+
+  fn print(self, text: Str) {
+    if @from_ms <= Sim.now() < @until_ms { sim.block_core(Duration.from_ms(@until_ms - Sim.now())) }
+
+    Console.print(text)
+  }
+}
+
+// In this scene, the program named "held" prints to `terminal`.
+fn with_terminal(terminal: HeldTerminal, scene: fn()) {
+  scenarios.run(
+    main.main,
+    autostart: false,
+    other_programs: _ => with Console = terminal { main.main() },
+    scene,
+  )
+}
+
+test "a screen whose output is held up for 11 seconds joins again and goes on" {
+  with_terminal(HeldTerminal { from_ms: 3000, until_ms: 14_000 }, () => {
+    _ = start_command(serve)
+    north = scenarios.run_command("{watch} --name north --duration 20s", program: "held")
+    expect north.exit_code == 0
+    lines = north.stdout.lines()
+    expect lines.last_items(9)[0].starts_with("   14.5s")
+    expect lines.last_items(9).all(line => line.ends_with(" 25/25"))
+  })
+}
+
+test "a screen that was held up gives a server that has stopped its ten seconds" {
+  with_terminal(HeldTerminal { from_ms: 3000, until_ms: 14_000 }, () => {
+    server = start_command(serve)
+    north = start_command("{watch} --name north", program: "held")
+    wait(5s)
+    server.signal(:term)
+    expect north.wait_for_exit(18s) is none and north.wait_for_exit(2s) == 1
+    expect north.stderr().contains("the server doesn't answer")
   })
 }
