@@ -1,8 +1,10 @@
 // The real main is held up, as a server or as a screen, on a simulated network and clock.
+import net
 import settings
 import sim
 import tasks
 import server/scenarios { HostProcess, start_command, wait }
+import ./group { FragmentIndex, Frame, Millis, Position }
 import ./link
 import ./main
 import ./screen { Screen }
@@ -183,5 +185,68 @@ test "a screen that was held up gives a server that has stopped its ten seconds"
     server.signal(:term)
     expect north.wait_for_exit(18s) is none and north.wait_for_exit(2s) == 1
     expect north.stderr().contains("the server doesn't answer")
+  })
+}
+
+type Holdup = terminal | suspension
+type HoldupLength = Int where 0 <= it <= 30_000
+type ServerLife = Int where 500 < it <= 5000
+
+test "a screen gives up after ten seconds of listening in vain, however it's held up" (
+  holdup: Holdup,
+  for_ms: HoldupLength,
+  gone_ms: ServerLife,
+) {
+  set_time_limit(120s)
+
+  // This is when the screen prints its first line, if the server lasts that long.
+  from_ms = 1800
+  until_ms = from_ms + for_ms
+  is_suspended = holdup is :suspension or gone_ms <= from_ms
+  with_terminal(HeldTerminal { from_ms, until_ms }, () => {
+    server = start_command(serve)
+    north = start_command("{watch} --name north", if is_suspended { "main" } else { "held" })
+    _ = tasks.all(
+      () => {
+        wait(Duration.from_ms(from_ms))
+        if is_suspended { suspend(north, Duration.from_ms(for_ms)) }
+      },
+      () => {
+        wait(Duration.from_ms(gone_ms))
+        server.signal(:kill)
+      },
+    )
+
+    expect north.wait_for_exit(1m) == 1 and north.stderr().contains("the server doesn't answer")
+    due_ms = 10_000 + if gone_ms < from_ms { gone_ms + for_ms } else { max(gone_ms, until_ms) }
+
+    // Frames are 20 ms apart, and a screen can't notice a holdup that ends within its wait.
+    expect due_ms - 50 <= Sim.now() <= due_ms + 50
+  })
+}
+
+// Half of a frame of the first group.
+fn half(position: Position, index: FragmentIndex, sent_at: Millis) -> List<u8> {
+  frame = Frame { fragment_count: 2, needs: [], ready_at: 0, due_at: 300 }
+  wire.Message.fragment(wire.Fragment { sent_at, group: 0, position, index, frame }).encode()
+}
+
+test "a screen that was held up reports nothing lost that's waiting in its socket" {
+  scenarios.run(main.main, autostart: false, () => {
+    socket = net.listen_udp("127.0.0.1", 8090)
+    north = start_command("{watch} --name north")
+    join = link.receive_by(socket, Clock.monotonic() + 1s) else panic("no join")
+    _ = Udp.reply(socket, join.sender, half(1, 0, 110))
+    wait(5ms)
+    north.signal(:stop)
+    for index in 0..2 { _ = Udp.reply(socket, join.sender, half(0, index, 100)) }
+    wait(each(30ms, 100ms, 900ms))
+    north.signal(:cont)
+
+    for _ in 0..3 {
+      datagram = link.receive_by(socket, Clock.monotonic() + 1s) else panic("no report")
+      expect wire.decode_request(datagram.bytes)?.command is some(:report(report))
+        and (report.through < 100 or report.holdings[0].receipts[0] is :whole(_))
+    }
   })
 }
