@@ -34,6 +34,7 @@ SPEC.md is a short brief. The owner has accepted these readings of it.
 13. A screen with a quota never gets more repairs than that has earned.
 14. A screen that's waiting for its quota never holds up another screen's repair.
 15. However long the server was paused, a screen that joins afterward, and finds a seat, gets footage within a second, and the memory needed doesn't grow with the pause.
+16. `watch` says that the server doesn't answer only if it heard nothing while it was listening: for ten seconds, or for its whole run.
 
 ## Other rules
 - Courts are numbered 0 to 255. Each plays 50 frames a second, and a point every 12 seconds: a rally of 3 to 8 seconds, and then a break.
@@ -57,3 +58,4 @@ SPEC.md is a short brief. The owner has accepted these readings of it.
 - When a link recovers, the frames that arrived since the fall back are judged by the faster clock, unless they've been summed up. So recovering from a long delay can cost the last few groups.
 - `watch` notices a loss only once a later fragment has arrived. So while the rest of a group is withheld, a lost repair may go unnoticed until the next group.
 - `watch` prints no line for a group whose summary was lost. It exits with 1 if the server is full, never answers, or is silent for ten seconds.
+- `watch` takes itself to have been held up when a wait between two reports ends 10 ms late or more. That wait doesn't count toward the server's silence, and the next report allows stragglers their whole time.

@@ -176,10 +176,10 @@ fn with_fragment(receipt: Receipt, fragment: Fragment, now: Millis) -> Receipt {
   }
 }
 
-pub fn Screen.next_request(self, local: Uptime) -> Request {
+pub fn Screen.next_request(self, local: Uptime, was_held_up: Bool = false) -> Request {
   claim if result.command is :report(report) { report.holdings == @holdings }
 
-  match @report(local) {
+  match @report(local, was_held_up) {
     some(report) => Request { token: @token, command: :report(report) }
     none => Request { token: @token, command: :join(@join) }
   }
@@ -187,12 +187,13 @@ pub fn Screen.next_request(self, local: Uptime) -> Request {
 
 // A report stops short of the newest fragment's time, since others of that time may be on their
 // way. So while nothing gets through, no more losses are reported, and no repairs are wasted on a
-// link that's paused or dead.
-fn Screen.report(self, local: Uptime) -> Report? {
+// link that's paused or dead. A screen that was held up doesn't yet know that the link was quiet.
+fn Screen.report(self, local: Uptime, was_held_up: Bool = false) -> Report? {
   newest = try @newest
   quiet_ms = Uptime.of(local - newest.local) else panic("the clock never goes backward")
   if quiet_ms >= rejoin_ms { return none }
-  unsettled_ms = max(@overtakings.wait_left_ms(quiet_ms, local), 1)
+  waited_ms = if was_held_up { 0 } else { quiet_ms }
+  unsettled_ms = max(@overtakings.wait_left_ms(waited_ms, local), 1)
   Report { through: try Millis.of(newest.sent_at - unsettled_ms), holdings: @holdings }
 }
 

@@ -10,6 +10,9 @@ import ./wire { Join, Request, Summary }
 const report_interval = 20ms
 const max_silence = 10s
 
+// A wait that ends this late shows that the screen itself was held up.
+const min_holdup = 10ms
+
 pub type Percent = Int where 0 <= it <= 100
 
 pub type WatchError = unreachable | no_answer | full
@@ -31,6 +34,8 @@ type Watcher {
   screen: Screen,
   started: MonotonicTime,
   heard_at: MonotonicTime? = none,
+  silence: Duration = 0s,     // how long it has listened without hearing anything
+  was_held_up: Bool = false,  // in its latest wait
 }
 
 // Prints a line for each group, until `duration` has passed or the program is told to stop.
@@ -44,11 +49,21 @@ pub fn watch(server: settings.Peer, join: Join, loss: Percent, duration: Duratio
 
 fn Watcher.run(edit self, duration: Duration) {
   while not tasks.is_canceled() and Clock.monotonic() - @started < duration {
-    if Clock.monotonic() - (@heard_at else @started) >= max_silence { fail WatchError.no_answer }
-    @send(@screen.next_request(link.uptime(@started)))
-    next_report = Clock.monotonic() + report_interval
-    while link.receive_by(@socket, next_report) is some(datagram) { @receive(datagram.bytes) }
+    if @silence >= max_silence { fail WatchError.no_answer }
+    @send(@screen.next_request(link.uptime(@started), @was_held_up))
+    @listen()
   }
+}
+
+// Waits until the next report is due. A holdup leaves datagrams unread, so it's no sign of silence.
+fn Watcher.listen(edit self) {
+  began = Clock.monotonic()
+  deadline = began + report_interval
+  while link.receive_by(@socket, deadline) is some(datagram) { @receive(datagram.bytes) }
+
+  ended = Clock.monotonic()
+  @was_held_up = ended - deadline >= min_holdup
+  if not @was_held_up { @silence += ended - max(began, @heard_at else began) }
 }
 
 fn Watcher.loses_datagram(self) -> Bool { Random.below(100) < @loss }
@@ -62,6 +77,7 @@ fn Watcher.receive(edit self, datagram: [u8]) {
   if @loses_datagram() { return }
   message = wire.decode_message(datagram) else return
   @heard_at = Clock.monotonic()
+  @silence = 0s
   if @screen.is_from_new_server(message) and @start_afresh() { return }
   if @screen.receive(message, link.uptime(@started)) is some(back_ms) {
     Console.print("fell back {back_ms} ms")
