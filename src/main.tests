@@ -219,6 +219,19 @@ test "on a clean link, a screen shows every frame and nothing is resent" {
   })
 }
 
+test "a server that's given port 0 prints the one where screens can find it" {
+  scenarios.run(main, autostart: false, () => {
+    host = each("127.0.0.1", "[::1]")
+    started = start_command("serve --listen {host}:0")
+    wait(100ms)
+    number = started.stdout().trim().strip_prefix("listening on {host}:")?.to_int()
+      else panic("it printed {started.stdout()}")
+    expect number > 0
+    watched = run_command("watch --server {host}:{number} --name north --duration 2s")
+    expect watched.stdout == "    0.5s rally ######################### 25/25\n"
+  })
+}
+
 test "a screen picks up again after the server is killed and restarted" {
   scenarios.run(main, autostart: false, () => {
     first_server = start_command("serve --listen 127.0.0.1:8090")
