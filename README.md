@@ -9,6 +9,8 @@ A UDP server that streams made-up sepak takraw footage to courtside screens over
     tmp/main watch --server 127.0.0.1:9400 --name north --court 1 --loss 15 --duration 8s
     kill $!
 
+With port 0, the system picks a free port, and the server's first line gives it, as in `listening on 127.0.0.1:41873`.
+
 The screen prints a line for each half-second group, with its frames in the order of sending:
 
         1.5s rally ######xx-##x##xxxxxxxxx-x 10/25

@@ -47,7 +47,8 @@ Command is cli.Cli
 fn serve(options: Serve, reserves: Reserves) {
   _serving = serving.begin()
   socket = net.listen_udp(options.listen.host, options.listen.port)
-  Console.line("listening on {options.listen}")
+  local_port = LocalPort.of_socket(socket) else panic("a socket that's listening has a port")
+  Console.line("listening on {options.listen.line_with_port(local_port)}")
   server.serve(socket, station.Settings {
     capacity: options.capacity,
     delay: options.delay_ms,
