@@ -1,7 +1,7 @@
 # Notes
 
 ## Open questions
-- **Should a screen get a repair that its quota can't finish in time?** The ticket for quotas only passes over a screen that holds less than a fragment. But one that lacks five fragments, and can earn only two by the last deadline, would then be sent fragments that help no frame, against rule 1. So those aren't sent, and the quota is saved for a repair that it can finish. The ranking of the rest, and when a chain is abandoned, still go by the whole capacity.
+None.
 
 ## Settled readings
 SPEC.md is a short brief. The owner has accepted these readings of it.
@@ -11,6 +11,7 @@ SPEC.md is a short brief. The owner has accepted these readings of it.
 - **Does "the most viewable frames" ask for the best possible schedule?** No, since later losses aren't known. Each resend goes to the repair that rescues the most worth for each fragment at that moment, among those that rules 10 and 13 allow.
 - **May a frame be repaired after its own deadline?** Yes, while a frame that depends on it can still be on time. The late frame itself doesn't count as viewable.
 - **When is a chain hopeless?** Only when the whole capacity couldn't mend it in time, or its screen's quota couldn't, with all that it holds and will earn. So where many screens compete, a chain that keeps being outbid is abandoned near its deadline, after its frames have been sent once. Giving up sooner would save airtime, but would break rule 4. This also hopes that each tick is punctual, so a late one can waste a repair that had no time to spare.
+- **Does a screen get a repair that its quota can't finish in time?** No, since those fragments would help no frame. The quota is saved for a repair that it can finish. The ranking of the rest goes by the whole capacity.
 - **Who may watch?** Anyone who can receive at the address that they write from. There are no accounts.
 - **May one host take all the capacity?** Yes. A screen is believed about what it lost, so a few that keep claiming one fragment of a key frame outbid every honest screen that has no allowance. With quotas it takes more of them, since each screen has its own. A share for each host would stop that, but would break rule 6.
 - **Is a late copy of a join or a leave obeyed?** Yes, since requests aren't numbered. So a join that's repeated after its leave holds a seat for five seconds, and is reported as a screen that showed nothing.
@@ -26,7 +27,7 @@ SPEC.md is a short brief. The owner has accepted these readings of it.
 5. Repairs never use more than the capacity.
 6. Among the screens that have allowance, and among the rest that aren't waiting for their quota, the capacity goes first to the repairs that rescue the most, and rallies count for more than breaks.
 7. Nobody is sent footage that they didn't ask for, and nobody can speak for another screen by forging its address.
-8. A screen on a link that loses nothing, and gets steadily slower by up to 600 ms, shows whole groups again, at the default playing delay: within five seconds of a delay that rises in one step, and within eight of the end of a gradual rise.
+8. A screen on a link that loses nothing, and gets steadily slower by up to 600 ms in both directions together, shows whole groups again, at the default playing delay: within five seconds of a delay that rises in one step, and within eight of the end of a gradual rise.
 9. Falling back never makes a frame viewable that had already arrived late.
 10. While a reserve has allowance and a repair worth making, no repair goes to a screen without allowance, whatever the other screens report.
 11. A reserve never goes first more often than its rate has earned, however its screens come and go.

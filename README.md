@@ -69,6 +69,8 @@ Nothing is encrypted and screens don't sign in, so run it on the venue's own net
 - **When a link slows, the picture can be gone for the three seconds** before the screen falls back. If the delay builds up gradually, that can take a second fall back, and twice as long.
 - **A fragment that's overtaken by 100 ms or more is taken for lost,** since a screen can't tell late from lost. It's overtaken by the amount that its time sent is earlier than the latest seen. Before reporting a loss, `watch` allows 20 ms more than the largest overtaking of the last five seconds, and at most 100 ms in all. So a link can also cost needless repairs, or frames, when it first begins to reorder, and its real losses are reported that much later.
 - **A link can be too slow for its reports to count,** since a group is summed up half a second after it has played at the server. At the default playing delay, a steady 1,000 ms shows about 15/25, and falling back doesn't help.
+- **On a link too narrow for a rally, repairs can make the picture worse,** since they crowd out first sendings. On one that passes 240 fragments a second, a screen showed 168 of 744 rally frames, and 446 with `--capacity 0`.
+- **Holding up the server's terminal can stop the footage for five seconds,** as Ctrl-S does. So its output is best sent to a file.
 
 ## How it decides
 Each group has a key frame and 24 frames that depend on it and on each other. In a tick, every 10 ms, the server:
@@ -115,7 +117,7 @@ A few stated assumptions are checked at run time, such as that the clock never g
 
 ## What's only tested
 - **Rule 6.** That the repair which is chosen rescues the most for each fragment, against a model that plays each one out, that no other screen had a better one, among those with allowance or among the rest that aren't waiting for their quota, and that rallies are favored. The choice is greedy, and isn't the best possible schedule.
-- **Rule 8,** for a delay on the way to the screen that rises in one step, to at most 750 ms, in src/slow_link.tests. After a gradual rise, whole groups are back within eight seconds of its end. They don't come back if the round trip stays above about 800 ms. When a screen falls back, and how far, is tested against a model.
+- **Rule 8,** for a delay on the way to the screen that rises in one step, to at most 750 ms, or of 600 ms that the two directions share, in src/slow_link.tests. After a gradual rise, whole groups are back within eight seconds of its end. They don't come back if the round trip stays above about 800 ms. When a screen falls back, and how far, is tested against a model.
 - **Rule 16,** for a screen that's suspended or whose output is held up, in src/pause.tests.
 - How long a screen waits before it reports a loss, against a model, and that a link which delays each datagram by up to 60 ms then costs no frame, in src/uneven_link.tests.
 - That a frame which becomes whole just as the screen falls back is timed by the old clock, and that catching up doesn't count a delay twice.

@@ -45,7 +45,26 @@ SlowLink is Udp {
   }
 }
 
-fn watch_over(stretches: [Stretch], stay_ms: Int) {
+// The way from the screen to the server. It lets datagrams out when the screen next writes.
+type WayBack { stretch: Stretch, queue: Deque<(Int, List<u8>)> = Deque() }
+
+WayBack is Udp {
+  forward listen, connect, connect_public, write_all, send, send_public
+  forward receive, receive_now, reply, reply_all, close
+
+  fn write(edit self, socket: net.Socket, bytes: [u8]) -> Udp.write {
+    delay_ms = if Sim.now() >= @stretch.from_ms { @stretch.delay_ms } else { 0 }
+    @queue.push_back((Sim.now() + delay_ms, copy bytes))
+    while @queue.first() is some((due_ms, next)) and due_ms <= Sim.now() {
+      _ = Udp.write(socket, next)
+      _ = @queue.pop_front()
+    }
+
+    :sent
+  }
+}
+
+fn watch_over(stretches: [Stretch], stay_ms: Int, back: Stretch = delayed(0, 0)) {
   sim.set_max_delay(0ms)  // The delays are the link's alone.
   options = Settings { capacity: 200, delay: 300, screens_per_host: 16 }
   address = settings.parse_peer("127.0.0.1:8090") else panic("that's an address")
@@ -54,7 +73,7 @@ fn watch_over(stretches: [Stretch], stay_ms: Int) {
     () => with Udp = edit network, Signal = FakeSignal { at_ms: stay_ms + 100 } {
       server.serve(net.listen_udp("127.0.0.1", 8090), options)
     },
-    () => with Signal = FakeSignal {} {
+    () => with Udp = WayBack { stretch: back }, Signal = FakeSignal {} {
       watch.watch(address, Join { court: 1, name: "north" }, 0, Duration.from_ms(stay_ms))
     },
   )
@@ -163,6 +182,13 @@ test "within five seconds of any lasting step up in delay, a screen shows whole 
   delay_ms = first_ms + rise_ms
   watch_over([delayed(0, first_ms), delayed(onset_ms, delay_ms)], onset_ms + 10_000)
   expect_groups(last_played_by(onset_ms + 5000, delay_ms), onset_ms + 7500, "25/25")
+}
+
+test "a screen shows whole groups however the two directions share a step of 600 ms" (down_ms: Rise)
+    with fake_net {
+  set_time_limit(120s)
+  watch_over([delayed(1000, down_ms)], 10_000, delayed(1000, 600 - down_ms))
+  expect_groups(last_played_by(6000, down_ms), 7500, "25/25")
 }
 
 type RiseLength = Int where 0 <= it <= 6000
