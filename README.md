@@ -119,7 +119,7 @@ A few stated assumptions are checked at run time, such as that the clock never g
 - **Rule 6.** That the repair which is chosen rescues the most for each fragment, against a model that plays each one out, that no other screen had a better one, among those with allowance or among the rest that aren't waiting for their quota, and that rallies are favored. The choice is greedy, and isn't the best possible schedule.
 - **Rule 8,** for a delay on the way to the screen that rises in one step, to at most 750 ms, or of 600 ms that the two directions share, in src/slow_link.tests. After a gradual rise, whole groups are back within eight seconds of its end. They don't come back if the round trip stays above about 800 ms. When a screen falls back, and how far, is tested against a model.
 - **Rule 16,** for a screen that's suspended or whose output is held up, in src/pause.tests.
-- How long a screen waits before it reports a loss, against a model, and that a link which delays each datagram by up to 60 ms then costs no frame, in src/uneven_link.tests.
+- How long a screen waits before it reports a loss, against a model, and that a link which delays each datagram by up to 60 ms costs no frame after its first three seconds, in src/uneven_link.tests.
 - That a frame which becomes whole just as the screen falls back is timed by the old clock, and that catching up doesn't count a delay twice.
 - That a tick produces nothing twice, when a summary is due, and which bit of a receipt stands for which fragment. src/crowded.tests checks those, rules 1 to 5, 13 and 14, and the totals of frames from the traffic alone, on a network that loses, delays, reorders and repeats, with a server that stalls. It also expects a frame that arrived in time, and was reported, to be marked viewable.
 - That the server hands on every request that it reads, and hears its screens before it judges them, even after a freeze.
