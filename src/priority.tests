@@ -1,18 +1,15 @@
 // Screens with bad links compete for the repairs of a server with the default settings. The tests
 // go by what reaches the screens, and by what the server prints.
 import fake_net
-import net
 import random
-import settings
 import sim
 import tasks
-import server/fakes { FakeSignal }
 import ./budget { QuotaRate }
 import ./link
 import ./reserve
 import ./screen { Screen }
-import ./server
 import ./station { Settings }
+import ./venue { printed }
 import ./wire { Fragment, Join, Name, Summary }
 
 const join_at_ms = 100
@@ -50,7 +47,7 @@ fn on_court(screen: Screen, court: u8) -> Screen {
 }
 
 fn Viewing.stay(edit self, viewer: Viewer, stay_ms: Int, edit rng: random.Rng) {
-  address = settings.parse_peer("127.0.0.1:8090") else panic("that's an address")
+  address = venue.server_address()
   :ok(socket) = Udp.connect(address.host, address.port) else panic("no socket")
   started = Clock.monotonic()
   var screen = Screen(Join { court: viewer.court, name: viewer.name })
@@ -91,20 +88,11 @@ fn play(
   repairs_per_screen: QuotaRate? = none,
 ) -> List<Viewing> {
   sim.set_max_delay(0ms)
-  reserves = reserve.parse_all(reserved, 200)
-  options = Settings {
-    capacity: 200,
-    delay: 300,
-    screens_per_host: 128,
-    reserves,
-    repairs_per_screen,
-  }
-
+  reserves = reserve.parse_all(reserved, venue.defaults.capacity)
+  options = Settings { ..venue.defaults, screens_per_host: 128, reserves, repairs_per_screen }
   end_ms = Sim.now() + join_at_ms + 1000 * seconds
   (_, viewings) = tasks.all(
-    () => with Signal = FakeSignal { at_ms: end_ms } {
-      server.serve(net.listen_udp("127.0.0.1", 8090), options)
-    },
+    () => venue.serve_until(end_ms, options),
     () => tasks.map_index(viewers.size, n => {
       var viewing = Viewing {}, rng = random.new(u64(n))
       _ = tasks.sleep(Duration.from_ms(join_at_ms))
@@ -118,8 +106,6 @@ fn play(
 
   viewings
 }
-
-fn printed() -> List<Text> { Console.print.calls.map(call => call.args.t) }
 
 fn last_line(name: Str) -> Text {
   printed().last_where(line => line.starts_with("screen={name} ")) else panic("no line for {name}")

@@ -2,13 +2,11 @@
 // server prints is compared with the datagrams that really left.
 import fake_net
 import random
-import settings
 import sim
-import server/fakes { FakeSignal }
 import ./reserve { Reserves }
 import ./samples { depends_on }
 import ./tally { Outcome }
-import ./watch
+import ./venue { printed }
 import ./wire { Join }
 import ./group { Scene }
 
@@ -67,18 +65,13 @@ fn play(
   reserves: Reserves = [],
 ) -> List<List<Departure>> {
   options = Settings { capacity: 400, delay: delay_ms, screens_per_host: screen_count, reserves }
-  address = settings.parse_peer("127.0.0.1:8090") else panic("that's an address")
   var tap = Tap { trouble, rng: random.new(seed) }
   _ = tasks.all(
-    () => with Udp = edit tap, Signal = FakeSignal { at_ms: stop_at_ms } {
-      serve(net.listen_udp("127.0.0.1", 8090), options)
-    },
-    () => with Signal = FakeSignal {} {
-      tasks.map_index(screen_count, n => {
-        _ = tasks.sleep(Duration.from_ms(n + 1))
-        watch.watch(address, Join { court: u8(n), name: "screen" }, 0, stay)
-      })
-    },
+    () => with Udp = edit tap { venue.serve_until(stop_at_ms, options) },
+    () => tasks.map_index(screen_count, n => {
+      _ = tasks.sleep(Duration.from_ms(n + 1))
+      venue.watch_for(stay, Join { court: u8(n), name: "screen" })
+    }),
   )
 
   expect tap.departures.size == screen_count
@@ -86,8 +79,8 @@ fn play(
 }
 
 fn last_line(court: Int) -> Text {
-  lines = Console.print.calls.map(call => call.args.t)
-  lines.last_where(line => line.contains(" court={court} ")) else panic("no line for that screen")
+  printed().last_where(line => line.contains(" court={court} "))
+    else panic("no line for that screen")
 }
 
 // A group that has had no summary yet was sent in the calm, so all of it was viewable.
@@ -142,8 +135,7 @@ test "a reserve's total leaves out a repair that's refused, jammed or cut off" (
   reserves = reserve.parse_all(["screen@127.0.0.1=400"], 400)
   resent = play(each(Trouble.all), seed, 1500, reserves)
     .sum(departures => departures.count(each => each.is_repair))
-  expect Console.print.calls.last()?.args.t
-    == "reserve=screen@127.0.0.1 rate=400 screens=3 used={resent}"
+  expect printed().last() == "reserve=screen@127.0.0.1 rate=400 screens=3 used={resent}"
 }
 
 fn expect_no_late_repair(trouble: Trouble, seed: u64) {

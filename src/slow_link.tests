@@ -2,14 +2,9 @@
 // tests go by what the two of them print.
 import fake_net
 import net
-import settings
 import sim
 import tasks
-import server/fakes { FakeSignal }
-import ./server
-import ./station { Settings }
-import ./watch
-import ./wire { Join }
+import ./venue { printed }
 
 // What the server sends from this time on takes this long. If `survivors` is set, all but the first
 // so many datagrams are lost.
@@ -66,20 +61,12 @@ WayBack is Udp {
 
 fn watch_over(stretches: [Stretch], stay_ms: Int, back: Stretch = delayed(0, 0)) {
   sim.set_max_delay(0ms)  // The delays are the link's alone.
-  options = Settings { capacity: 200, delay: 300, screens_per_host: 16 }
-  address = settings.parse_peer("127.0.0.1:8090") else panic("that's an address")
   var network = SlowLink { stretches: [delayed(0, 0)] + stretches }
   _ = tasks.all(
-    () => with Udp = edit network, Signal = FakeSignal { at_ms: stay_ms + 100 } {
-      server.serve(net.listen_udp("127.0.0.1", 8090), options)
-    },
-    () => with Udp = WayBack { stretch: back }, Signal = FakeSignal {} {
-      watch.watch(address, Join { court: 1, name: "north" }, 0, Duration.from_ms(stay_ms))
-    },
+    () => with Udp = edit network { venue.serve_until(stay_ms + 100) },
+    () => with Udp = WayBack { stretch: back } { venue.watch_for(Duration.from_ms(stay_ms)) },
   )
 }
-
-fn printed() -> List<Text> { Console.print.calls.map(call => call.args.t) }
 
 // Each group from the one that begins at `first_ms` to the one at `last_ms` has this score.
 fn expect_groups(first_ms: Int, last_ms: Int, score: Str) {

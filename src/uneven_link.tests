@@ -2,15 +2,11 @@
 import fake_net
 import net
 import random
-import settings
 import sim
 import tasks
-import server/fakes { FakeSignal }
 import ./budget { Rate }
-import ./server
 import ./station { Settings }
-import ./watch
-import ./wire { Join }
+import ./venue
 
 data Delayed { due_ms: Int, sender: net.Peer, bytes: List<u8> }
 
@@ -46,24 +42,17 @@ UnevenLink is Udp {
 
 fn expect_whole_picture(capacity: Rate, max_delay_ms: Int, seed: u64, stay_ms: Int) {
   sim.set_max_delay(0ms)  // The delays are the link's alone.
-  options = Settings { capacity, delay: 300, screens_per_host: 16 }
-  address = settings.parse_peer("127.0.0.1:8090") else panic("that's an address")
   var network = UnevenLink { max_delay_ms, rng: random.new(seed) }
   _ = tasks.all(
-    () => with Udp = edit network, Signal = FakeSignal {} {
-      watch.watch(address, Join { court: 1, name: "north" }, 0, Duration.from_ms(stay_ms))
-    },
-    () => with Signal = FakeSignal { at_ms: stay_ms + 100 } {
-      server.serve(net.listen_udp("127.0.0.1", 8090), options)
-    },
+    () => with Udp = edit network { venue.watch_for(Duration.from_ms(stay_ms)) },
+    () => venue.serve_until(stay_ms + 100, Settings { ..venue.defaults, capacity }),
   )
 
-  lines = Console.print.calls.map(call => call.args.t)
-  groups = lines.filter(line => not line.starts_with("screen="))
+  groups = venue.printed_by_screens()
   first = groups.find_where(line => line.starts_with("    3.0s")) else panic("no line for 3.0s")
   expect groups[first..].map(line => line.last_bytes(6))
     == List.filled((stay_ms - 4000) / 500, " 25/25")
-  expect lines.last()?.cut_text("resent=").1?.to_int() is some(resent) and resent < 50
+  expect venue.printed().last()?.cut_text("resent=").1?.to_int() is some(resent) and resent < 50
 }
 
 test "a link that delays each datagram by 0 to 60 ms shows every frame, and needs few repairs"

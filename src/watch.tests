@@ -2,9 +2,8 @@
 // first server's datagrams after the restart.
 import fake_net
 import sim
-import server/fakes { FakeSignal }
-import ./server
 import ./station { Settings }
+import ./venue
 
 // Sends the datagram numbered `original` again, with the first that leaves at `again_at_ms` or
 // later.
@@ -29,20 +28,16 @@ const restart_ms = 1300
 
 fn expect_clean_restart(take echo: Echo) {
   options = Settings { capacity: 0, delay: 300, screens_per_host: 1 }
-  address = settings.parse_peer("127.0.0.1:8090") else panic("that's an address")
   var network = echo
   _ = tasks.all(
     () => for stop_at_ms in [restart_ms, restart_ms + 2400] {
-      with Udp = edit network, Signal = FakeSignal { at_ms: stop_at_ms } {
-        server.serve(net.listen_udp("127.0.0.1", 8090), options)
-      }
+      with Udp = edit network { venue.serve_until(stop_at_ms, options) }
     },
-    () => with Signal = FakeSignal {} { watch(address, Join { court: 1, name: "north" }, 0, 4s) },
+    () => venue.watch_for(4s),
   )
 
   expect network.count > network.original and network.kept is none
-  lines = Console.print.calls.map(call => call.args.t)
-  expect lines.filter(line => not line.starts_with("screen=")) == [
+  expect venue.printed_by_screens() == [
     "    0.5s rally ######################### 25/25",
     "    1.0s rally ######################### 25/25",
   ]
@@ -116,18 +111,14 @@ Handover is Udp {
 test "a fragment from a server that ran for 15 minutes doesn't stop the reports for a second"
     with fake_net {
   set_time_limit(120s)
-  options = Settings { capacity: 200, delay: 300, screens_per_host: 16 }
-  address = settings.parse_peer("127.0.0.1:8090") else panic("that's an address")
   var network = Handover {}
   _ = tasks.all(
     () => for stop_at_ms in [long_run_ms, long_run_ms + 6000] {
-      with Udp = edit network, Signal = FakeSignal { at_ms: stop_at_ms } {
-        server.serve(net.listen_udp("127.0.0.1", 8090), options)
-      }
+      with Udp = edit network { venue.serve_until(stop_at_ms) }
     },
-    () => with Signal = FakeSignal { at_ms: long_run_ms + 5900 } {
+    () => {
       _ = tasks.sleep(Duration.from_ms(long_run_ms - 900))
-      watch(address, Join { court: 1, name: "north" }, 0, forever)
+      venue.watch_until(long_run_ms + 5900)
     },
   )
 
@@ -136,7 +127,5 @@ test "a fragment from a server that ran for 15 minutes doesn't stop the reports 
 
   // The first report after the straggler may have been on its way already.
   expect network.accepted_at_ms.any(at => 20 < at - again_at_ms <= 1000)
-  lines = Console.print.calls.map(call => call.args.t)
-  expect lines.filter(line => not line.starts_with("screen=")).map(line => line.last_bytes(6))
-    == List.filled(9, " 25/25")
+  expect venue.printed_by_screens().map(line => line.last_bytes(6)) == List.filled(9, " 25/25")
 }
