@@ -3,6 +3,7 @@ import tasks
 import server/scenarios {
   checkpoint, run_command, send_sigterm, start_command, udp_connect_to, wait, write_bytes,
 }
+import ./totals
 import ./wire { Join, Message, Request }
 
 with scenarios
@@ -350,7 +351,6 @@ test "a lossy screen gets no more repairs than the option allows" {
     since = checkpoint()
     expect run_command("{watch_north} --loss 15 --duration 4s").exit_code == 0
     send_sigterm()
-    expect since.output().trim().cut_text("resent=").1?.to_int() is some(resent)
-      and 0 < resent <= 40
+    expect totals.lines_for(since.output(), "north") is [line] and 0 < line.tally.resent <= 40
   })
 }

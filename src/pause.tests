@@ -8,6 +8,7 @@ import ./group { FragmentIndex, Frame, Millis, Position }
 import ./link
 import ./main
 import ./screen { Screen }
+import ./totals { ended_stays }
 import ./wire { Join }
 
 with scenarios
@@ -19,22 +20,6 @@ fn suspend(process: HostProcess, length: Duration) {
   process.signal(:stop)
   wait(length)
   process.signal(:cont)
-}
-
-// A stay's last line, and how many frames it counts.
-data Stay { state: Text, frames: Int }
-
-fn ended_stays(server: HostProcess, name: Str) -> List<Stay> {
-  var stays = List<Stay>()
-  output = server.stdout()
-  for line in output.lines() {
-    if not line.starts_with("screen={name} ") or line.contains("state=watching") { continue }
-    words = line.words().list()
-    frames = words[3..5].sum(score => score.cut('/').1?.to_int() else panic("no score in {line}"))
-    stays.push(Stay { state: words[2].trim_prefix("state="), frames })
-  }
-
-  stays
 }
 
 // A group is summed up 1.3 seconds after it begins, so this one has to begin within a second.
@@ -54,8 +39,8 @@ test "an hour's pause ends 120 stays where it began, and a new screen is served 
     suspend(server, 1h)
     expect screens.all(each => each.exit_code() == 1)
     expect_newcomer_to_be_served()
-    stays = ended_stays(server, "north")
-    expect stays.size == 120 and stays.all(stay => stay.state == "silent" and stay.frames < 200)
+    stays = ended_stays(server.stdout(), "north")
+    expect stays.size == 120 and stays.all(stay => stay.state == "silent" and stay.frames() < 200)
   })
 }
 
@@ -94,7 +79,7 @@ test "a screen that waits out a pause has a new stay after 15 seconds, and the s
 
     wait(100ms)
     expect arrivals.any(at => resumed_ms < at <= resumed_ms + 1000)
-    expect ended_stays(server, "north").map(stay => stay.state).join(" ")
+    expect ended_stays(server.stdout(), "north").map(stay => stay.state).join(" ")
       == if pause_ms == 8000 { "left" } else { "silent left" }
   })
 }
@@ -136,9 +121,9 @@ test "any long pause ends a stay where it began, and frees its seat, whatever ha
     // The first frame plays at 800, and the server knows when the pause began to within a tick.
     played = (at_ms - 800) / 20 + 1
     for name in ["north", "south"] {
-      expect ended_stays(server, name).first() is some(stay)
+      expect ended_stays(server.stdout(), name).first() is some(stay)
         and stay.state == "silent"
-        and played - 1 <= stay.frames <= played
+        and played - 1 <= stay.frames() <= played
     }
   })
 }

@@ -9,7 +9,8 @@ import ./link
 import ./reserve
 import ./screen { Screen }
 import ./station { Settings }
-import ./venue { printed }
+import ./totals
+import ./venue { output, printed }
 import ./wire { Fragment, Join, Name, Summary }
 
 const join_at_ms = 100
@@ -107,15 +108,7 @@ fn play(
   viewings
 }
 
-fn last_line(name: Str) -> Text {
-  printed().last_where(line => line.starts_with("screen={name} ")) else panic("no line for {name}")
-}
-
-// The last line that the server printed has to begin with `start`.
-fn last_used(start: Str) -> Int {
-  line = printed().last() else panic("nothing was printed")
-  line.strip_prefix("{start} used=")?.to_int() else panic("the last line is {line}")
-}
+fn resent_to(name: Str) -> Int { totals.last_line_for(output(), name).tally.resent }
 
 fn shown(summary: Summary) -> Int { summary.outcomes.count(outcome => outcome is :viewable) }
 
@@ -129,7 +122,7 @@ fn umpire_among_faulty() -> List<Viewer> {
 fn expect_umpire_to_see_all(viewing: Viewing) {
   expect viewing.summaries.map(shown) == List.filled(15, 25)
   expect viewing.repairs.map(fragment => Int(fragment.group)) == List.filled_by(90, n => 1 + n / 5)
-  expect last_line("umpire").ends_with(" resent=90")
+  expect resent_to("umpire") == 90
 }
 
 test "faulty screens can't starve a reserved one" with fake_net {
@@ -151,14 +144,19 @@ test "a faulty reserved screen gains nothing by joining again" with fake_net {
   jury = Viewer { name: "jury", fault: :never_satisfied, stay_ms: 2000 }
   viewings = play(umpire_among_faulty() + [jury], ["umpire@127.0.0.1=20", "jury@127.0.0.1=10"], 9)
   expect_umpire_to_see_all(viewings[0])
-  expect printed().count(line => line.starts_with("screen=jury court=1 state=left")) == 4
+  stays = totals.ended_stays(output(), "jury")
+  expect stays.count(stay => stay.court == 1 and stay.state == "left") == 4
   expect printed().last_items(2)[0] == "reserve=umpire@127.0.0.1 rate=20 screens=1 used=90"
-  expect 0 < last_used("reserve=jury@127.0.0.1 rate=10 screens=1") <= 91
+  line = totals.last_reserve_line(output())
+  expect (line.reserve, line.rate, line.screens) == ("jury@127.0.0.1", 10, 1)
+  expect 0 < line.used <= 91
 }
 
 test "a reserved screen that outruns its allowance still gets the spare capacity" with fake_net {
   expect_umpire_to_see_all(play([umpire], ["umpire@127.0.0.1=2"], 9)[0])
-  expect 15 <= last_used("reserve=umpire@127.0.0.1 rate=2 screens=1") <= 18
+  line = totals.last_reserve_line(output())
+  expect (line.reserve, line.rate, line.screens) == ("umpire@127.0.0.1", 2, 1)
+  expect 15 <= line.used <= 18
 }
 
 fn percent_of_rallies_shown(viewings: [Viewing]) -> Int {
@@ -193,7 +191,7 @@ test "with quotas, ten faulty screens can't starve an honest one" with fake_net 
 
 test "a lone faulty screen gets its quota, and not the spare capacity" with fake_net {
   count = play([faulty], [], 9, repairs_per_screen: 10)[0].repairs.size
-  expect 85 <= count <= 90 and last_line("faulty").ends_with(" resent={count}")
+  expect 85 <= count <= 90 and resent_to("faulty") == count
 }
 
 test "screens with one name have a quota each, however often they repeat a join" with fake_net {
@@ -213,7 +211,8 @@ test "a screen that switches courts gets what each stay has earned" with fake_ne
     expect 20 <= viewing.repairs.count(each => start < each.sent_at <= start + 3000) <= 30
   }
 
-  expect printed().count(line => line.starts_with("screen=faulty court=2 state=left")) == 1
+  stays = totals.ended_stays(output(), "faulty")
+  expect stays.count(stay => stay.court == 2 and stay.state == "left") == 1
 }
 
 test "a reserved screen gets the same repairs with quotas as without" with fake_net {
@@ -247,7 +246,7 @@ fn withheld(summary: Summary) -> Int { summary.outcomes.count(outcome => outcome
 
 test "a chain that its screen's quota can never mend is withheld" with fake_net {
   summaries = play([north], [], 9, repairs_per_screen: 2)[0].summaries
-  expect summaries.map(shown) == List.filled(15, 0) and last_line("north").ends_with(" resent=0")
+  expect summaries.map(shown) == List.filled(15, 0) and resent_to("north") == 0
   expect summaries.all(summary => withheld(summary) >= 20)
 }
 

@@ -5,7 +5,8 @@ import random
 import sim
 import ./reserve { Reserves }
 import ./samples { depends_on }
-import ./tally { Outcome }
+import ./tally { Outcome, Score, Tally }
+import ./totals { ScreenLine }
 import ./venue { printed }
 import ./wire { Join }
 import ./group { Scene }
@@ -78,9 +79,8 @@ fn play(
   tap.departures.values()
 }
 
-fn last_line(court: Int) -> Text {
-  printed().last_where(line => line.contains(" court={court} "))
-    else panic("no line for that screen")
+fn last_line(court: Int) -> ScreenLine? {
+  totals.lines_for(venue.output(), "screen").last_where(line => line.court == court)
 }
 
 // A group that has had no summary yet was sent in the calm, so all of it was viewable.
@@ -101,31 +101,33 @@ fn frames_played(court: u8, departures: [Departure]) -> List<(Scene, Outcome)> {
   played
 }
 
-fn score(played: [(Scene, Outcome)], scene: Scene) -> Text {
-  "{played.count(each => each == (scene, :viewable))}/{played.count(each => each.0 == scene)}"
+fn score(played: [(Scene, Outcome)], scene: Scene) -> Score {
+  Score {
+    viewable: played.count(each => each == (scene, :viewable)),
+    frames: played.count(each => each.0 == scene),
+  }
 }
 
 test "a screen's totals are those of the datagrams that left a busy machine" (seed: u64)
     with fake_net {
   for court, departures in play(:stall, seed, 4000) {
     played = frames_played(u8(court), departures)
-    expect last_line(court).words().list() == [
-      "screen=screen",
-      "court={court}",
-      "state=left",
-      "rally={score(played, :rally)}",
-      "break={score(played, :pause)}",
-      "abandoned={played.count(each => each.1 is :abandoned)}",
-      "withheld={played.count(each => each.1 is :withheld)}",
-      "resent={departures.count(each => each.is_repair)}",
-    ]
+    tally = Tally {
+      rallies: score(played, :rally),
+      breaks: score(played, :pause),
+      abandoned: played.count(each => each.1 is :abandoned),
+      withheld: played.count(each => each.1 is :withheld),
+      resent: departures.count(each => each.is_repair),
+    }
+
+    expect last_line(court) == ScreenLine { name: "screen", court, state: "left", tally }
   }
 }
 
 test "a repair that's refused, jammed or cut off by a stop isn't counted" (seed: u64)
     with fake_net {
   for court, departures in play(each(Trouble.all), seed, 1500) {
-    expect last_line(court).ends_with(" resent={departures.count(each => each.is_repair)}")
+    expect last_line(court)?.tally.resent == departures.count(each => each.is_repair)
   }
 }
 

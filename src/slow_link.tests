@@ -4,6 +4,7 @@ import fake_net
 import net
 import sim
 import tasks
+import ./totals
 import ./venue { printed }
 
 // What the server sends from this time on takes this long. If `survivors` is set, all but the first
@@ -94,10 +95,10 @@ test "the picture comes back when a link stays 400 ms slower" with fake_net {
   expect_fall_backs([400])
 
   // Of the whole stay's 1,461 frames, six groups were late, and seven were yet to be confirmed.
-  last_lines = printed().filter(line => line.contains("state=") and not line.contains("watching"))
-  expect last_lines == [
-    "screen=north court=1 state=left rally=575/575 break=729/886 abandoned=0 withheld=0 resent=0",
-  ]
+  expect totals.ended_stays(venue.output(), "north").size == 1
+  expect printed().has(
+    "screen=north court=1 state=left rally=575/575 break=729/886 abandoned=0 withheld=0 resent=0"
+  )
 }
 
 test "a screen falls back three seconds after the first slow fragment arrives" with fake_net {

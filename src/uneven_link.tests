@@ -6,6 +6,7 @@ import sim
 import tasks
 import ./budget { Rate }
 import ./station { Settings }
+import ./totals
 import ./venue
 
 data Delayed { due_ms: Int, sender: net.Peer, bytes: List<u8> }
@@ -52,7 +53,7 @@ fn expect_whole_picture(capacity: Rate, max_delay_ms: Int, seed: u64, stay_ms: I
   first = groups.find_where(line => line.starts_with("    3.0s")) else panic("no line for 3.0s")
   expect groups[first..].map(line => line.last_bytes(6))
     == List.filled((stay_ms - 4000) / 500, " 25/25")
-  expect venue.printed().last()?.cut_text("resent=").1?.to_int() is some(resent) and resent < 50
+  expect totals.ended_stays(venue.output(), "north").last() is some(stay) and stay.tally.resent < 50
 }
 
 test "a link that delays each datagram by 0 to 60 ms shows every frame, and needs few repairs"

@@ -36,6 +36,8 @@ pub fn watch_until(stop_at_ms: Int) {
 // All that the server and the screens have printed, in order.
 pub fn printed() -> List<Text> { Console.print.calls.map(call => call.args.t) }
 
+pub fn output() -> Text { printed().join("\n") }
+
 // This is for a server with no reserves, whose every line is about a screen.
 pub fn printed_by_screens() -> List<Text> {
   printed().filter(line => not line.starts_with("screen="))
