@@ -1,15 +1,15 @@
 // The real main is held up, as a server or as a screen, on a simulated network and clock.
 import net
-import settings
+import random
 import sim
 import tasks
 import server/scenarios { HostProcess, start_command, wait }
 import ./group { FragmentIndex, Frame, Millis, Position }
 import ./link
 import ./main
-import ./screen { Screen }
 import ./totals { ended_stays }
-import ./wire { Join }
+import ./viewer { Viewer, Viewing }
+import ./wire
 
 with scenarios
 
@@ -44,33 +44,17 @@ test "an hour's pause ends 120 stays where it began, and a new screen is served 
   })
 }
 
-// A screen that never gives up. Returns the times when its fragments arrived.
-fn watch_patiently(stay_ms: Int) -> List<Int> {
-  address = settings.parse_peer("127.0.0.1:8090") else panic("that's an address")
-  :ok(socket) = Udp.connect(address.host, address.port) else panic("no socket")
-  started = Clock.monotonic()
-  var screen = Screen(Join { court: 1, name: "north" }), arrivals = List<Int>()
-  while link.uptime(started) < stay_ms {
-    _ = Udp.write(socket, screen.next_request(link.uptime(started)).encode())
-    next_report = Clock.monotonic() + 20ms
-    while link.receive_by(socket, next_report) is some(datagram) {
-      message = wire.decode_message(datagram.bytes) else panic("the server sends only messages")
-      if message is :fragment(_) { arrivals.push(link.uptime(started)) }
-      _ = screen.receive(message, link.uptime(started))
-    }
-  }
-
-  _ = Udp.write(socket, screen.farewell().encode())
-  arrivals
-}
-
 test "a screen that waits out a pause has a new stay after 15 seconds, and the same one after 8" {
   scenarios.run(main.main, autostart: false, () => {
     pause_ms = each(15_000, 8000)
     resumed_ms = 4000 + pause_ms
     server = start_command(serve)
     (arrivals, _) = tasks.all(
-      () => watch_patiently(resumed_ms + 2000),
+      () => {
+        var viewing = Viewing {}, rng = random.new(0)
+        viewing.stay(Viewer { name: "north" }, resumed_ms + 2000, edit rng)
+        viewing.arrivals_ms
+      },
       () => {
         wait(4s)
         suspend(server, Duration.from_ms(pause_ms))
