@@ -1,4 +1,5 @@
 // These tests run the real main on a simulated network and clock.
+import sim
 import tasks
 import server/scenarios {
   checkpoint, run_command, send_sigterm, start_command, udp_connect_to, wait, write_bytes,
@@ -157,6 +158,37 @@ test "a datagram that isn't a request gets no reply" {
   })
 }
 
+// A report with a wrong token, written by hand so that it can break the limits.
+fn raw_report(holdings: Int, receipts: Int, receipt: [u8]) -> List<u8> {
+  var bytes = concat(["FWR", [u8(0); 8], [u8(0); 6], [u8(holdings)]])
+  for number in 0..holdings {
+    bytes.put_be32(u32(number))
+    bytes.push(u8(receipts))
+    for _ in 0..receipts { bytes.extend(receipt) }
+  }
+
+  bytes
+}
+
+test "the largest report is read, and one that's too large or malformed gets no reply" {
+  with_server([], () => {
+    north = connect("north")
+    receipt: List<u8> = each([0, 0, 0, 0, 0], [1, 0, 0, 0, 0, 0, 0])
+    largest = raw_report(7, 25, receipt)
+    expect wire.decode_message(write_bytes(north.socket, largest, 1s).bytes())
+      == :challenge(north.token)
+
+    malformed = each(
+      raw_report(8, 1, receipt),
+      raw_report(8, 25, receipt),
+      raw_report(1, 26, receipt),
+      raw_report(1, 1, concat([[2], receipt[1..]])),
+      largest + [0],
+    )
+    expect write_bytes(north.socket, malformed, 1s).bytes().is_empty()
+  })
+}
+
 test "the server prints what a screen could show when it leaves" {
   with_server([], () => {
     north = connect("north")
@@ -233,6 +265,31 @@ test "a server that's given port 0 prints the one where screens can find it" {
   })
 }
 
+test "a second server on a port that's in use says so, and the first one's screen goes on" {
+  with_server([], () => {
+    north = start_command("{watch_north} --duration 4s")
+    wait(1s)
+    second = run_command("serve --listen 127.0.0.1:8090")
+    expect second.exit_code == 1 and second.stdout == ""
+    expect second.stderr.contains("already in use")
+
+    expect north.wait_for_exit(5s) == 0
+    shown = north.stdout()
+    expect shown.lines().map(line => line.last_bytes(6)) == List.filled(5, " 25/25")
+  })
+}
+
+test "the last court plays at the shortest delay and at the longest" {
+  (delay_ms, starts) = each(("100", "0.5s 1.0s 1.5s 2.0s 2.5s"), ("2000", "0.5s"))
+  with_server(["--delay-ms", delay_ms], () => {
+    wait(100ms)
+    watched = run_command("{watch_north} --court 255 --duration 3700ms")
+    expect watched.exit_code == 0
+    expect watched.stdout
+      == starts.words().map(start => "    {start} break ######################### 25/25\n").join("")
+  })
+}
+
 test "a screen picks up again after the server is killed and restarted" {
   scenarios.run(main, autostart: false, () => {
     first_server = start_command("serve --listen 127.0.0.1:8090")
@@ -292,6 +349,58 @@ test "a screen says so if the server is full, or isn't there" {
     send_sigterm()
     ignored = run_command(watch_north)
     expect ignored.exit_code == 1 and ignored.stderr.contains("doesn't answer")
+  })
+}
+
+test "a screen that loses every datagram gives up, and the server never knows of it" {
+  scenarios.run(main, autostart: false, () => {
+    served = start_command("serve --listen 127.0.0.1:8090")
+    north = start_command("{watch_north} --loss 100 --duration 2s")
+    expect north.wait_for_exit(1990ms) is none and north.wait_for_exit(50ms) == 1
+    expect north.stdout() == "" and north.stderr().contains("the server doesn't answer")
+
+    wait(100ms)
+    served.signal(:term)
+    expect served.wait_for_exit(1s) == 0 and served.stdout() == "listening on 127.0.0.1:8090\n"
+  })
+}
+
+test "a join that's repeated after its leave holds a seat for five seconds, and shows nothing" {
+  with_server(["--screens-per-host", "1"], () => {
+    since = checkpoint()
+    north = connect("north")  // This takes 100 ms.
+    join = wire.Command.join(Join { court: 1, name: "north" })
+    for command in [join, :leave, join] {
+      _ = write_bytes(north.socket, Request { token: north.token, command }.encode(), 0s)
+    }
+
+    watch_south = "watch --server 127.0.0.1:8090 --name south --duration 2s"
+    wait(1900ms)
+    refused = run_command(watch_south)
+    expect refused.exit_code == 1 and refused.stderr.contains("no room")
+
+    wait(Duration.from_ms(6000 - Sim.now()))
+    expect run_command(watch_south).stdout.lines() is [line] and line.ends_with(" 25/25")
+
+    send_sigterm()
+    [last] = totals.lines_for(since.output(), "north")[..] else panic("north gets one line")
+    expect last.state == "silent" and last.tally.resent == 0
+    expect last.tally.rallies.viewable + last.tally.breaks.viewable == 0
+  })
+}
+
+test "a bad option stops a screen, and it says which" {
+  scenarios.run(main, autostart: false, () => {
+    (options, culprit) = each(
+      ("--name north --loss 101", "--loss"),
+      ("--name north --court 256", "--court"),
+      (`--name "north stand"`, "--name"),
+      ("--name abcdefghijklmnopqrstuvwxyzabcdefg", "--name"),
+      ("", "--name"),
+    )
+    refused = run_command("watch --server 127.0.0.1:8090 {options}")
+    expect refused.exit_code == 2 and refused.stdout == ""
+    expect refused.stderr.lines()[0].contains(culprit)
   })
 }
 

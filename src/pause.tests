@@ -68,6 +68,22 @@ test "a screen that waits out a pause has a new stay after 15 seconds, and the s
   })
 }
 
+test "a reserve's total still counts the repairs of a stay that a long pause ended" {
+  scenarios.run(main.main, autostart: false, () => {
+    server = start_command("{serve} --reserve umpire@127.0.0.1=200")
+    umpire = start_command("{watch} --name umpire --loss 10")
+    wait(3s)
+    umpire.signal(:kill)
+    suspend(server, 11s)
+    wait(100ms)
+
+    [stay] = totals.lines_for(server.stdout(), "umpire")[..] else panic("the umpire gets one line")
+    expect stay.state == "silent" and stay.tally.resent > 0
+    expect server.stdout().lines()[2..]
+      == ["reserve=umpire@127.0.0.1 rate=200 screens=0 used={stay.tally.resent}"]
+  })
+}
+
 type PauseStart = Int where 1000 <= it <= 2000
 type LongPause = Int where 10_000 < it <= 60_000
 
