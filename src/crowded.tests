@@ -3,7 +3,7 @@
 // judges each decision, and the checks here go by what really reached the screens.
 import addr
 import random
-import ./budget { QuotaRate, Rate }
+import ./bucket { Rate, ShareRate }
 import ./footage { Uptime }
 import ./group { Frame }
 import ./reserve
@@ -25,7 +25,7 @@ data Conditions {
   max_pause_ms: Int = 0,
   backlog_ms: Int = 0,  // how long the first footage is queued, which takes twice that to clear
   reserves: List<Text> = [],
-  repairs_per_screen: QuotaRate? = none,
+  repairs_per_screen: ShareRate? = none,
 }
 
 // The last hop to a screen. It may pause after any datagram, and keeps the rest in order.

@@ -1,7 +1,7 @@
 // One group of frames on its way to one screen.
 part proofs/delivery
 
-import ./budget { Budget }
+import ./bucket { Bucket, Budget, Quota }
 import ./group { FragmentIndex, Group, Millis, Position, max_frames, relies_on }
 import ./tally { Outcome }
 import ./transfer { LossCount, Receipt, Transfer }
@@ -130,11 +130,11 @@ spec fn losses_behind(group: Group, transfers: [Transfer], target: Int, count: I
 }
 
 // Whether all that `target` is waiting for could be resent before it has to play. This hopes for
-// the best: that it gets all the capacity, and that nothing more is lost.
-pub spec fn Delivery.can_be_on_time(self, target: Int, budget: Budget) -> Bool {
+// the best: that it gets all that `payer` holds and earns, and that nothing more is lost.
+pub spec fn Delivery.can_be_on_time<Owner>(self, target: Int, payer: Bucket<Owner>) -> Bool {
   frame = @group.frames.get(target) else return false
   not @is_abandoned[target]
-    and budget.allows(losses_behind(@group, @transfers, target, @transfers.size), frame.due_at)
+    and payer.allows(losses_behind(@group, @transfers, target, @transfers.size), frame.due_at)
 }
 
 pub fn Delivery.losses(self) -> List<LossCount> {
@@ -142,10 +142,15 @@ pub fn Delivery.losses(self) -> List<LossCount> {
 }
 
 // `losses` is passed in so that it's counted once for all the frames.
-pub fn Delivery.has_hope(self, target: Position, losses: [LossCount], budget: Budget) -> Bool {
+pub fn Delivery.has_hope<Owner>(
+  self,
+  target: Position,
+  losses: [LossCount],
+  payer: Bucket<Owner>,
+) -> Bool {
   require target < losses.size, losses.size == @transfers.size
   proved require every position, lost in losses { lost == @transfers[position].lost_count() }
-  claim result == @can_be_on_time(target, budget)
+  claim result == @can_be_on_time(target, payer)
 
   var cost = 0
   for other, lost in losses {
@@ -154,7 +159,7 @@ pub fn Delivery.has_hope(self, target: Position, losses: [LossCount], budget: Bu
     if @group.chains[target][other] { cost += lost }
   }
 
-  not @is_abandoned[target] and budget.can_send(cost, @group.frames[target].due_at)
+  not @is_abandoned[target] and payer.can_send(cost, @group.frames[target].due_at)
 }
 
 // Whether sending some of this frame could help any frame, itself or another, to be on time.
@@ -175,11 +180,11 @@ pub spec fn Delivery.has_repair_worth_making(self, budget: Budget) -> Bool {
 }
 
 // Whether the budget could mend this frame in time, and so could any quota of its screen's.
-spec fn Delivery.can_be_shown(self, target: Int, budget: Budget, quota: Budget?) -> Bool {
+spec fn Delivery.can_be_shown(self, target: Int, budget: Budget, quota: Quota?) -> Bool {
   @can_be_on_time(target, budget) and (quota is not some(own) or @can_be_on_time(target, own))
 }
 
-pub spec fn Delivery.can_help_within(self, position: Int, budget: Budget, quota: Budget?) -> Bool {
+pub spec fn Delivery.can_help_within(self, position: Int, budget: Budget, quota: Quota?) -> Bool {
   any target in 0..@transfers.size {
     relies_on(@group.frames, target, position) and @can_be_shown(target, budget, quota)
   }
@@ -190,7 +195,7 @@ pub spec fn Delivery.is_worth_resending_within(
   self,
   position: Int,
   budget: Budget,
-  quota: Budget?,
+  quota: Quota?,
 ) -> Bool {
   @is_worth_resending(position, budget) and @can_help_within(position, budget, quota)
 }
@@ -199,7 +204,7 @@ pub fn Delivery.find_helpful(
   self,
   losses: [LossCount],
   budget: Budget,
-  quota: Budget?,
+  quota: Quota?,
 ) -> List<Bool> {
   require losses.size == @transfers.size
   proved require every position, lost in losses { lost == @transfers[position].lost_count() }
@@ -299,13 +304,13 @@ fn Delivery.last_deadline_helped(self, position: Position, budget: Budget) -> Mi
   latest
 }
 
-spec fn Delivery.is_hopeless(self, position: Int, budget: Budget, quota: Budget?) -> Bool {
+spec fn Delivery.is_hopeless(self, position: Int, budget: Budget, quota: Quota?) -> Bool {
   @transfers.get(position) is some(transfer)
     and transfer.needs_sending()
     and not @can_help_within(position, budget, quota)
 }
 
-fn Delivery.find_hopeless(self, budget: Budget, quota: Budget?) -> List<Bool> {
+fn Delivery.find_hopeless(self, budget: Budget, quota: Quota?) -> List<Bool> {
   claim result.size == @transfers.size
   claim every position, is_found in result { is_found == @is_hopeless(position, budget, quota) }
 
@@ -316,12 +321,7 @@ fn Delivery.find_hopeless(self, budget: Budget, quota: Budget?) -> List<Bool> {
 }
 
 // Rule 4. Whether this is `earlier` with its hopeless frames abandoned, and none that had hope.
-pub spec fn Delivery.is_pruning_of(
-  self,
-  earlier: Delivery,
-  budget: Budget,
-  quota: Budget?,
-) -> Bool {
+pub spec fn Delivery.is_pruning_of(self, earlier: Delivery, budget: Budget, quota: Quota?) -> Bool {
   identical(@group, earlier.group)
     and identical(@transfers, earlier.transfers)
     and every position in 0..@transfers.size {
@@ -342,7 +342,7 @@ pub spec fn Delivery.is_fresh(self, now: Int) -> Bool {
 }
 
 // Gives up on each incomplete frame that can no longer help, and on all that depends on it.
-pub fn Delivery.abandon_hopeless(edit self, budget: Budget, quota: Budget? = none) {
+pub fn Delivery.abandon_hopeless(edit self, budget: Budget, quota: Quota? = none) {
   claim every position in 0..@transfers.size {
     if old @is_abandoned[position] or (old self).is_hopeless(position, budget, quota) {
       @is_abandoned[position]

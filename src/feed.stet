@@ -1,7 +1,7 @@
 // One screen's footage, from when it joins until it leaves.
 part proofs/feed
 
-import ./budget { Budget }
+import ./bucket { Budget, Quota }
 import ./delivery { Delivery }
 import ./footage { Delay, Uptime, group_ms }
 import ./group { FragmentIndex, Group, Millis, Position }
@@ -66,7 +66,7 @@ fn Feed.advance(edit self, now: Uptime) {
 }
 
 // Whether this is `earlier` with every group that has begun, and its hopeless chains abandoned.
-pub spec fn Feed.has_caught_up_from(self, earlier: Feed, budget: Budget, quota: Budget?) -> Bool {
+pub spec fn Feed.has_caught_up_from(self, earlier: Feed, budget: Budget, quota: Quota?) -> Bool {
   @screen == earlier.screen
     and @next_group > budget.now / group_ms
     and @open.size >= earlier.open.size
@@ -79,7 +79,7 @@ pub spec fn Feed.has_caught_up_from(self, earlier: Feed, budget: Budget, quota: 
     }
 }
 
-pub fn Feed.catch_up(edit self, now: Uptime, budget: Budget, quota: Budget?) {
+pub fn Feed.catch_up(edit self, now: Uptime, budget: Budget, quota: Quota?) {
   proved require budget.now == now, @has_reached(now - 10_000)
   proved require quota is not some(own) or own.now == now
   claim @has_caught_up_from(old self, budget, quota)

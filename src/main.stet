@@ -5,7 +5,7 @@ import cli
 import net
 import serving
 import settings
-import ./budget { QuotaRate, Rate }
+import ./bucket { Rate, ShareRate }
 import ./footage { Delay }
 import ./reserve { Reserves }
 import ./server
@@ -21,7 +21,7 @@ data Serve {
   delay_ms: Delay = 300,  // how far behind the action the screens play
   screens_per_host: ScreenCount = 16,  // how many screens may share an IP address
   reserve: List<Text>,  // keep a seat and RATE repairs a second for the screen NAME at ADDRESS
-  repairs_per_screen: QuotaRate?,  // limit each screen without a reserve to RATE repairs a second
+  repairs_per_screen: ShareRate?,  // limit each screen without a reserve to RATE repairs a second
 }
 
 Serve is cli.Cli {

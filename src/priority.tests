@@ -4,7 +4,7 @@ import fake_net
 import random
 import sim
 import tasks
-import ./budget { QuotaRate }
+import ./bucket { ShareRate }
 import ./reserve
 import ./station { Settings }
 import ./totals
@@ -19,7 +19,7 @@ fn play(
   viewers: [Viewer],
   reserved: [Text],
   seconds: Int,
-  repairs_per_screen: QuotaRate? = none,
+  repairs_per_screen: ShareRate? = none,
 ) -> List<Viewing> {
   sim.set_max_delay(0ms)
   reserves = reserve.parse_all(reserved, venue.defaults.capacity)

@@ -1,5 +1,5 @@
 // Decides which of a delivery's lost fragments are most worth resending.
-import ./budget { Budget }
+import ./bucket { Budget, Quota }
 import ./delivery { Delivery }
 import ./group { Millis, Position, Scene, max_fragments, max_frames, relies_on }
 import ./transfer { LossCount }
@@ -30,7 +30,7 @@ pub fn Repair.beats(self, other: Repair) -> Bool {
 
 // A quota rules out the fragments that it would leave useless. It doesn't change any repair's
 // value.
-pub fn best(delivery: Delivery, budget: Budget, quota: Budget? = none) -> Repair? {
+pub fn best(delivery: Delivery, budget: Budget, quota: Quota? = none) -> Repair? {
   claim if result is some(repair) {
     delivery.is_worth_resending_within(repair.first, budget, quota)
   }

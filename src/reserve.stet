@@ -1,21 +1,15 @@
 // The screens that the operator puts first.
 import addr { Addr }
-import ./budget { Rate }
+import ./bucket { Rate, ShareRate }
 import ./wire { Name }
 
 pub const max_reserves = 32
 
-pub type ReservedRate = Rate where it >= 1
-
 // An IPv4 address is always kept as one, so that its two spellings are equal.
-pub type Reserve {
-  pub readonly name: Name,
-  pub readonly host: Addr,
-  pub readonly rate: ReservedRate,
-}
+pub type Reserve { pub readonly name: Name, pub readonly host: Addr, pub readonly rate: ShareRate }
   claim @host == @host.unmapped()
 
-pub fn Reserve.new(take name: Name, host: Addr, rate: ReservedRate) -> Reserve {
+pub fn Reserve.new(take name: Name, host: Addr, rate: ShareRate) -> Reserve {
   Reserve { name, host: host.unmapped(), rate }
 }
 
@@ -60,7 +54,7 @@ fn parse(text: Str) -> Reserve {
   )
 }
 
-fn parse_rate(digits: Str) -> ReservedRate? { ReservedRate.of(try digits.to_u64()) }
+fn parse_rate(digits: Str) -> ShareRate? { ShareRate.of(try digits.to_u64()) }
 
 pub fn parse_all(texts: [Text], capacity: Rate) -> Reserves {
   if texts.size > max_reserves { fail ReserveError.too_many }

@@ -1,5 +1,5 @@
 // Small groups for tests.
-import ./budget { Budget, Rate }
+import ./bucket { Budget, Rate }
 import ./delivery { Delivery }
 import ./group { Frame, Group, Millis, Position, Scene }
 import ./transfer { Receipt }
@@ -35,7 +35,7 @@ fn receipt_without(lost: LossCount) -> Receipt {
 
 // Nothing has been saved up.
 pub fn budget_at(now: Millis, rate: Rate) -> Budget {
-  var budget = Budget(rate)
+  var budget = bucket.new_budget(rate)
   budget.advance(now)
   while budget.can_spend() { budget.spend() }
   budget

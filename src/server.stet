@@ -2,7 +2,7 @@
 import net
 import siphash
 import tasks
-import ./budget { tick_ms }
+import ./bucket { tick_ms }
 import ./feed
 import ./footage { Uptime }
 import ./link

@@ -2,8 +2,7 @@
 part proofs/station
 
 import addr { Addr }
-import ./allowance { Allowance }
-import ./budget { Budget, QuotaRate, Rate, fragment_price }
+import ./bucket { Allowance, Budget, Quota, Rate, ShareRate, fragment_price }
 import ./feed { Feed }
 import ./footage { Delay, Uptime, group_ms }
 import ./group { Millis, Position }
@@ -21,15 +20,15 @@ pub data Settings {
   delay: Delay,
   screens_per_host: Int,
   reserves: Reserves = [],
-  repairs_per_screen: QuotaRate? = none,
+  repairs_per_screen: ShareRate? = none,
 }
 
 fn Settings.reserve_of(self, screen: Join, host: Addr) -> Size? {
   @reserves.find_where(each => each.covers(screen.name, host))
 }
 
-fn Settings.new_quota(self, reserve: Size?, now: Uptime) -> Budget? {
-  if reserve is none { Budget.quota(try @repairs_per_screen, now) } else { none }
+fn Settings.new_quota(self, reserve: Size?, now: Uptime) -> Quota? {
+  if reserve is none { bucket.new_quota(try @repairs_per_screen, now) } else { none }
 }
 
 pub data Outgoing<Peer> {
@@ -56,7 +55,7 @@ type Seat<Peer: Plain + Equal> {
   peer: Peer,
   host: Addr,
   reserve: Size?,  // which of the reserves the screen belongs to
-  quota: Budget?,
+  quota: Quota?,
   heard_at: Uptime,
   feed: Feed,
 }
@@ -128,6 +127,7 @@ pub type Station<Peer: Plain + Equal> {
   settings: Settings,
   budget: Budget,
   allowances: List<Allowance>,  // one for each reserve
+  used: List<Size>,             // how many repairs took from each allowance, and left the server
   seats: List<Seat<Peer>> = [],
   departures: List<Standing> = [],
   next_group: u32 = 0,   // the first that no tick has opened
@@ -151,9 +151,12 @@ pub type Station<Peer: Plain + Equal> {
 
   // Each reserve has its own allowance, and each screen is with the reserve that covers it.
   claim @allowances.size == @settings.reserves.size and every at, allowance in @allowances {
-    allowance.rate == @settings.reserves[at].rate and allowance.now == @budget.now
+    allowance.rate == @settings.reserves[at].rate
+      and allowance.max_credit == allowance.rate * 500 + 1000
+      and allowance.now == @budget.now
   }
 
+  claim @used.size == @allowances.size
   claim every seat in @seats {
     seat.reserve == @settings.reserve_of(seat.feed.screen, seat.host)
   }
@@ -212,8 +215,12 @@ spec fn Station.has_seat(self, peer: Peer) -> Bool {
 pub fn new<Peer: Plain + Equal>(settings: Settings) -> Station<Peer> {
   claim result.budget.now == 0 and every allowance in result.allowances { allowance.credit == 0 }
 
-  allowances = settings.reserves.map(each => Allowance(each.rate))
-  Station { settings, budget: Budget(settings.capacity), allowances }
+  Station {
+    settings,
+    budget: bucket.new_budget(settings.capacity),
+    allowances: settings.reserves.map(each => bucket.new_allowance(each.rate)),
+    used: List.filled(settings.reserves.size, 0),
+  }
 }
 
 // Whether no long pause has gone unnoticed.
@@ -353,7 +360,7 @@ pub fn Station.reserve_standings(self) -> List<ReserveStanding> {
   List.filled_by(@allowances.size, at => ReserveStanding {
     reserve: @settings.reserves[at],
     screens: @seats.count(seat => seat.reserve == at),
-    used: @allowances[at].used,
+    used: @used[at],
   })
 }
 
@@ -514,8 +521,8 @@ pub fn Station.count_resend(edit self, peer: Peer, allowance: Size?) {
   seat.feed.count_resend()
 
   at = allowance else return
-  edit payer = @allowances.get(at) else panic("a tick only names the station's own allowances")
-  payer.count_use()
+  edit count = @used.get(at) else panic("a tick only names the station's own allowances")
+  count += 1
 }
 
 // The best repair in one of a seat's open groups, as it was when last valued.

@@ -22,7 +22,7 @@ fn station_with(
   reserved: [Text] = [],
   capacity: Rate = 100,
   delay: Delay = 300,
-  repairs_per_screen: QuotaRate? = none,
+  repairs_per_screen: ShareRate? = none,
   screens_per_host: Int = max_screens,
 ) -> Station<Int> {
   reserves = reserve.parse_all(reserved, capacity) catch e { panic("{e}") }
@@ -233,7 +233,7 @@ type SmallQuota = Int where 1 <= it <= 60
 type TicksLeft = Int where 0 <= it <= 20
 
 // A key frame has lost some fragments, and the ticks resume just before its group's last deadline.
-fn expect_all_or_nothing(capacity: Rate, quota: QuotaRate?, delay: Delay, ticks_left: TicksLeft) {
+fn expect_all_or_nothing(capacity: Rate, quota: ShareRate?, delay: Delay, ticks_left: TicksLeft) {
   var station = station_with([spectator], [], capacity, delay, quota)
   lost = each(1..=20)
   station.lose_from_key_frame(0, u32((1 << lost) - 1))

@@ -4,7 +4,7 @@ import net
 import random
 import sim
 import tasks
-import ./budget { Rate }
+import ./bucket { Rate }
 import ./station { Settings }
 import ./totals
 import ./venue

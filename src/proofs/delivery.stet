@@ -27,7 +27,7 @@ pub proof fn pruning_leaves_it_fresh(
   delivery: Delivery,
   earlier: Delivery,
   budget: Budget,
-  quota: Budget?,
+  quota: Quota?,
 ) {
   require delivery.is_pruning_of(earlier, budget, quota), earlier.is_fresh(0)
   require quota is not some(own) or own.now == budget.now
