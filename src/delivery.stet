@@ -131,7 +131,7 @@ spec fn losses_behind(group: Group, transfers: [Transfer], target: Int, count: I
 
 // Whether all that `target` is waiting for could be resent before it has to play. This hopes for
 // the best: that it gets all that `payer` holds and earns, and that nothing more is lost.
-pub spec fn Delivery.can_be_on_time<Owner>(self, target: Int, payer: Bucket<Owner>) -> Bool {
+pub spec fn Delivery.can_be_mended_by<Owner>(self, target: Int, payer: Bucket<Owner>) -> Bool {
   frame = @group.frames.get(target) else return false
   not @is_abandoned[target]
     and payer.allows(losses_behind(@group, @transfers, target, @transfers.size), frame.due_at)
@@ -150,7 +150,7 @@ pub fn Delivery.has_hope<Owner>(
 ) -> Bool {
   require target < losses.size, losses.size == @transfers.size
   proved require every position, lost in losses { lost == @transfers[position].lost_count() }
-  claim result == @can_be_on_time(target, payer)
+  claim result == @can_be_mended_by(target, payer)
 
   var cost = 0
   for other, lost in losses {
@@ -162,42 +162,32 @@ pub fn Delivery.has_hope<Owner>(
   not @is_abandoned[target] and payer.can_send(cost, @group.frames[target].due_at)
 }
 
-// Whether sending some of this frame could help any frame, itself or another, to be on time.
-pub spec fn Delivery.can_help(self, position: Int, budget: Budget) -> Bool {
-  any target in 0..@transfers.size {
-    relies_on(@group.frames, target, position) and @can_be_on_time(target, budget)
-  }
-}
-
-pub spec fn Delivery.is_worth_resending(self, position: Int, budget: Budget) -> Bool {
-  @transfers.get(position) is some(transfer)
-    and transfer.lost_count() > 0
-    and @can_help(position, budget)
-}
-
-pub spec fn Delivery.has_repair_worth_making(self, budget: Budget) -> Bool {
-  any position in 0..@transfers.size { @is_worth_resending(position, budget) }
-}
-
 // Whether the budget could mend this frame in time, and so could any quota of its screen's.
 spec fn Delivery.can_be_shown(self, target: Int, budget: Budget, quota: Quota?) -> Bool {
-  @can_be_on_time(target, budget) and (quota is not some(own) or @can_be_on_time(target, own))
+  @can_be_mended_by(target, budget) and (quota is not some(own) or @can_be_mended_by(target, own))
 }
 
-pub spec fn Delivery.can_help_within(self, position: Int, budget: Budget, quota: Quota?) -> Bool {
+// Whether sending some of this frame could help any frame, itself or another, to be shown.
+pub spec fn Delivery.can_help(self, position: Int, budget: Budget, quota: Quota?) -> Bool {
   any target in 0..@transfers.size {
     relies_on(@group.frames, target, position) and @can_be_shown(target, budget, quota)
   }
 }
 
-// Rule 1, for a screen that may have a quota.
-pub spec fn Delivery.is_worth_resending_within(
+// Rule 1.
+pub spec fn Delivery.is_worth_resending(
   self,
   position: Int,
   budget: Budget,
   quota: Quota?,
 ) -> Bool {
-  @is_worth_resending(position, budget) and @can_help_within(position, budget, quota)
+  @transfers.get(position) is some(transfer)
+    and transfer.lost_count() > 0
+    and @can_help(position, budget, quota)
+}
+
+pub spec fn Delivery.has_repair_worth_making(self, budget: Budget, quota: Quota?) -> Bool {
+  any position in 0..@transfers.size { @is_worth_resending(position, budget, quota) }
 }
 
 pub fn Delivery.find_helpful(
@@ -208,9 +198,8 @@ pub fn Delivery.find_helpful(
 ) -> List<Bool> {
   require losses.size == @transfers.size
   proved require every position, lost in losses { lost == @transfers[position].lost_count() }
-  claim result.size == losses.size and every position, is_helpful in result {
-    is_helpful == @can_help_within(position, budget, quota)
-  }
+  claim result.size == losses.size
+    and every position, is_helpful in result { is_helpful == @can_help(position, budget, quota) }
 
   has_hope = List.filled_by(losses.size, target => {
     @has_hope(target, losses, budget) and (quota is not some(own) or @has_hope(target, losses, own))
@@ -221,17 +210,18 @@ pub fn Delivery.find_helpful(
   })
 }
 
-// Whether a frame that plays at `deadline` needs this one, and can still be on time.
+// Whether a frame that plays at `deadline` needs this one, and the budget could mend it in time.
 pub spec fn Delivery.is_needed_at(self, position: Int, deadline: Int, budget: Budget) -> Bool {
   any target, frame in @group.frames {
     frame.due_at == deadline
       and relies_on(@group.frames, target, position)
-      and @can_be_on_time(target, budget)
+      and @can_be_mended_by(target, budget)
   }
 }
 
-// Rules 1 and 2, for a fragment that would be sent again by `deadline`.
-pub spec fn Delivery.may_resend(
+// Rule 2 for a lost fragment, and how late its repair may leave. That time goes by the budget
+// alone. Whether a quota allows the repair is for `is_worth_resending` to say.
+pub spec fn Delivery.is_useful_until(
   self,
   position: Int,
   index: Int,
@@ -260,14 +250,15 @@ pub spec fn Delivery.is_mending_of(self, earlier: Delivery, count: Int) -> Bool 
 // `useful_until` is the last deadline that the fragment can help a frame to meet.
 pub data Resend { index: FragmentIndex, useful_until: Millis }
 
-// This is the only way to send a fragment again, so every caller has to prove that it's worth it.
+// This is the only way to send a fragment again, so every caller has to prove that it's worth it
+// by the budget. `Station.resend`, which holds any quota, asks the same with the quota.
 pub fn Delivery.resend(edit self, position: Position, edit budget: Budget) -> Resend {
   require position < @transfers.size, budget.can_spend()
-  proved require @is_worth_resending(position, budget)
+  proved require @is_worth_resending(position, budget, quota: none)
   claim not @relies_on_abandoned(position)
   claim (old @transfers)[position].fragments[result.index] is :lost
   claim result.index < @group.frames[position].fragment_count
-  claim (old self).may_resend(position, result.index, result.useful_until, old budget)
+  claim (old self).is_useful_until(position, result.index, result.useful_until, old budget)
   claim @is_mending_of(old self, 1) and budget.is_left_of(old budget, 1)
 
   useful_until = @last_deadline_helped(position, budget)
@@ -286,7 +277,7 @@ pub fn Delivery.resend(edit self, position: Position, edit budget: Budget) -> Re
 fn Delivery.last_deadline_helped(self, position: Position, budget: Budget) -> Millis {
   claim result == budget.now or @is_needed_at(position, result, budget)
   claim every target, frame in @group.frames {
-    if relies_on(@group.frames, target, position) and @can_be_on_time(target, budget) {
+    if relies_on(@group.frames, target, position) and @can_be_mended_by(target, budget) {
       frame.due_at <= result
     }
   }
@@ -307,7 +298,7 @@ fn Delivery.last_deadline_helped(self, position: Position, budget: Budget) -> Mi
 spec fn Delivery.is_hopeless(self, position: Int, budget: Budget, quota: Quota?) -> Bool {
   @transfers.get(position) is some(transfer)
     and transfer.needs_sending()
-    and not @can_help_within(position, budget, quota)
+    and not @can_help(position, budget, quota)
 }
 
 fn Delivery.find_hopeless(self, budget: Budget, quota: Quota?) -> List<Bool> {
@@ -342,7 +333,7 @@ pub spec fn Delivery.is_fresh(self, now: Int) -> Bool {
 }
 
 // Gives up on each incomplete frame that can no longer help, and on all that depends on it.
-pub fn Delivery.abandon_hopeless(edit self, budget: Budget, quota: Quota? = none) {
+pub fn Delivery.abandon_hopeless(edit self, budget: Budget, quota: Quota?) {
   claim every position in 0..@transfers.size {
     if old @is_abandoned[position] or (old self).is_hopeless(position, budget, quota) {
       @is_abandoned[position]

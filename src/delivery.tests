@@ -34,9 +34,9 @@ test "a frame that a report leaves out is lost entirely" {
 
 test "a frame past its own deadline is kept while one that depends on it can be on time" {
   var delivery = damaged([Sketch { lost: 1, due_at: 100 }, Sketch { needs: [0], due_at: 200 }])
-  delivery.abandon_hopeless(budget_at(190, 100))
+  delivery.abandon_hopeless(budget_at(190, 100), quota: none)
   expect delivery.is_abandoned[..2] == [false, false]
-  delivery.abandon_hopeless(budget_at(200, 100))
+  delivery.abandon_hopeless(budget_at(200, 100), quota: none)
   expect delivery.outcomes() == [:abandoned, :abandoned]
 }
 
@@ -48,16 +48,16 @@ test "the losses along a chain add up, and a hopeless chain's later frames are n
     Sketch { needs: [2], ready_at: 20 },
     Sketch { needs: [0], ready_at: 20 },
   ])
-  delivery.abandon_hopeless(budget_at(0, 10))  // There's time for three fragments.
+  delivery.abandon_hopeless(budget_at(0, 10), quota: none)  // There's time for three fragments.
   expect delivery.send_ready(20) == [4]
   expect delivery.outcomes() == [:missed, :abandoned, :withheld, :withheld, :missed]
 }
 
 test "an abandoned chain stays abandoned, though a frame that turns up in time still counts" {
   var delivery = damaged([Sketch { lost: 1 }, Sketch { needs: [0], ready_at: 20 }])
-  delivery.abandon_hopeless(budget_at(0, 0))
+  delivery.abandon_hopeless(budget_at(0, 0), quota: none)
   delivery.acknowledge([:whole(15)], 15)
-  delivery.abandon_hopeless(budget_at(20, 0))
+  delivery.abandon_hopeless(budget_at(20, 0), quota: none)
   expect delivery.send_ready(20) == []
   expect delivery.outcomes() == [:viewable, :withheld]
 }
@@ -68,6 +68,6 @@ test "after a stall, frames that are too late to be of use aren't sent" {
     Sketch { needs: [0], ready_at: 20, due_at: 100 },
     Sketch { needs: [0], ready_at: 20, due_at: 200 },
   ])
-  delivery.abandon_hopeless(budget_at(150, 100))
+  delivery.abandon_hopeless(budget_at(150, 100), quota: none)
   expect delivery.send_ready(150) == [0, 2]
 }

@@ -163,10 +163,10 @@ pub spec fn is_from_court(message: Message, court: u8) -> Bool {
   }
 }
 
-pub spec fn Feed.may_resend(self, fragment: Fragment, deadline: Int, budget: Budget) -> Bool {
+pub spec fn Feed.is_useful_until(self, fragment: Fragment, deadline: Int, budget: Budget) -> Bool {
   any delivery in @open {
     is_cut_from(fragment, delivery.group, budget.now)
-      and delivery.may_resend(fragment.position, fragment.index, deadline, budget)
+      and delivery.is_useful_until(fragment.position, fragment.index, deadline, budget)
   }
 }
 
@@ -185,9 +185,9 @@ pub fn Feed.resend(
   edit budget: Budget,
 ) -> (Fragment, Millis) {
   require slot < @open.size, position < @open[slot].transfers.size, budget.can_spend()
-  proved require @open[slot].is_worth_resending(position, budget)
+  proved require @open[slot].is_worth_resending(position, budget, quota: none)
   claim result.0.group == (old @open)[slot].group.number and result.0.position == position
-  claim (old self).may_resend(result.0, result.1, old budget)
+  claim (old self).is_useful_until(result.0, result.1, old budget)
   claim @is_mending_of(old self, 1) and budget.is_left_of(old budget, 1)
 
   resend = @open[slot].resend(position, edit budget)

@@ -30,15 +30,13 @@ pub fn Repair.beats(self, other: Repair) -> Bool {
 
 // A quota rules out the fragments that it would leave useless. It doesn't change any repair's
 // value.
-pub fn best(delivery: Delivery, budget: Budget, quota: Quota? = none) -> Repair? {
-  claim if result is some(repair) {
-    delivery.is_worth_resending_within(repair.first, budget, quota)
-  }
+pub fn best(delivery: Delivery, budget: Budget, quota: Quota?) -> Repair? {
+  claim if result is some(repair) { delivery.is_worth_resending(repair.first, budget, quota) }
 
   // Nothing that's worth resending is overlooked.
   claim if result is none {
     every position in 0..delivery.transfers.size {
-      not delivery.is_worth_resending_within(position, budget, quota)
+      not delivery.is_worth_resending(position, budget, quota)
     }
   }
 
@@ -48,16 +46,14 @@ pub fn best(delivery: Delivery, budget: Budget, quota: Quota? = none) -> Repair?
   is_helpful = quota.map(own => delivery.find_helpful(losses, budget, own))
   var leader: Repair? = none
   for target in 0..losses.size {
-    invariant if leader is some(repair) {
-      delivery.is_worth_resending_within(repair.first, budget, quota)
-    }
+    invariant if leader is some(repair) { delivery.is_worth_resending(repair.first, budget, quota) }
 
     invariant if leader is none {
       every done in 0..target {
         every position, lost in losses {
           if lost > 0 and relies_on(delivery.group.frames, done, position) {
-            not delivery.can_be_on_time(done, budget)
-              or (quota is some(own) and not delivery.can_be_on_time(done, own))
+            not delivery.can_be_mended_by(done, budget)
+              or (quota is some(own) and not delivery.can_be_mended_by(done, own))
           }
         }
       }

@@ -1,6 +1,11 @@
 import random
 import ./samples { Sketch, budget_at, damaged }
 
+// One fragment can go out every 10 ms.
+fn best_at(now: Millis, delivery: Delivery) -> Repair? {
+  best(delivery, budget_at(now, 100), quota: none)
+}
+
 test "a frame that others depend on comes before a cheaper one that stands alone" {
   delivery = damaged([
     Sketch { lost: 1 },
@@ -8,7 +13,7 @@ test "a frame that others depend on comes before a cheaper one that stands alone
     Sketch { needs: [1] },
     Sketch { needs: [2], ready_at: 40 },
   ])
-  expect best(delivery, budget_at(0, 100)) == Repair { first: 1, cost: 2, worth: 9, due_at: 300 }
+  expect best_at(0, delivery) == Repair { first: 1, cost: 2, worth: 9, due_at: 300 }
 }
 
 test "a repair gets no credit for frames that would still be broken" {
@@ -18,22 +23,22 @@ test "a repair gets no credit for frames that would still be broken" {
     Sketch { needs: [1] },
     Sketch { lost: 1 },
   ])
-  expect best(delivery, budget_at(0, 100))?.first == 3
+  expect best_at(0, delivery)?.first == 3
 }
 
 test "of two equal repairs, the more urgent comes first" {
   delivery = damaged([Sketch { lost: 1 }, Sketch { lost: 1, due_at: 200 }])
-  expect best(delivery, budget_at(0, 100))?.first == 1
+  expect best_at(0, delivery)?.first == 1
 }
 
 test "a late frame is repaired for the frames that depend on it, until they're late too" {
   delivery = damaged([Sketch { lost: 1, due_at: 100 }, Sketch { needs: [0], due_at: 200 }])
-  expect best(delivery, budget_at(190, 100)) == Repair { first: 0, cost: 1, worth: 3, due_at: 200 }
-  expect best(delivery, budget_at(191, 100)) is none
+  expect best_at(190, delivery) == Repair { first: 0, cost: 1, worth: 3, due_at: 200 }
+  expect best_at(191, delivery) is none
 }
 
 fn repair_of(lost: samples.LossCount, scene: Scene) -> Repair {
-  best(damaged([Sketch { lost }], scene), budget_at(0, 100)) else panic("there's time for it")
+  best_at(0, damaged([Sketch { lost }], scene)) else panic("there's time for it")
 }
 
 test "a rally comes before a break, unless it costs over three times as much" {
@@ -89,7 +94,7 @@ test "no repair that the model plays out rescues more for each fragment" (seed: 
   sketches = random_sketches(seed)
   trials =
     List.filled_by(sketches.size, target => target).filter_map(target => play_out(sketches, target))
-  repair = best(damaged(sketches, :pause), budget_at(0, 100)) else {
+  repair = best_at(0, damaged(sketches, :pause)) else {
     expect trials == []
     return
   }

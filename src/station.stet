@@ -367,12 +367,12 @@ pub fn Station.reserve_standings(self) -> List<ReserveStanding> {
 // Returns the final standing of each screen that has gone since the last call.
 pub fn Station.take_departures(edit self) -> List<Standing> { replace(edit @departures, []) }
 
-// Whether the rules allow this repair, for the screen that it's addressed to.
-spec fn Station.allows_repair(self, outgoing: Outgoing<Peer>) -> Bool {
+// Whether the screen that this repair is addressed to has a use for it, going by the budget alone.
+spec fn Station.is_useful_repair(self, outgoing: Outgoing<Peer>) -> Bool {
   outgoing.message is :fragment(fragment)
     and outgoing.useful_until is some(deadline)
     and any seat in @seats {
-      seat.peer == outgoing.to and seat.feed.may_resend(fragment, deadline, @budget)
+      seat.peer == outgoing.to and seat.feed.is_useful_until(fragment, deadline, @budget)
     }
 }
 
@@ -433,7 +433,7 @@ pub fn Station.tick(edit self, now: Uptime) -> List<Outgoing<Peer>> {
 
   spec ready = (old self).caught_up(now)
   claim every outgoing in result {
-    if outgoing.useful_until is not none { ready.allows_repair(outgoing) }
+    if outgoing.useful_until is not none { ready.is_useful_repair(outgoing) }
   }
 
   // The rest is exactly what's due.
@@ -577,7 +577,7 @@ spec fn Station.must_go_first(self, seat: Int, slot: Int) -> Bool {
     and @allowances.get(at) is some(allowance)
     and allowance.credit >= 1000
     and bidder.feed.open.get(slot) is some(delivery)
-    and delivery.has_repair_worth_making(@budget)
+    and delivery.has_repair_worth_making(@budget, bidder.quota)
 }
 
 // Whether this group has a repair worth making, which any quota of its screen's allows just now.
@@ -585,9 +585,7 @@ spec fn Station.needs_only_capacity(self, seat: Int, slot: Int) -> Bool {
   @seats.get(seat) is some(bidder)
     and (bidder.quota is not some(quota) or quota.credit >= 1000)
     and bidder.feed.open.get(slot) is some(delivery)
-    and any position in 0..delivery.transfers.size {
-      delivery.is_worth_resending_within(position, @budget, bidder.quota)
-    }
+    and delivery.has_repair_worth_making(@budget, bidder.quota)
 }
 
 fn Station.best_repair(self, seat: Size, slot: Size) -> Repair? {
@@ -643,7 +641,7 @@ fn Station.spend_on_repairs(edit self) -> List<Outgoing<Peer>> {
   claim @budget.is_left_of(old @budget, result.size)
   claim @has_charged(old self, result)
   claim @has_charged_quotas(old self, result)
-  claim every outgoing in result { (old self).allows_repair(outgoing) }
+  claim every outgoing in result { (old self).is_useful_repair(outgoing) }
   claim @is_mending_of(old self, result.size)
 
   // Rule 14. Whoever is waiting, no capacity is left over that another screen could use.
@@ -726,7 +724,7 @@ fn Station.gather_bids(self) -> Bids {
 fn Station.resend(edit self, seat: Size, slot: Size, position: Position) -> Outgoing<Peer> {
   require seat < @seats.size, slot < @seats[seat].feed.open.size, @budget.can_spend()
   require position < @seats[seat].feed.open[slot].transfers.size
-  proved require @seats[seat].feed.open[slot].is_worth_resending_within(
+  proved require @seats[seat].feed.open[slot].is_worth_resending(
     position,
     @budget,
     @seats[seat].quota,
@@ -746,7 +744,7 @@ fn Station.resend(edit self, seat: Size, slot: Size, position: Position) -> Outg
   claim result.to == (old @seats)[seat].peer
     and result.message is :fragment(fragment)
     and result.useful_until is some(deadline)
-    and (old @seats)[seat].feed.may_resend(fragment, deadline, old @budget)
+    and (old @seats)[seat].feed.is_useful_until(fragment, deadline, old @budget)
   claim @is_mending_of(old self, 1) and @budget.is_left_of(old @budget, 1)
   claim every other: Size {
     every each: Size {

@@ -1,8 +1,8 @@
 // Lemmas about what a tick's repairs leave as it was.
 part of feed
 
-// A resend costs as much as it mends. So whatever may be resent later in a tick could have been at
-// its start.
+// A resend costs as much as it mends. So a repair that's useful later in a tick was useful at its
+// start.
 pub proof fn mending_adds_no_hope(
   feed: Feed,
   earlier: Feed,
@@ -13,8 +13,8 @@ pub proof fn mending_adds_no_hope(
   require feed.is_mending_of(earlier, count), budget.is_left_of(earlier_budget, count)
   claim every fragment: Fragment {
     every deadline: Millis {
-      if feed.may_resend(fragment, deadline, budget) {
-        earlier.may_resend(fragment, deadline, earlier_budget)
+      if feed.is_useful_until(fragment, deadline, budget) {
+        earlier.is_useful_until(fragment, deadline, earlier_budget)
       }
     }
   }
