@@ -63,10 +63,6 @@ pub spec fn Delivery.is_ready(self, position: Int, now: Int) -> Bool {
 
 // Returns the frames that are to go out now for the first time.
 pub fn Delivery.send_ready(edit self, now: Millis) -> List<Position> {
-  claim every position in result {
-    position < @transfers.size and not @relies_on_abandoned(position)
-  }
-
   claim every position: Position { result.has(position) == (old self).is_ready(position, now) }
   claim every position: Position { not @is_ready(position, now) }
   claim @has_marks_of(old self)
@@ -334,17 +330,6 @@ pub spec fn Delivery.is_fresh(self, now: Int) -> Bool {
 
 // Gives up on each incomplete frame that can no longer help, and on all that depends on it.
 pub fn Delivery.abandon_hopeless(edit self, budget: Budget, quota: Quota?) {
-  claim every position in 0..@transfers.size {
-    if old @is_abandoned[position] or (old self).is_hopeless(position, budget, quota) {
-      @is_abandoned[position]
-    }
-  }
-
-  // A frame that could still be shown is never given up.
-  claim every target in 0..@transfers.size {
-    if (old self).can_be_shown(target, budget, quota) { not @is_abandoned[target] }
-  }
-
   claim @is_pruning_of(old self, budget, quota)
 
   is_hopeless = @find_hopeless(budget, quota)
@@ -437,7 +422,6 @@ pub spec fn Delivery.has_marks_of(self, other: Delivery) -> Bool {
 
 pub fn Delivery.outcomes(self) -> List<Outcome> {
   claim result.size == @transfers.size
-  claim every position, outcome in result { (outcome is :viewable) == @is_viewable(position) }
   claim every position, outcome in result { @deserves(position, outcome) }
 
   List.filled_by(@transfers.size, position => @outcome(position))

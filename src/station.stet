@@ -637,7 +637,6 @@ spec fn Station.has_charged_quotas(self, earlier: Station<Peer>, sent: [Outgoing
 // Gives each fragment of the budget to the best repair on any screen, those with allowance first.
 fn Station.spend_on_repairs(edit self) -> List<Outgoing<Peer>> {
   // Every resend is paid for.
-  claim result.size * fragment_price + @budget.credit == old @budget.credit
   claim @budget.is_left_of(old @budget, result.size)
   claim @has_charged(old self, result)
   claim @has_charged_quotas(old self, result)

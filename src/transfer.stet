@@ -91,14 +91,7 @@ pub spec fn Transfer.has_taken_in(self, earlier: Transfer, receipt: Receipt, thr
 // The receipt accounts for all that was sent up to `through`. So a report that's old or repeated
 // says nothing of a fragment that has been sent since.
 pub fn Transfer.acknowledge(edit self, receipt: Receipt, through: Millis) {
-  claim @fragments.size == old @fragments.size
-
   // Nothing counts as arrived unless the screen says so.
-  claim every index, status in @fragments {
-    if status is :arrived { (old @fragments)[index] is :arrived or receipt.has(index) }
-  }
-
-  claim @whole_at == old @whole_at or (receipt is :whole(at) and @whole_at == at)
   claim @has_taken_in(old self, receipt, through)
 
   if @is_unsent() { return }
