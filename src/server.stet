@@ -6,7 +6,8 @@ import ./bucket { tick_ms }
 import ./feed
 import ./footage { Uptime }
 import ./link
-import ./station { Outgoing, Settings, Standing, Station }
+import ./outgoing { Outgoing }
+import ./station { Settings, Standing, Station }
 import ./wire { Join, Message, Request }
 
 const standings_interval_ms = 10_000
@@ -210,7 +211,7 @@ fn Server.handle(edit self, peer: net.Peer, request: Request, now: Uptime) {
 // Time passes between choosing a repair and sending it, so the clock is read again.
 fn Server.send_unless_late(edit self, outgoing: Outgoing<net.Peer>) {
   claim before Server.send(_, _, _) {
-    if outgoing.useful_until is some(deadline) {
+    if outgoing.purpose is :repair(deadline, _) {
       last Server.now(_) returned now and now <= deadline
     }
   }
@@ -218,18 +219,18 @@ fn Server.send_unless_late(edit self, outgoing: Outgoing<net.Peer>) {
   claim before Server.send(_, to, message) { to == outgoing.to and message == outgoing.message }
   claim Udp.reply.calls.size <= 1
   claim Udp.reply called
-    or (outgoing.useful_until is some(deadline)
+    or (outgoing.purpose is :repair(deadline, _)
       and last Server.now(_) returned now
       and now > deadline)
 
   // A repair is counted just when it has left, and for the screen and the allowance that it names.
   claim Station.count_resend.calls.size
-    == if outgoing.useful_until is not none and Udp.reply returned :sent { 1 } else { 0 }
+    == if outgoing.is_repair() and Udp.reply returned :sent { 1 } else { 0 }
   claim before Station<net.Peer>.count_resend(_, peer, allowance) {
-    peer == outgoing.to and allowance == outgoing.allowance
+    peer == outgoing.to and outgoing.purpose is :repair(_, named) and allowance == named
   }
 
-  deadline = outgoing.useful_until else {
+  :repair(deadline, allowance) = outgoing.purpose else {
     _ = @send(outgoing.to, outgoing.message)
     return
   }
@@ -239,7 +240,7 @@ fn Server.send_unless_late(edit self, outgoing: Outgoing<net.Peer>) {
   // A send waits while the socket's buffer is full, and a repair mustn't outwait its use.
   too_late = @started + Duration.from_ms(deadline + 1)
   if tasks.limit_waits(too_late - Clock.monotonic(), () => @send(outgoing.to, outgoing.message)) {
-    @station.count_resend(outgoing.to, outgoing.allowance)
+    @station.count_resend(outgoing.to, allowance)
   }
 }
 

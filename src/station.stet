@@ -6,6 +6,7 @@ import ./bucket { Allowance, Budget, Quota, Rate, ShareRate, fragment_price }
 import ./feed { Feed }
 import ./footage { Delay, Uptime, group_ms }
 import ./group { Millis, Position }
+import ./outgoing { Outgoing }
 import ./repair { Repair }
 import ./reserve { Reserve, Reserves }
 import ./tally { Tally }
@@ -29,13 +30,6 @@ fn Settings.reserve_of(self, screen: Join, host: Addr) -> Size? {
 
 fn Settings.new_quota(self, reserve: Size?, now: Uptime) -> Quota? {
   if reserve is none { bucket.new_quota(try @repairs_per_screen, now) } else { none }
-}
-
-pub data Outgoing<Peer> {
-  to: Peer,
-  message: Message,
-  useful_until: Millis? = none,  // A repair that's held up past this mustn't be sent.
-  allowance: Size? = none,       // the one that a repair took from, if it went first
 }
 
 pub type Presence = watching | left | silent
@@ -95,10 +89,7 @@ fn Seat.depart(self, edit departures: List<Standing>, presence: Presence, now: U
 }
 
 spec fn Seat.is_owed(self, outgoing: Outgoing<Peer>, now: Int) -> Bool {
-  outgoing.to == @peer
-    and outgoing.useful_until is none
-    and outgoing.allowance is none
-    and @feed.owes(outgoing.message, now)
+  outgoing.to == @peer and outgoing.purpose is :owed and @feed.owes(outgoing.message, now)
 }
 
 spec fn Seat.is_paid_up_from(self, earlier: Seat<Peer>, now: Int) -> Bool {
@@ -120,7 +111,7 @@ fn Seat.take_owed(edit self, now: Uptime) -> List<Outgoing<Peer>> {
   messages = fragments.map(fragment => Message.fragment(fragment))
     + summaries.map(summary => Message.summary(summary))
   prove every message: Message { messages.has(message) == (old @feed).owes(message, now) }
-  messages.map(message => Outgoing { to: @peer, message })
+  messages.map(message => Outgoing { to: @peer, message, purpose: :owed })
 }
 
 pub type Station<Peer: Plain + Equal> {
@@ -370,7 +361,7 @@ pub fn Station.take_departures(edit self) -> List<Standing> { replace(edit @depa
 // Whether the screen that this repair is addressed to has a use for it, going by the budget alone.
 spec fn Station.is_useful_repair(self, outgoing: Outgoing<Peer>) -> Bool {
   outgoing.message is :fragment(fragment)
-    and outgoing.useful_until is some(deadline)
+    and outgoing.purpose is :repair(deadline, _)
     and any seat in @seats {
       seat.peer == outgoing.to and seat.feed.is_useful_until(fragment, deadline, @budget)
     }
@@ -433,12 +424,12 @@ pub fn Station.tick(edit self, now: Uptime) -> List<Outgoing<Peer>> {
 
   spec ready = (old self).caught_up(now)
   claim every outgoing in result {
-    if outgoing.useful_until is not none { ready.is_useful_repair(outgoing) }
+    if outgoing.is_repair() { ready.is_useful_repair(outgoing) }
   }
 
   // The rest is exactly what's due.
   claim every outgoing: Outgoing<Peer> {
-    if outgoing.useful_until is none { result.has(outgoing) == ready.owes(outgoing, now) }
+    if outgoing.purpose is :owed { result.has(outgoing) == ready.owes(outgoing, now) }
   }
 
   // All of it is from a court that its recipient asked for.
@@ -450,10 +441,7 @@ pub fn Station.tick(edit self, now: Uptime) -> List<Outgoing<Peer>> {
   }
 
   // Just the repairs that are returned are paid for.
-  claim @budget.is_left_of(
-    ready.budget,
-    result.count(outgoing => outgoing.useful_until is not none),
-  )
+  claim @budget.is_left_of(ready.budget, result.count(outgoing => outgoing.is_repair()))
 
   claim @has_charged(ready, result)
   claim @has_charged_quotas(ready, result)
@@ -478,11 +466,10 @@ pub fn Station.tick(edit self, now: Uptime) -> List<Outgoing<Peer>> {
   repairs = @spend_on_repairs()
   proof mending_changes_nothing_else(self, before, repairs.size, now)
   owed = @take_owed(now)
-  prove owed.count(outgoing => outgoing.useful_until is not none) == 0
-  prove every at in 0..@allowances.size { owed.count(each => each.allowance == at) == 0 }
+  prove owed.count(outgoing => outgoing.is_repair()) == 0
+  prove every at in 0..@allowances.size { owed.count(each => each.took_from(at)) == 0 }
   prove every at in 0..@allowances.size {
-    (repairs + owed).count(each => each.allowance == at)
-      == repairs.count(each => each.allowance == at)
+    (repairs + owed).count(each => each.took_from(at)) == repairs.count(each => each.took_from(at))
   }
 
   prove identical(before.allowances, ready.allowances)
@@ -619,12 +606,12 @@ spec fn Station.is_mending_of(self, earlier: Station<Peer>, count: Int) -> Bool 
 spec fn Station.has_charged(self, earlier: Station<Peer>, sent: [Outgoing<Peer>]) -> Bool {
   @allowances.size == earlier.allowances.size and every at, allowance in @allowances {
     allowance.credit
-      == earlier.allowances[at].credit - fragment_price * sent.count(each => each.allowance == at)
+      == earlier.allowances[at].credit - fragment_price * sent.count(each => each.took_from(at))
   }
 }
 
 spec fn count_repairs<Peer: Plain + Equal>(sent: [Outgoing<Peer>], peer: Peer) -> Int {
-  sent.count(each => each.to == peer and each.useful_until is not none)
+  sent.count(each => each.to == peer and each.is_repair())
 }
 
 // Whether each quota is what remains of `earlier`'s after paying for its own screen's repairs.
@@ -736,13 +723,14 @@ fn Station.resend(edit self, seat: Size, slot: Size, position: Position) -> Outg
   }
 
   // A repair takes from its own reserve's allowance just when it goes first.
-  claim result.allowance
-    == if (old self).must_go_first(seat, slot) { (old @seats)[seat].reserve } else { none }
+  claim result.purpose is :repair(_, payer)
+    and payer
+      == if (old self).must_go_first(seat, slot) { (old @seats)[seat].reserve } else { none }
   claim @has_charged(old self, [result])
   claim every at, was in old @seats { @seats[at].has_paid_from(was, Int(at == seat)) }
   claim result.to == (old @seats)[seat].peer
     and result.message is :fragment(fragment)
-    and result.useful_until is some(deadline)
+    and result.purpose is :repair(deadline, _)
     and (old @seats)[seat].feed.is_useful_until(fragment, deadline, old @budget)
   claim @is_mending_of(old self, 1) and @budget.is_left_of(old @budget, 1)
   claim every other: Size {
@@ -765,5 +753,9 @@ fn Station.resend(edit self, seat: Size, slot: Size, position: Position) -> Outg
   if allowance is some(at) { @allowances[at].spend() }
   if edit @seats[seat].quota is some(quota) { quota.spend() }
   (fragment, useful_until) = @seats[seat].feed.resend(slot, position, edit @budget)
-  Outgoing { to: @seats[seat].peer, message: :fragment(fragment), useful_until, allowance }
+  Outgoing {
+    to: @seats[seat].peer,
+    message: :fragment(fragment),
+    purpose: :repair(useful_until, allowance),
+  }
 }

@@ -149,7 +149,7 @@ fn Station.repairs_until(edit self, end: Uptime) -> List<(Peer, Int)> {
   var repairs = List<(Peer, Int)>()
   while @budget.now < end {
     for outgoing in @tick(@budget.now + 10) {
-      if outgoing.message is :fragment(fragment) and outgoing.useful_until is not none {
+      if outgoing.message is :fragment(fragment) and outgoing.is_repair() {
         repairs.push((outgoing.to, fragment.index))
       }
     }
@@ -216,8 +216,8 @@ test "a key frame is repaired up to the last deadline in its group, and no later
   var station = station_with([spectator])
   station.lose_from_key_frame(0, 0b1)
   now = each(780, 781)
-  deadlines = station.tick(now).filter_map(outgoing => outgoing.useful_until)
-  expect deadlines == if now == 780 { [780] } else { [] }
+  repairs = station.tick(now).filter(outgoing => outgoing.is_repair())
+  expect repairs.map(each => each.purpose) == if now == 780 { [:repair(780, none)] } else { [] }
 }
 
 test "a repair isn't begun if no tick would come in time to finish it" {
@@ -225,7 +225,7 @@ test "a repair isn't begun if no tick would come in time to finish it" {
   station.lose_from_key_frame(0, (1 << 14) - 1)
 
   // Eleven fragments are saved up, the tick at 780 adds two, and the last deadline is 789.
-  expect station.tick(770).count(outgoing => outgoing.useful_until is not none) == 0
+  expect station.tick(770).count(outgoing => outgoing.is_repair()) == 0
 }
 
 type SmallRate = Int where 0 <= it <= 400
@@ -241,7 +241,7 @@ fn expect_all_or_nothing(capacity: Rate, quota: ShareRate?, delay: Delay, ticks_
   first_tick = last_tick - 10 * ticks_left
   var resent = 0
   for now in first_tick..=last_tick + 10 by 10 {
-    resent += station.tick(now).count(outgoing => outgoing.useful_until is not none)
+    resent += station.tick(now).count(outgoing => outgoing.is_repair())
   }
 
   var room = min(capacity * first_tick, capacity * 50 + 1000) + capacity * 10 * ticks_left
@@ -341,7 +341,7 @@ fn expect_unbeaten_tick(edit station: Station<Int>, edit ledger: Ledger, now: Up
   ledger.earn(now)
   var replay = station.caught_up(now)
   for outgoing in station.tick(now) {
-    if outgoing.useful_until is none { continue }
+    if not outgoing.is_repair() { continue }
     :fragment(fragment) = outgoing.message else panic("only fragments are resent")
     (winner, slot) = (outgoing.to, Int(fragment.group))
     chosen = replay.best_repair(winner, slot) else panic("nothing there is worth resending")

@@ -2,8 +2,9 @@
 // frames are past saving and which are viewable, and expects the station to act accordingly. It
 // shares only the footage with the station, so keep it clear of the station's other code.
 import ./group { Frame, Scene }
+import ./outgoing { Outgoing, Purpose }
 import ./samples { depends_on }
-import ./station { Outgoing, Settings }
+import ./station { Settings }
 import ./tally { Outcome, Score, Tally }
 import ./wire { Fragment, Report, Summary }
 import ./footage
@@ -110,7 +111,7 @@ pub fn Witness.see_tick(edit self, now: Int, sent: [Outgoing<Int>]) {
   @abandon_hopeless()
   for outgoing in sent {
     match outgoing.message {
-      :fragment(fragment) => @see_fragment(outgoing.to, fragment, outgoing.useful_until)
+      :fragment(fragment) => @see_fragment(outgoing.to, fragment, outgoing.purpose)
       :summary(summary) => @see_summary(outgoing.to, summary)
       :challenge(_) | :full => panic("the station doesn't send those")
     }
@@ -153,7 +154,7 @@ fn Witness.slot_of(self, peer: Int, number: u32) -> Int {
     else panic("screen {peer} isn't waiting for group {number}")
 }
 
-fn Witness.see_fragment(edit self, peer: Int, fragment: Fragment, useful_until: Int?) {
+fn Witness.see_fragment(edit self, peer: Int, fragment: Fragment, purpose: Purpose) {
   slot = @slot_of(peer, fragment.group)
   group = @open[slot]
   log = group.logs[fragment.position]
@@ -163,13 +164,14 @@ fn Witness.see_fragment(edit self, peer: Int, fragment: Fragment, useful_until: 
   expect log.chain.all(other => not group.logs[other].is_abandoned)
 
   if log.fates[fragment.index] is :unsent {
-    expect useful_until is none
+    expect purpose is :owed
   } else {
     // Rules 1 and 5.
     helped =
       group.logs.filter(each => each.chain.has(fragment.position) and @could_be_shown(group, each))
     expect log.fates[fragment.index] is :missing and not helped.is_empty() and @spare >= 1000
-    expect useful_until == helped.map(each => Int(each.frame.due_at)).max()
+    expect purpose is :repair(useful_until, _)
+      and useful_until == helped.map(each => Int(each.frame.due_at)).max()
     @spare -= 1000
 
     // Rule 13.
