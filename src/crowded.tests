@@ -4,12 +4,13 @@
 import addr
 import random
 import ./bucket { Rate, ShareRate }
+import ./config { Settings }
 import ./footage { Uptime }
 import ./group { Frame }
 import ./reserve
 import ./samples { depends_on }
 import ./screen { Screen }
-import ./station { Settings, Station }
+import ./station { Station }
 import ./tally { Score, Tally }
 import ./wire { Fragment, Join, Message, Report, Summary }
 import ./witness { Witness }

@@ -6,6 +6,7 @@ import net
 import serving
 import settings
 import ./bucket { Rate, ShareRate }
+import ./config { Settings }
 import ./footage { Delay }
 import ./reserve { Reserves }
 import ./server
@@ -49,7 +50,7 @@ fn serve(options: Serve, reserves: Reserves) {
   socket = net.listen_udp(options.listen.host, options.listen.port)
   local_port = LocalPort.of_socket(socket) else panic("a socket that's listening has a port")
   Console.line("listening on {options.listen.line_with_port(local_port)}")
-  server.serve(socket, station.Settings {
+  server.serve(socket, Settings {
     capacity: options.capacity,
     delay: options.delay_ms,
     screens_per_host: options.screens_per_host,

@@ -5,8 +5,8 @@ import random
 import sim
 import tasks
 import ./bucket { ShareRate }
+import ./config { Settings }
 import ./reserve
-import ./station { Settings }
 import ./totals
 import ./venue { output, printed }
 import ./viewer { Viewer, Viewing }

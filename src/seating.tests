@@ -1,7 +1,8 @@
 // The station's seats, against a model that hands each kept seat from screen to screen.
 import addr { Addr }
+import ./config { Settings }
 import ./reserve
-import ./station { Settings }
+import ./station
 import ./wire { Join }
 
 // The first two have reserves. The others have only a reserve's name, or only its address.

@@ -3,11 +3,13 @@ import net
 import siphash
 import tasks
 import ./bucket { tick_ms }
+import ./config { Settings }
 import ./feed
 import ./footage { Uptime }
 import ./link
 import ./outgoing { Outgoing }
-import ./station { Settings, Standing, Station }
+import ./standing { Standing }
+import ./station { Station }
 import ./wire { Join, Message, Request }
 
 const standings_interval_ms = 10_000

@@ -2,117 +2,20 @@
 part proofs/station
 
 import addr { Addr }
-import ./bucket { Allowance, Budget, Quota, Rate, ShareRate, fragment_price }
+import ./bids { Bid, Bids }
+import ./bucket { Allowance, Budget, fragment_price }
+import ./config { Settings }
 import ./feed { Feed }
-import ./footage { Delay, Uptime, group_ms }
-import ./group { Millis, Position }
+import ./footage { Uptime, group_ms }
+import ./group { Position }
 import ./outgoing { Outgoing }
 import ./repair { Repair }
-import ./reserve { Reserve, Reserves }
-import ./tally { Tally }
-import ./wire { Join, Message, Report }
+import ./seat { Seat }
+import ./standing { ReserveStanding, Standing }
+import ./wire { Join, Report }
 
 pub const max_screens = 128
-const max_silence_ms = 5000
 const max_pause_ms = 10_000
-
-pub data Settings {
-  capacity: Rate,
-  delay: Delay,
-  screens_per_host: Int,
-  reserves: Reserves = [],
-  repairs_per_screen: ShareRate? = none,
-}
-
-fn Settings.reserve_of(self, screen: Join, host: Addr) -> Size? {
-  @reserves.find_where(each => each.covers(screen.name, host))
-}
-
-fn Settings.new_quota(self, reserve: Size?, now: Uptime) -> Quota? {
-  if reserve is none { bucket.new_quota(try @repairs_per_screen, now) } else { none }
-}
-
-pub type Presence = watching | left | silent
-pub data Standing { screen: Join, presence: Presence, tally: Tally }
-
-pub fn Standing.line(self) -> Text {
-  "screen={@screen.name} court={@screen.court} state={@presence.name} {@tally}"
-}
-
-pub data ReserveStanding { reserve: Reserve, screens: Size, used: Size }
-
-pub fn ReserveStanding.line(self) -> Text {
-  "reserve={@reserve.name}@{@reserve.host} rate={@reserve.rate} screens={@screens} used={@used}"
-}
-
-type Seat<Peer: Plain + Equal> {
-  peer: Peer,
-  host: Addr,
-  reserve: Size?,  // which of the reserves the screen belongs to
-  quota: Quota?,
-  heard_at: Uptime,
-  feed: Feed,
-}
-
-fn Seat.is_silent(self, now: Uptime) -> Bool { now - @heard_at >= max_silence_ms }
-
-fn Seat.is_waiting_for_quota(self) -> Bool { @quota is some(quota) and not quota.can_spend() }
-
-// Whether any quota is `earlier`'s, plus what it has earned by `now` and has room for.
-spec fn Seat.has_earned_from(self, earlier: Seat<Peer>, now: Int) -> Bool {
-  was = earlier.quota else return @quota is none
-  @quota is some(quota)
-    and quota.now == now
-    and quota.credit == min(was.credit + was.rate * (now - was.now), was.max_credit)
-}
-
-// Whether any quota is what remains of `earlier`'s after paying for `count` repairs.
-spec fn Seat.has_paid_from(self, earlier: Seat<Peer>, count: Int) -> Bool {
-  was = earlier.quota else return @quota is none
-  @quota is some(quota) and quota.is_left_of(was, count)
-}
-
-fn Seat.earn_quota(edit self, now: Uptime) {
-  edit quota = @quota else return
-  if now < quota.now { panic("the clock never goes backward") }
-  quota.advance(now)
-}
-
-fn Seat.standing(self, presence: Presence, now: Uptime) -> Standing {
-  Standing { screen: @feed.screen, presence, tally: @feed.tally(now) }
-}
-
-// A stay in which nothing played isn't reported, or a flood of joins would bury the real totals.
-fn Seat.depart(self, edit departures: List<Standing>, presence: Presence, now: Uptime) {
-  standing = @standing(presence, now)
-  if standing.tally.has_frames() { departures.push(standing) }
-}
-
-spec fn Seat.is_owed(self, outgoing: Outgoing<Peer>, now: Int) -> Bool {
-  outgoing.to == @peer and outgoing.purpose is :owed and @feed.owes(outgoing.message, now)
-}
-
-spec fn Seat.is_paid_up_from(self, earlier: Seat<Peer>, now: Int) -> Bool {
-  @peer == earlier.peer
-    and @feed.is_remainder_of(earlier.feed)
-    and every message: Message { not @feed.owes(message, now) }
-}
-
-fn Seat.take_owed(edit self, now: Uptime) -> List<Outgoing<Peer>> {
-  claim every outgoing: Outgoing<Peer> { result.has(outgoing) == (old self).is_owed(outgoing, now) }
-  claim @is_paid_up_from(old self, now)
-
-  fragments = @feed.send_ready(now)
-  summaries = @feed.settle(now)
-  prove every summary: wire.Summary {
-    summaries.has(summary) == (old @feed).is_summed_up_by(summary, now)
-  }
-
-  messages = fragments.map(fragment => Message.fragment(fragment))
-    + summaries.map(summary => Message.summary(summary))
-  prove every message: Message { messages.has(message) == (old @feed).owes(message, now) }
-  messages.map(message => Outgoing { to: @peer, message, purpose: :owed })
-}
 
 pub type Station<Peer: Plain + Equal> {
   settings: Settings,
@@ -512,45 +415,6 @@ pub fn Station.count_resend(edit self, peer: Peer, allowance: Size?) {
   count += 1
 }
 
-// The best repair in one of a seat's open groups, as it was when last valued.
-type Bid { seat: Size, slot: Size, repair: Repair, goes_first: Bool }
-
-fn outbids(bid: Bid, other: Bid) -> Bool { bid.repair.beats(other.repair) }
-
-type Bids { first: Heap<Bid> = Heap(), rest: Heap<Bid> = Heap() }
-  claim every bid in @first.items() { bid.goes_first }
-
-spec fn Bids.puts_first(self, seat: Int, slot: Int) -> Bool {
-  any bid in @first.items() { bid.seat == seat and bid.slot == slot }
-}
-
-spec fn Bids.has(self, seat: Int, slot: Int) -> Bool {
-  @puts_first(seat, slot) or any bid in @rest.items() { bid.seat == seat and bid.slot == slot }
-}
-
-fn Bids.add(edit self, bid: Bid) {
-  claim if bid.goes_first { @puts_first(bid.seat, bid.slot) }
-  claim every was in old @first.items() { @puts_first(was.seat, was.slot) }
-  claim @has(bid.seat, bid.slot) and every was in old @rest.items() { @has(was.seat, was.slot) }
-
-  if bid.goes_first { @first.push(bid, outbids) } else { @rest.push(bid, outbids) }
-}
-
-fn Bids.take_best(edit self) -> Bid? {
-  claim if result is some(best) {
-    (best.goes_first or old @first.items().size == 0) and every was in old @first.items() {
-      identical(was, best) or @puts_first(was.seat, was.slot)
-    }
-  }
-
-  claim if result is none { old @first.items().size == 0 and old @rest.items().size == 0 }
-  claim if result is some(best) {
-    every was in old @rest.items() { identical(was, best) or @has(was.seat, was.slot) }
-  }
-
-  @first.pop(outbids) else @rest.pop(outbids)
-}
-
 fn Station.has_allowance(self, seat: Size) -> Bool {
   require seat < @seats.size
 
@@ -681,7 +545,7 @@ fn Station.gather_bids(self) -> Bids {
   claim @has_bid_first_in(result)
   claim @has_bid_in(result)
 
-  var bids = Bids {}
+  var bids = Bids()
   for seat in 0..@seats.size {
     for slot in 0..@seats[seat].feed.open.size {
       invariant every done in 0..=seat {

@@ -1,4 +1,8 @@
 import random
+import ./bucket { Rate, ShareRate }
+import ./footage { Delay }
+import ./group { Millis }
+import ./reserve
 import ./transfer
 
 // In the first group, court 0 has a rally and court 3 a break.

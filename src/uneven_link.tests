@@ -5,7 +5,7 @@ import random
 import sim
 import tasks
 import ./bucket { Rate }
-import ./station { Settings }
+import ./config { Settings }
 import ./totals
 import ./venue
 

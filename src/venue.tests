@@ -3,8 +3,8 @@
 import net
 import settings
 import server/fakes { FakeSignal }
+import ./config { Settings }
 import ./server
-import ./station { Settings }
 import ./watch
 import ./wire { Join }
 

@@ -2,7 +2,7 @@
 // first server's datagrams after the restart.
 import fake_net
 import sim
-import ./station { Settings }
+import ./config { Settings }
 import ./venue
 
 // Sends the datagram numbered `original` again, with the first that leaves at `again_at_ms` or

@@ -1,10 +1,10 @@
 // An onlooker at the station's door. From the datagrams that pass, it works out for itself which
 // frames are past saving and which are viewable, and expects the station to act accordingly. It
 // shares only the footage with the station, so keep it clear of the station's other code.
+import ./config { Settings }
 import ./group { Frame, Scene }
 import ./outgoing { Outgoing, Purpose }
 import ./samples { depends_on }
-import ./station { Settings }
 import ./tally { Outcome, Score, Tally }
 import ./wire { Fragment, Report, Summary }
 import ./footage
