@@ -48,6 +48,9 @@ pub spec fn Feed.has_reached(self, time: Int) -> Bool { time <= @next_group * gr
 
 // Opens the groups that have begun. Each takes memory and time, so there mustn't be many.
 fn Feed.advance(edit self, now: Uptime) {
+  // The station ends every stay after a pause of over `max_pause_ms`, which is 10,000, and at most
+  // 21 groups begin in that time, counting both ends. The claims spell these numbers out, so that
+  // a longer limit can't loosen them unnoticed.
   proved require @has_reached(now - 10_000)
   claim @open.size <= old @open.size + 21
   claim @next_group > now / group_ms and @open.size >= old @open.size
@@ -80,7 +83,7 @@ pub spec fn Feed.has_caught_up_from(self, earlier: Feed, budget: Budget, quota: 
 }
 
 pub fn Feed.catch_up(edit self, now: Uptime, budget: Budget, quota: Quota?) {
-  proved require budget.now == now, @has_reached(now - 10_000)
+  proved require budget.now == now, @has_reached(now - 10_000)  // `max_pause_ms`, as in `advance`
   proved require quota is not some(own) or own.now == now
   claim @has_caught_up_from(old self, budget, quota)
 

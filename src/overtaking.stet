@@ -28,6 +28,9 @@ pub fn Overtakings.wait_left_ms(self, quiet_ms: Uptime, local: Uptime) -> Int {
   largest = @largest_first.first_where(each => local - each.local < memory_ms)
     else return margin_ms - quiet_ms
 
-  // Frames are 20 ms apart, so a straggler can need the whole margin, up to its last millisecond.
+  // This link reorders. Frames are 20 ms apart, so its overtaking only shows in steps of 20 ms, and
+  // a straggler can need the whole margin. It may yet arrive in the current millisecond, which
+  // therefore doesn't count. A link that keeps order has no stragglers, so on that one the extra
+  // millisecond would only put off the report of a real loss.
   largest.wait_ms - max(quiet_ms - 1, 0)
 }

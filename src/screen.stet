@@ -103,7 +103,10 @@ pub fn Screen.receive(edit self, message: Message, local: Uptime) -> Millis? {
 fn Screen.take_in(edit self, fragment: Fragment, local: Uptime) -> Millis? {
   claim @backdates_nothing_of(old self) or (old self).is_stale_at(fragment.sent_at, local)
 
-  now = try @set_clock(fragment.sent_at, local)
+  arrival = Arrival { sent_at: fragment.sent_at, local }
+  @forget_if_stale(arrival)
+  @note_order(arrival)
+  now = try @set_clock(arrival)
   @hold(fragment, now)
   back_ms = try @lag_timer.note(now - fragment.sent_at, local)
   fastest = @fastest else panic("the clock has just been set")
@@ -112,23 +115,31 @@ fn Screen.take_in(edit self, fragment: Fragment, local: Uptime) -> Millis? {
   back_ms
 }
 
-// Returns the time on the playing clock, or none if that's past what the protocol can express.
-fn Screen.set_clock(edit self, sent_at: Millis, local: Uptime) -> Millis? {
-  // If only older footage has come for so long, the newest may have been another server's.
-  if @newest is some(newest) and sent_at < newest.sent_at and local - newest.local >= forget_ms {
+// If only older footage has come for so long, the newest may have been another server's.
+fn Screen.forget_if_stale(edit self, arrival: Arrival) {
+  newest = @newest else return
+  if arrival.sent_at < newest.sent_at and arrival.local - newest.local >= forget_ms {
     self = Screen { join: @join, token: @token }
   }
+}
 
-  arrival = Arrival { sent_at, local }
-  overtaken_ms = (@newest else arrival).sent_at - sent_at
-  if overtaken_ms > 0 { @overtakings.note(overtaken_ms, local) } else { @newest = arrival }
+// A fragment has either been overtaken, or is the newest.
+fn Screen.note_order(edit self, arrival: Arrival) {
+  overtaken_ms = (@newest else arrival).sent_at - arrival.sent_at
+  if overtaken_ms > 0 { @overtakings.note(overtaken_ms, arrival.local) } else { @newest = arrival }
+}
+
+// Moves the playing clock forward if this is the fastest fragment yet. Returns the time on that
+// clock, or none if it's past what the protocol can express.
+fn Screen.set_clock(edit self, arrival: Arrival) -> Millis? {
   fastest = @fastest else arrival
-  if sent_at < fastest.server_time(local) { return Millis.of(fastest.server_time(local)) }
+  now = fastest.server_time(arrival.local)
+  if arrival.sent_at < now { return Millis.of(now) }
 
   @fastest = arrival
   gain_ms = fastest.transit() - arrival.transit()
   if gain_ms > 0 { @correct_receipts(gain_ms, arrival) }
-  sent_at
+  arrival.sent_at
 }
 
 // The clock was `gain_ms` behind, so each frame became whole that much later, though not after

@@ -14,6 +14,9 @@ import ./wire { Join, Message, Request }
 
 const standings_interval_ms = 10_000
 
+// Even a server that's running behind listens for this long, so that it hears from its screens.
+const min_listening = 2ms
+
 type Server {
   socket: net.Socket,
   started: MonotonicTime,
@@ -133,21 +136,25 @@ fn Server.run(edit self) {
     }
 
     next_tick = @started + Duration.from_ms((now + 1).round_up(tick_ms))
+    was_held_up = @listen_until(next_tick)
 
-    // Even a server that's running behind has to hear from its screens. If it's held up in this
-    // very wait, it listens once more, so that it doesn't judge them with their reports unread.
-    for _ in 0..2 {
-      deadline = max(next_tick, Clock.monotonic() + 2ms)
-      while link.receive_by(@socket, deadline) is some(datagram) {
-        if wire.decode_request(datagram.bytes) is some(request) {
-          heard_at = @wake()
-          @handle(datagram.sender, request, heard_at)
-        }
-      }
+    // Screens mustn't be judged with their reports unread. But the tick is only put off once, so
+    // that repeated holdups can't stop the footage.
+    if was_held_up { _ = @listen_until(next_tick) }
+  }
+}
 
-      if (Clock.monotonic() - deadline).ms() < tick_ms { break }
+// Handles requests until the next tick is due. Returns whether the server was held up meanwhile.
+fn Server.listen_until(edit self, next_tick: MonotonicTime) -> Bool {
+  deadline = max(next_tick, Clock.monotonic() + min_listening)
+  while link.receive_by(@socket, deadline) is some(datagram) {
+    if wire.decode_request(datagram.bytes) is some(request) {
+      heard_at = @wake()
+      @handle(datagram.sender, request, heard_at)
     }
   }
+
+  (Clock.monotonic() - deadline).ms() >= tick_ms
 }
 
 fn Server.tick(edit self, now: Uptime) {

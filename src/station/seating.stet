@@ -2,6 +2,9 @@
 part of station
 
 pub const max_screens = 128
+
+// The claims of `Feed.advance` and `Feed.catch_up`, and `is_awake_at`, have numbers that follow
+// from this one.
 const max_pause_ms = 10_000
 
 // Returns false if there's no room. A screen repeats its join until footage arrives, so a repeat
