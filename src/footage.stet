@@ -51,7 +51,7 @@ fn scene_at(court: u8, number: u32) -> Scene {
   played = Int(number) + 7 * Int(court)
   var rng = random.stream(court, played / groups_per_point)
   rally_groups = rng.between(min_rally_groups, max_rally_groups)
-  if played % groups_per_point < rally_groups { :rally } else { :pause }
+  if played % groups_per_point < rally_groups { :rally } else { :break }
 }
 
 pub fn film(court: u8, number: u32, delay: Delay) -> Group {
@@ -62,7 +62,7 @@ pub fn film(court: u8, number: u32, delay: Delay) -> Group {
   var rng = random.stream(number, court), frames = List<Frame>()
   for position, slot in slots {
     size = rng.between(slot.kind.min_fragments, slot.kind.max_fragments)
-    is_nearly_still = scene is :pause and slot.kind is not :key
+    is_nearly_still = scene is :break and slot.kind is not :key
     frames.push(Frame {
       fragment_count: if is_nearly_still { size.ceil_div(2) } else { size },
       needs: slot.needs,

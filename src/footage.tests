@@ -19,5 +19,5 @@ test "every frame relies on the key frame, and none on an odd picture" {
 
 test "one court has a rally while another has a break" {
   scenes = List.filled_by(48, number => (scene_at(1, u32(number)), scene_at(2, u32(number))))
-  expect scenes.has((:rally, :pause)) and scenes.has((:pause, :rally))
+  expect scenes.has((:rally, :break)) and scenes.has((:break, :rally))
 }

@@ -11,7 +11,7 @@ pub type Position = Int where 0 <= it < max_frames
 pub type FragmentCount = Int where 1 <= it <= max_fragments
 pub type FragmentIndex = Int where 0 <= it < max_fragments
 
-pub type Scene = rally | pause
+pub type Scene = rally | break
 
 pub data Frame {
   fragment_count: FragmentCount,

@@ -9,7 +9,7 @@ type FrameWorth = Int where 1 <= it <= 3
 
 table frame_worth(scene: Scene) -> FrameWorth {
   :rally => 3
-  :pause => 1
+  :break => 1
 }
 
 // A plan to resend all that one frame is waiting for, earliest frames first. Half a chain rescues

@@ -42,8 +42,8 @@ fn repair_of(lost: samples.LossCount, scene: Scene) -> Repair {
 }
 
 test "a rally comes before a break, unless it costs over three times as much" {
-  expect repair_of(each(1, 2), :rally).beats(repair_of(1, :pause))
-  expect repair_of(1, :pause).beats(repair_of(4, :rally))
+  expect repair_of(each(1, 2), :rally).beats(repair_of(1, :break))
+  expect repair_of(1, :break).beats(repair_of(4, :rally))
 }
 
 // The model plays out each repair, a fragment at a time, and counts the frames that it makes whole.
@@ -94,7 +94,7 @@ test "no repair that the model plays out rescues more for each fragment" (seed: 
   sketches = random_sketches(seed)
   trials =
     List.filled_by(sketches.size, target => target).filter_map(target => play_out(sketches, target))
-  repair = best_at(0, damaged(sketches, :pause)) else {
+  repair = best_at(0, damaged(sketches, :break)) else {
     expect trials == []
     return
   }

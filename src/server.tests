@@ -114,7 +114,7 @@ test "a screen's totals are those of the datagrams that left a busy machine" (se
     played = frames_played(u8(court), departures)
     tally = Tally {
       rallies: score(played, :rally),
-      breaks: score(played, :pause),
+      breaks: score(played, :break),
       abandoned: played.count(each => each.1 is :abandoned),
       withheld: played.count(each => each.1 is :withheld),
       resent: departures.count(each => each.is_repair),

@@ -110,6 +110,6 @@ fn summary_line(summary: Summary) -> Text {
 
 expect summary_line(Summary {
   group: 3,
-  scene: :pause,
+  scene: :break,
   outcomes: [:viewable, :missed, :abandoned, :withheld],
 }) == "    1.5s break #.x- 1/4"

@@ -241,7 +241,7 @@ fn read_frame(edit input: Cursor) -> Frame {
 
 fn read_summary(edit input: Cursor) -> Summary {
   number = input.be32()
-  scene: Scene = if read_flag(edit input) { :rally } else { :pause }
+  scene: Scene = if read_flag(edit input) { :rally } else { :break }
   var outcomes = List<Outcome>()
   for _ in 0..read_count(edit input, max_frames) {
     mark = input.u8()

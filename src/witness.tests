@@ -225,7 +225,7 @@ pub fn Witness.totals(self, peer: Int) -> Tally {
 
   Tally {
     rallies: score(played.filter(each => each.scene is :rally)),
-    breaks: score(played.filter(each => each.scene is :pause)),
+    breaks: score(played.filter(each => each.scene is :break)),
     abandoned: played.count(each => each.outcome is :abandoned),
     withheld: played.count(each => each.outcome is :withheld),
   }

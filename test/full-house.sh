@@ -64,8 +64,10 @@ wait "$server" || fail "the server didn't stop cleanly"
 read -r reported rally_frames break_frames resent < <(awk -F '[ =/]' '
   $1 == "screen" { rallies[$2] = $8; breaks[$2] = $11; resends[$2] = $18 }
   END {
-    for (name in rallies) { count++; rally += rallies[name]; pause += breaks[name]; sum += resends[name] }
-    print count + 0, rally + 0, pause + 0, sum + 0
+    for (name in rallies) {
+      count++; in_rallies += rallies[name]; in_breaks += breaks[name]; sum += resends[name]
+    }
+    print count + 0, in_rallies + 0, in_breaks + 0, sum + 0
   }' server.txt)
 
 [ "$reported" -eq "$screens" ] || fail "only $reported screens were reported on"
