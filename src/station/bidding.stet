@@ -99,6 +99,8 @@ fn Station.has_allowance(self, seat: Size) -> Bool {
 fn Station.resend(edit self, seat: Size, slot: Size, position: Position) -> Outgoing<Peer> {
   require seat < @seats.size, slot < @seats[seat].feed.open.size, @budget.can_spend()
   require position < @seats[seat].feed.open[slot].transfers.size
+
+  // Rules 1 and 13.
   proved require @seats[seat].feed.open[slot].is_worth_resending(
     position,
     @budget,
@@ -112,9 +114,9 @@ fn Station.resend(edit self, seat: Size, slot: Size, position: Position) -> Outg
   }
 
   // A repair takes from its own reserve's allowance just when it goes first.
+  spec goes_first = (old self).must_go_first(seat, slot)
   claim result.purpose is :repair(_, payer)
-    and payer
-      == if (old self).must_go_first(seat, slot) { (old @seats)[seat].reserve } else { none }
+    and payer == if goes_first { (old @seats)[seat].reserve } else { none }
   claim @has_charged(old self, [result])
   claim every at, was in old @seats { @seats[at].has_paid_from(was, Int(at == seat)) }
   claim result.to == (old @seats)[seat].peer
