@@ -65,6 +65,7 @@ Nothing is encrypted and screens don't sign in, so run it on the venue's own net
 ## Limits
 - **Screens are believed about their losses,** so a few faulty ones can take all the capacity, and leave the others with no repairs beyond their reserves. Look for a large `resent` in the totals.
 - **Even with quotas, enough faulty screens together can still take all the capacity.** At a rate of 15 and the default capacity, an honest screen keeps its picture among ten of them, and loses it among fifteen. They may all be on one host. A faulty screen that has a reserve isn't limited at all.
+- **A quota that's too small is spent badly,** since repairs are valued as if the screen had the whole capacity. So a slightly higher rate can show fewer frames.
 - **A reserve goes by name and address alone,** so give its screen a fixed address that no spectator shares. A screen that dies holds the kept seat for five seconds, so in a full hall it can be turned away if it restarts sooner.
 - **When a link slows, the picture can be gone for the three seconds** before the screen falls back. If the delay builds up gradually, that can take a second fall back, and twice as long.
 - **A fragment that's overtaken by 100 ms or more is taken for lost,** since a screen can't tell late from lost. It's overtaken by the amount that its time sent is earlier than the latest seen. Before reporting a loss, `watch` allows 20 ms more than the largest overtaking of the last five seconds, and at most 100 ms in all. So a link can also cost needless repairs, or frames, when it first begins to reorder, and its real losses are reported that much later.
