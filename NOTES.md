@@ -34,17 +34,24 @@
 - Anyone who can receive at the address that they write from may watch. A token travels in the clear and is good until the server stops, so rule 7 doesn't hold against someone who overhears it. A screen likewise believes whatever comes from the server's address.
 - A screen's footage starts with the next group after it joins.
 - A screen that sends no report for five seconds loses its seat, and its last line says `state=silent`.
-- A join with another name or court, from the same address and port, replaces that screen. Names needn't be unique.
+- A join with another name or court, from the same address and port, replaces that screen and begins a new stay. A repeated join changes nothing. Names needn't be unique.
 - A join or a leave is obeyed however late it comes. So a join that's repeated after its leave, or that waited in the socket through a long pause, begins a new stay even if its screen has gone. That holds a seat for five seconds, and is reported as a screen that showed nothing.
-- The server measures a pause from its last tick, whatever held it up.
+- The server measures a pause from its last tick, whatever held it up. The stays that a long pause ends have `state=silent`, and totals that stop where it began.
 - The totals count each frame once it has had to play, and a screen that goes before any has gets no last line. A frame that no report confirms isn't viewable.
-- A reserve's address has no zone, so a link-local one matches on every link. Its line gives the address in the standard spelling, and an IPv4-mapped one as IPv4.
 - Nothing is saved, so a restart begins the footage and the totals again.
 
+### Reserves and quotas
+- No capacity is held back for a reserve that has no repair to make, but its seat is kept even while it's empty.
+- A further screen of the same reserve shares the allowance, and needs an ordinary seat until the kept one is free.
+- A reserve's address has no zone, so a link-local one matches on every link.
+- A reserve's line is printed every ten seconds and when the server stops. It gives the address in the standard spelling, and an IPv4-mapped one as IPv4.
+- The quotas' rate may be above `--capacity`.
+
 ### `watch`
-- Courts are numbered 0 to 255.
+- `watch` falls back once its link has stayed more than 50 ms slower for three seconds, and catches up when the link does.
+- Before reporting a loss, `watch` allows 20 ms more than the largest overtaking of the last five seconds, and at most 100 ms in all.
 - A frame is timed when its last fragment arrives. So one that's still incomplete at a fall back is judged by the clock as it is afterward.
 - When a link recovers, the frames that arrived since the fall back are judged by the faster clock, unless they've been summed up. So recovering from a long delay can cost the last few groups.
 - `watch` notices a loss only once a later fragment has arrived. So while the rest of a group is withheld, a lost repair may go unnoticed until the next group.
-- `watch` prints no line for a group whose summary was lost. It exits with 1 if the server is full, never answers, or is silent for ten seconds.
-- `watch` takes itself to have been held up when a wait between two reports ends 10 ms late or more. That wait doesn't count toward the server's silence, and the next report allows stragglers their whole time.
+- `watch` prints no line for a group whose summary was lost.
+- `watch` takes itself to have been held up when a wait between two reports ends 10 ms late or more. That wait doesn't count toward the server's silence, and the next report allows stragglers their whole time. If it has lost its seat meanwhile, it joins again.
